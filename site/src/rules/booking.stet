@@ -1,0 +1,67 @@
+// One pet's time in the van. All times are in minutes from the start of the visit.
+import ./menu { Stage }
+import ./van { Limits }
+
+// How many minutes each of a pet's stages takes.
+pub data Job { prep: Size, bath: Size, dryer: Size, finish: Size }
+
+pub fn Job.minutes(self) -> Int { Int(@prep) + @bath + @dryer + @finish }
+
+// A span includes the minute `from`, and stops just before `to`.
+pub data Span { from: Int, to: Int }
+
+pub fn Span.minutes(self) -> Int { @to - @from }
+
+pub fn Span.is_empty(self) -> Bool { @to <= @from }
+
+pub fn Span.has(self, minute: Int) -> Bool { @from <= minute < @to }
+
+fn Span.is_clear_of(self, other: Span) -> Bool {
+  @is_empty() or other.is_empty() or @to <= other.from or other.to <= @from
+}
+
+// When a job's stages start. Drying has no time of its own, since it starts as the bath ends. So
+// there's no way to write a booking that leaves a wet pet waiting.
+pub data Booking { job: Job, prep_at: Size, bath_at: Size, finish_at: Size }
+  where prep_at + job.prep <= bath_at and bath_at + job.bath + job.dryer <= finish_at
+
+pub fn Booking.without_waits(job: Job, start: Size) -> Booking {
+  bath_at = start + job.prep
+  Booking { job, prep_at: start, bath_at, finish_at: bath_at + job.bath + job.dryer }
+}
+
+pub fn Booking.span(self, stage: Stage) -> Span {
+  rinsed_at = @bath_at + @job.bath
+  match stage {
+    :prep => Span { from: @prep_at, to: @prep_at + @job.prep }
+    :bath => Span { from: @bath_at, to: rinsed_at }
+    :dryer => Span { from: rinsed_at, to: rinsed_at + @job.dryer }
+    :finish => Span { from: @finish_at, to: @back_at() }
+  }
+}
+
+pub fn Booking.back_at(self) -> Int { @finish_at + @job.finish }
+
+pub fn Booking.is_aboard(self, minute: Int) -> Bool { @prep_at <= minute < @back_at() }
+
+pub fn Booking.is_in(self, stage: Stage, minute: Int) -> Bool { @span(stage).has(minute) }
+
+// Says whether two pets never need the groomer, the dryer or the van's power at the same time.
+pub fn can_share(a: Booking, b: Booking, limits: Limits) -> Bool {
+  a.leaves_groomer_free(b.span(:prep))
+    and a.leaves_groomer_free(b.span(:bath))
+    and a.leaves_groomer_free(b.span(:finish))
+    and a.span(:dryer).is_clear_of(b.span(:dryer))
+    and (limits.can_bathe_while_drying
+      or (a.dries_apart_from_bath(b) and b.dries_apart_from_bath(a)))
+}
+
+fn Booking.leaves_groomer_free(self, during: Span) -> Bool {
+  @span(:prep).is_clear_of(during)
+    and @span(:bath).is_clear_of(during)
+    and @span(:finish).is_clear_of(during)
+}
+
+fn Booking.dries_apart_from_bath(self, other: Booking) -> Bool {
+  @span(:dryer).is_clear_of(other.span(:bath))
+}

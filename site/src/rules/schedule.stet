@@ -1,0 +1,86 @@
+// A visit's bookings. Only this file can make a Schedule, so every one keeps the van's rules.
+import ./booking { Booking, Job, can_share }
+import ./menu { Stage }
+import ./van { Limits }
+
+pub type Schedule {
+  pub readonly bookings: List<Booking>,
+  pub readonly limits: Limits,
+  pub readonly minutes: Size,
+}
+  claim every booking in @bookings { booking.back_at() <= @minutes }
+  claim every later in 0..@bookings.size {
+    every earlier in 0..later { can_share(@bookings[earlier], @bookings[later], @limits) }
+  }
+  claim every minute in 0..@minutes { count_aboard(@bookings, minute) <= @limits.room }
+
+fn count_aboard(bookings: [Booking], minute: Int) -> Int {
+  bookings.count(booking => booking.is_aboard(minute))
+}
+
+// Each job is booked once, at its own position, with all of its minutes.
+pub spec fn books_each_job(schedule: Schedule, jobs: [Job]) -> Bool {
+  schedule.bookings.size == jobs.size
+    and every i in 0..jobs.size { schedule.bookings[i].job == jobs[i] }
+}
+
+// Sends each pet back inside before the next comes out, which any van allows.
+pub fn Schedule.one_at_a_time(jobs: [Job], limits: Limits) -> Schedule {
+  claim books_each_job(result, jobs) and result.limits == limits
+  claim result.minutes == jobs.sum(job => job.minutes())
+
+  var schedule = Schedule { bookings: [], limits, minutes: 0 }
+  for job in jobs { schedule.append(job) }
+
+  schedule
+}
+
+fn Schedule.append(edit self, job: Job) {
+  booking = Booking.without_waits(job, @minutes)
+  @bookings.push(booking)
+  @minutes = booking.back_at()
+}
+
+// Returns none if the bookings break one of the van's rules.
+pub fn Schedule.checked(bookings: [Booking], limits: Limits) -> Schedule? {
+  claim if result is some(schedule) { schedule.bookings == bookings and schedule.limits == limits }
+
+  for later in 0..bookings.size {
+    for earlier in 0..later {
+      if not can_share(bookings[earlier], bookings[later], limits) { return none }
+    }
+  }
+
+  minutes = bookings.map(booking => booking.back_at()).max() else 0
+  for minute in 0..minutes {
+    if count_aboard(bookings, minute) > limits.room { return none }
+  }
+
+  Schedule { bookings, limits, minutes }
+}
+
+// The rules again, as someone would see them who looked into the van at any minute. These don't
+// use `can_share`, so a mistake there can't hide.
+pub proof fn two_pets_never_clash(schedule: Schedule, one: Size, other: Size, minute: Int) {
+  require one < other < schedule.bookings.size
+
+  spec a = schedule.bookings[one]
+  spec b = schedule.bookings[other]
+  claim not (is_handled(a, minute) and is_handled(b, minute))
+  claim not (a.is_in(:dryer, minute) and b.is_in(:dryer, minute))
+  claim if not schedule.limits.can_bathe_while_drying {
+    not (a.is_in(:bath, minute) and b.is_in(:dryer, minute))
+      and not (b.is_in(:bath, minute) and a.is_in(:dryer, minute))
+  }
+}
+
+spec fn is_handled(booking: Booking, minute: Int) -> Bool {
+  any stage: Stage { stage.needs_groomer and booking.is_in(stage, minute) }
+}
+
+// A pet is in one stage at a time, and all of them are over by the time that the owner is given.
+pub proof fn a_pet_is_in_one_place(booking: Booking, stage: Stage, other: Stage, minute: Int) {
+  require booking.is_in(stage, minute)
+  claim booking.is_aboard(minute)
+  claim other == stage or not booking.is_in(other, minute)
+}
