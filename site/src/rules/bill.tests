@@ -30,3 +30,9 @@ test "the saving is the difference from buying each service alone" (given: Pet, 
   bill = Bill(pet, prices)
   expect bill.dollars() + bill.dollars_saved() == apart
 }
+
+test "the walks are free, whatever a saved price list says" {
+  var prices = PriceList {}
+  prices.changed[:hand_back] = 1
+  expect Bill(Pet { id: 1, services: [:teeth] }, prices).dollars() == 10
+}

@@ -38,6 +38,7 @@ pub data Pet {
   services: List<Service> = [],
   mats: Mats = :clear,
   is_hand_dried: Bool = false,
+  is_postponed: Bool = false,
 }
 
 pub Species is Json
@@ -52,6 +53,8 @@ pub fn Pet.choose(edit self, service: Service, is_chosen: Bool) {
 }
 
 pub fn Pet.has_work(self) -> Bool { not @services.is_empty() or @mats != :clear }
+
+pub fn Pet.is_booked(self) -> Bool { @has_work() and not @is_postponed }
 
 // Returns the chosen services that include a step. Hand drying stands in for the dryer.
 pub fn Pet.services_with(self, step: Step) -> List<Service> {

@@ -7,3 +7,15 @@ pub type Room = Int where 1 <= it <= 3
 // and its dryer together can't bathe one pet while another dries.
 pub data Limits { room: Room = 2, can_bathe_while_drying: Bool = true }
 pub Limits is Json
+
+pub type Capacity = Int where 1 <= it <= 999, "Enter whole liters, from 1 to 999."
+
+// Both figures are in liters.
+pub data Tank { capacity: Capacity = 200, remaining: Size = 150 } where remaining <= capacity
+pub Tank is Json
+
+pub fn Tank.set_remaining(edit self, liters: Int) { @remaining = liters.clamp(0, @capacity) }
+
+pub fn Tank.resized(self, capacity: Capacity) -> Tank {
+  Tank { capacity, remaining: min(@remaining, capacity) }
+}

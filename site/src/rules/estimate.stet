@@ -1,0 +1,70 @@
+// A visit's money, water and time, worked out together from the same bills.
+import ./bill { Bill }
+import ./booking { Job }
+import ./pet { Pet }
+import ./planner
+import ./prices { PriceList }
+import ./schedule { Schedule }
+import ./van { Limits, Tank }
+
+// This is the groomer's working copy. The owner is only shown a Quote.
+pub type Estimate {
+  pub readonly bills: List<Bill>,
+  pub readonly schedule: Schedule,
+  pub readonly call_out: Int,
+}
+  // Each pet is booked for just the steps that it's billed for.
+  claim @schedule.bookings.size == @bills.size
+  claim every i in 0..@bills.size { @schedule.bookings[i].job == job_for(@bills[i]) }
+
+pub fn Estimate.new(pets: [Pet], prices: PriceList, limits: Limits) -> Estimate {
+  claim result.bills.map(bill => bill.pet) == pets.filter(pet => pet.is_booked())
+  claim result.schedule.limits == limits
+
+  bills = pets.filter(pet => pet.is_booked()).map(pet => Bill(pet, prices))
+  schedule = planner.plan(bills.map(job_for), limits)
+  call_out = if bills.is_empty() { 0 } else { prices.call_out }
+  Estimate { bills, schedule, call_out }
+}
+
+fn job_for(bill: Bill) -> Job {
+  Job {
+    prep: bill.minutes_in(:prep),
+    bath: bill.minutes_in(:bath),
+    dryer: bill.minutes_in(:dryer),
+    finish: bill.minutes_in(:finish),
+  }
+}
+
+pub fn Estimate.dollars(self) -> Int { @call_out + @bills.sum(bill => bill.dollars()) }
+
+pub fn Estimate.liters(self) -> Int { @bills.sum(bill => bill.liters()) }
+
+pub fn Estimate.dollars_saved(self) -> Int { @bills.sum(bill => bill.dollars_saved()) }
+
+// Returns how much longer the visit would take with one pet in the van at a time.
+pub fn Estimate.minutes_saved(self) -> Int {
+  @schedule.bookings.sum(booking => booking.job.minutes()) - @schedule.minutes
+}
+
+// An estimate that there's enough water to carry out.
+pub type Quote { pub readonly estimate: Estimate, pub readonly tank: Tank }
+  claim water_for_every_step(@estimate) <= @tank.remaining
+
+spec fn water_for_every_step(estimate: Estimate) -> Int {
+  estimate.bills.sum(bill => bill.lines.sum(line => line.liters))
+}
+
+pub fn Estimate.quote(self, tank: Tank) -> Quote? {
+  claim (result is none) == (water_for_every_step(self) > tank.remaining)
+  claim if result is some(quote) { quote.estimate == self and quote.tank == tank }
+
+  if @liters() > tank.remaining { return none }
+  Quote { estimate: self, tank }
+}
+
+pub fn Quote.tank_afterward(self) -> Tank {
+  claim result.remaining + water_for_every_step(@estimate) == @tank.remaining
+
+  Tank { ..@tank, remaining: @tank.remaining - @estimate.liters() }
+}
