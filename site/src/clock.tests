@@ -1,0 +1,28 @@
+import test_tabs { open_blank_tab, wait }
+import ./helpers { enter, open_at_nine, totals }
+
+with test_tabs
+
+// A test begins at 9:00 UTC, which is 18:00 in Tokyo.
+test "the start follows the local clock until it's fixed" {
+  tab = open_blank_tab()
+  tab.set_time_zone("Asia/Tokyo")
+  tab.visit("/")
+  wait(2m)
+  expect tab.value("Start") == "18:05" and tab.is_disabled("Now")
+  wait(5m)
+  expect tab.value("Start") == "18:10"
+
+  enter(tab, "Start", "14:30")
+  wait(5m)
+  tab.reload()
+  expect tab.value("Start") == "14:30"
+  tab.click("Now")
+  expect tab.value("Start") == "18:15"
+}
+
+test "a visit that runs past midnight says so" {
+  tab = open_at_nine()
+  enter(tab, "Start", "23:00")
+  expect totals(tab)[1] == "1:40 AM +1 day"
+}

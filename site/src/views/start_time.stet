@@ -1,0 +1,11 @@
+import ../clock
+
+pub view StartTime() {
+  <div class="row start-time">
+    <label class="inline-field">
+      "Start"
+      <input type="time" value={clock.start_time} on.change={clock.fix_start(value)}/>
+    </label>
+    <button class="small" disabled={not clock.is_fixed} on.click={clock.start_now()}>"Now"</button>
+  </div>
+}
