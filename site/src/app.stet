@@ -1,6 +1,8 @@
 // Curbside quotes a mobile groomer's visit: what it costs, how much water it takes, and when each
 // pet is back inside.
 import icons { Icon }
+import widgets/toasts
+import ./views/pets { Pets }
 import ./views/start_time { StartTime }
 import ./views/totals { Totals }
 
@@ -12,9 +14,11 @@ view Page() {
     </header>
     <Totals/>
     <main class="workspace">
+      <Pets/>
       <section class="panel">
         <header><h2>"The plan"</h2><StartTime/></header>
       </section>
     </main>
+    <toasts.ToastList/>
   </div>
 }

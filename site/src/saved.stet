@@ -1,8 +1,9 @@
 // All that the groomer enters, which is kept in the browser, and the estimate that follows from it.
 import json { Json }
 import storage
+import widgets/toasts
 import ./rules/estimate { Estimate }
-import ./rules/pet { Pet }
+import ./rules/pet { Pet, Species }
 import ./rules/prices { PriceList }
 import ./rules/van { Limits, Tank }
 import ./rules/visit { Visit }
@@ -28,8 +29,8 @@ pub live estimate = Estimate(@visit.pets, @prices, @limits)
 fn example_visit() -> Visit {
   dogs = [
     Pet { id: 1, name: "Biscuit", size: :large, coat: :double, services: [:bath, :deshed] },
-    Pet { id: 2, name: "Mochi", coat: :curly, services: [:haircut], mats: :few },
-    Pet { id: 3, name: "Pickle", size: :small, services: [:bath, :nail_trim] },
+    Pet { id: 2, name: "Mochi", coat: :curly, fur: :cream, services: [:haircut], mats: :few },
+    Pet { id: 3, name: "Pickle", size: :small, fur: :brown, services: [:bath, :nail_trim] },
   ]
   var house = Visit()
   for dog in dogs {
@@ -38,4 +39,17 @@ fn example_visit() -> Visit {
   }
 
   house
+}
+
+// Returns the new pet's id, or none if the visit is full.
+pub fn add_pet(species: Species) -> Int? { @store.change(it => it.visit.add(species)) }
+
+pub action remove_pet(id: Int) {
+  overlap if running
+
+  pet = @store.change(it => it.visit.remove(id)) else return
+  if not await toasts.show_with_button("Removed {pet.title()}.", "Undo") { return }
+  if not @store.change(it => it.visit.restore(pet)) {
+    toasts.show("There's no room left for {pet.title()}.", kind: :warning)
+  }
 }

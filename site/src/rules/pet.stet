@@ -29,12 +29,21 @@ pub table Mats | label: Str {
   heavy        | "Heavy"
 }
 
+pub table Fur | label: Str | color: Literal {
+  golden      | "Golden"   | "#e0a04e"
+  cream       | "Cream"    | "#ecd9b8"
+  brown       | "Brown"    | "#9c6240"
+  gray        | "Gray"     | "#9fa6ad"
+  black       | "Black"    | "#55515a"
+}
+
 pub data Pet {
   key id: Int,
   name: Text = "",
   species: Species = :dog,
   size: PetSize = :medium,
   coat: Coat = :smooth,
+  fur: Fur = :golden,
   services: List<Service> = [],
   mats: Mats = :clear,
   is_hand_dried: Bool = false,
@@ -45,7 +54,12 @@ pub Species is Json
 pub PetSize is Json
 pub Coat is Json
 pub Mats is Json
+pub Fur is Json
 pub Pet is Json
+
+pub fn Pet.title(self) -> Text {
+  if @name.is_blank() { "{@species.label} {@id}" } else { @name.trim() }
+}
 
 pub fn Pet.choose(edit self, service: Service, is_chosen: Bool) {
   @services.retain(other => other != service)

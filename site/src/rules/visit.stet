@@ -1,6 +1,6 @@
 // The pets at one house.
 import json { Json }
-import ./pet { Pet, Species }
+import ./pet { Fur, Pet, Species }
 
 // The planner tries every order of work, which stops feeling instant beyond this many pets.
 pub const max_pets = 6
@@ -15,7 +15,13 @@ pub fn Visit.is_full(self) -> Bool { @pets.size >= max_pets }
 // Returns the new pet's id, or none if the visit is full. Most cats won't sit in a dryer.
 pub fn Visit.add(edit self, species: Species) -> Int? {
   if @is_full() { return none }
-  pet = Pet { id: @next_id, species, services: [:bath] }
+  pet = Pet {
+    id: @next_id,
+    species,
+    fur: Fur.all[@next_id.floor_mod(Fur.all.size)],
+    services: [:bath],
+  }
+
   @pets.push(if species == :cat { Pet { ..pet, size: :small, is_hand_dried: true } } else { pet })
   @next_id += 1
   pet.id
