@@ -24,3 +24,5 @@ pub fn shown(tab: BrowserTab, selector: Str) -> List<Text> {
 
 // Returns the price, the time that the visit ends, and the water.
 pub fn totals(tab: BrowserTab) -> List<Text> { shown(tab, ".totals .figure") }
+
+pub fn pick(tab: BrowserTab, pet: Str) { tab.click(css(".tab-name", text: pet)) }

@@ -44,6 +44,10 @@ fn example_visit() -> Visit {
 // Returns the new pet's id, or none if the visit is full.
 pub fn add_pet(species: Species) -> Int? { @store.change(it => it.visit.add(species)) }
 
+pub fn change_pet(id: Int, make_change: pure fn(edit Pet)) {
+  @store.change(it => it.visit.change(id, make_change))
+}
+
 pub action remove_pet(id: Int) {
   overlap if running
 

@@ -5,6 +5,7 @@ import ../rules/pet { Pet, Species }
 import ../rules/visit { max_pets }
 import ../saved
 import ../words { money }
+import ./pet_editor { PetEditor }
 import ./portrait { Portrait }
 
 pub view Pets() {
@@ -41,7 +42,7 @@ pub view Pets() {
         }
       </tabs.Tabs>
       <tabs.Panel id="pets">
-        <button on.click={saved.remove_pet(pet.id)}>"Remove {pet.title()}"</button>
+        <PetEditor key={pet.id} pet={pet}/>
       </tabs.Panel>
     } else {
       <div class="empty">
