@@ -12,7 +12,13 @@
   --sunny: #ffcf5c;
 }
 
+.stage-prep { --stage: #d5c2f5 }
+.stage-bath { --stage: #8fd0f5 }
+.stage-dryer { --stage: #ffc978 }
+.stage-finish { --stage: #9ee0ae }
+
 body { background: var(--paper) }
+h1, h2, h3, p { margin: 0 }
 
 .page {
   display: flex;
@@ -34,7 +40,11 @@ body { background: var(--paper) }
   gap: 1rem;
 }
 
+.results, .pair { display: grid; grid-template-columns: minmax(0, 1fr); gap: 1rem }
+.pair { grid-template-columns: repeat(auto-fit, minmax(min(18rem, 100%), 1fr)) }
+
 .panel {
+  align-content: start;
   display: grid;
   grid-template-columns: minmax(0, 1fr);
   gap: 0.9rem;
@@ -47,7 +57,7 @@ body { background: var(--paper) }
 .panel > header { display: flex; flex-wrap: wrap; align-items: center; gap: 0.5rem }
 .panel h2 { margin-inline-end: auto; font-size: 1.15rem }
 
-.inline-field { display: flex; align-items: center; gap: 0.5rem }
+.start-time, .inline-field { display: flex; align-items: center; gap: 0.5rem }
 
 @media (max-width: 62rem) {
   .workspace { grid-template-columns: minmax(0, 1fr) }

@@ -2,9 +2,11 @@
 // pet is back inside.
 import icons { Icon }
 import widgets/toasts
+import widgets/tooltips
 import ./views/pets { Pets }
-import ./views/start_time { StartTime }
+import ./views/plan { Plan }
 import ./views/totals { Totals }
+import ./views/van_limits { VanLimits }
 
 view Page() {
   <div class="page">
@@ -15,10 +17,12 @@ view Page() {
     <Totals/>
     <main class="workspace">
       <Pets/>
-      <section class="panel">
-        <header><h2>"The plan"</h2><StartTime/></header>
-      </section>
+      <div class="results">
+        <Plan/>
+        <div class="pair"><VanLimits/></div>
+      </div>
     </main>
     <toasts.ToastList/>
+    <tooltips.Tooltips/>
   </div>
 }

@@ -42,3 +42,16 @@ pub fn time_at(minute: Int) -> Text {
   shown = locale.time(time_of_day(@start + minute))
   if days == 0 { shown } else { "{shown} +{days.with_noun("day", "days")}" }
 }
+
+// Returns up to four minutes of a visit at which the clock shows a round time. They stop short of
+// the visit's end, which leaves room for the last one's label.
+pub fn round_times(total: Int) -> List<Int> {
+  gap = [5, 15, 30, 60, 120, 240].first_where(it => it * 4 >= total) else 480
+  var minutes = List<Int>(), minute = (-@start).floor_mod(gap)
+  while minute * 100 < total * 85 {
+    minutes.push(minute)
+    minute += gap
+  }
+
+  minutes
+}

@@ -57,3 +57,7 @@ pub action remove_pet(id: Int) {
     toasts.show("There's no room left for {pet.title()}.", kind: :warning)
   }
 }
+
+pub fn change_limits(make_change: pure fn(edit Limits)) {
+  @store.change(it => make_change(edit it.limits))
+}

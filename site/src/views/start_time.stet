@@ -1,7 +1,7 @@
 import ../clock
 
 pub view StartTime() {
-  <div class="row start-time">
+  <div class="start-time">
     <label class="inline-field">
       "Start"
       <input type="time" value={clock.start_time} on.change={clock.fix_start(value)}/>

@@ -1,0 +1,101 @@
+// The visit as a chart, with a lane for each pet, one for the groomer and one for the dryer.
+import ../clock
+import ../rules/agenda { Appointment, Block }
+import ../rules/estimate { Estimate }
+import ../rules/menu { Stage }
+import ./portrait { Portrait }
+
+// The estimate has to have at least one pet.
+pub view Timeline(estimate: Estimate) {
+  total = estimate.schedule.minutes
+  blocks = agenda.blocks(estimate)
+
+  <div class="timeline">
+    <Axis total={total}/>
+    for appointment in agenda.appointments(estimate) key appointment.bill.pet.id {
+      <PetLane appointment={appointment} total={total}/>
+    }
+    <div class="shared-lanes">
+      <SharedLane
+        class="groomer-lane"
+        label="Groomer"
+        blocks={blocks.filter(it => it.stage.needs_groomer)}
+        total={total}
+      />
+      <SharedLane
+        class="dryer-lane"
+        label="Dryer"
+        blocks={blocks.filter(it => it.stage == :dryer)}
+        total={total}
+      />
+    </div>
+  </div>
+  <ul class="legend" aria-hidden="true">
+    for stage in Stage.all {
+      <li><span class="key stage-{stage.name}"></span>{stage.label}</li>
+    }
+    <li><span class="key waiting"></span>"Waiting in the van"</li>
+  </ul>
+}
+
+fn percent(minutes: Int, total: Int) -> F64 {
+  (F64(minutes) * 10_000.0 / F64(total)).round() / 100.0
+}
+
+view Axis(total: Int) {
+  <div class="lane axis" aria-hidden="true">
+    <div class="track">
+      for minute in clock.round_times(total) {
+        <span class="tick" style.left="{percent(minute, total)}%">{clock.time_at(minute)}</span>
+      }
+    </div>
+    <span class="lane-end">"Back inside"</span>
+  </div>
+}
+
+view PetLane(appointment: Appointment, total: Int) {
+  (pet, booking) = (appointment.bill.pet, appointment.booking)
+
+  <div class="lane pet-lane">
+    <span class="lane-name"><Portrait pet={pet}/><span>{pet.title()}</span></span>
+    <div class="track">
+      <span
+        class="stay waiting"
+        style.left="{percent(booking.prep_at, total)}%"
+        style.width="{percent(booking.back_at() - booking.prep_at, total)}%"
+      ></span>
+      for block in appointment.blocks() key block.stage {
+        <Bar block={block} label={block.stage.label} total={total}/>
+      }
+    </div>
+    <strong class="lane-end">{clock.time_at(booking.back_at())}</strong>
+  </div>
+}
+
+view SharedLane(label: Str, blocks: [Block], total: Int, ...div) {
+  <div class="lane" ...>
+    <span class="lane-name muted">{label}</span>
+    <div class="track">
+      for block in blocks key (block.pet.id, block.stage) {
+        <Bar block={block} label={block.pet.title()} total={total}/>
+      }
+    </div>
+    <small class="lane-end muted">"{total - blocks.sum(it => it.span.minutes())} min idle"</small>
+  </div>
+}
+
+view Bar(block: Block, label: Str, total: Int) {
+  times = "{clock.time_at(block.span.from)} to {clock.time_at(block.span.to)}"
+  description = "{block.pet.title()}: {block.stage.name}, {times}"
+
+  <div
+    class="bar stage-{block.stage.name}"
+    role="img"
+    aria-label={description}
+    data-tip={description}
+    style.left="{percent(block.span.from, total)}%"
+    style.width="{percent(block.span.minutes(), total)}%"
+  >
+    <span>{label}</span>
+  </div>
+}
