@@ -7,6 +7,7 @@ import ./views/pets { Pets }
 import ./views/plan { Plan }
 import ./views/totals { Totals }
 import ./views/van_limits { VanLimits }
+import ./views/water { Water }
 
 view Page() {
   <div class="page">
@@ -19,7 +20,7 @@ view Page() {
       <Pets/>
       <div class="results">
         <Plan/>
-        <div class="pair"><VanLimits/></div>
+        <div class="pair"><Water/><VanLimits/></div>
       </div>
     </main>
     <toasts.ToastList/>

@@ -25,6 +25,9 @@ pub live limits = @store.value.limits
 pub live prices = @store.value.prices
 pub live estimate = Estimate(@visit.pets, @prices, @limits)
 
+// This is none while the tank is short of water.
+pub live quote = @estimate.quote(@tank)
+
 // The page first opens outside a house with three dogs, to show how it works.
 fn example_visit() -> Visit {
   dogs = [
@@ -60,4 +63,10 @@ pub action remove_pet(id: Int) {
 
 pub fn change_limits(make_change: pure fn(edit Limits)) {
   @store.change(it => make_change(edit it.limits))
+}
+
+pub fn set_water(liters: Int) {
+  if not @store.change(it => it.tank.set_remaining(liters)) {
+    toasts.show("The tank holds from 0 to {@tank.capacity} L.", kind: :warning)
+  }
 }

@@ -14,7 +14,12 @@ pub type Capacity = Int where 1 <= it <= 999, "Enter whole liters, from 1 to 999
 pub data Tank { capacity: Capacity = 200, remaining: Size = 150 } where remaining <= capacity
 pub Tank is Json
 
-pub fn Tank.set_remaining(edit self, liters: Int) { @remaining = liters.clamp(0, @capacity) }
+// Returns false, and leaves the tank as it was, if it can't hold that much.
+pub fn Tank.set_remaining(edit self, liters: Int) -> Bool {
+  if liters < 0 or liters > @capacity { return false }
+  @remaining = liters
+  true
+}
 
 pub fn Tank.resized(self, capacity: Capacity) -> Tank {
   Tank { capacity, remaining: min(@remaining, capacity) }

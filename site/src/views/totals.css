@@ -1,16 +1,16 @@
 .totals {
+  --totals-inset: 1.4rem;
   position: sticky;
   top: 0.5rem;
   z-index: 5;
-  display: flex;
-  align-items: center;
-  gap: 1rem;
-  padding: 0.8rem 1.4rem;
+  overflow: hidden;
   border-radius: var(--panel-radius);
   background: var(--deep);
   color: white;
   box-shadow: 0 6px 20px #0b333326;
 }
+
+.summary { display: flex; align-items: center; gap: 0.5rem; padding: 0.7rem var(--totals-inset) }
 
 dl { display: grid; flex: 1; grid-template-columns: repeat(3, auto); gap: 1rem; margin: 0 }
 dl > div { display: flex; flex-wrap: wrap; align-items: baseline; column-gap: 0.6rem }
@@ -21,7 +21,7 @@ dt, .detail { color: #b5dcd8; font-size: 0.85rem; font-weight: 400 }
 
 /* On a phone the totals stay at the bottom, under the thumb. */
 @media (max-width: 44rem) {
-  .totals { order: 1; top: auto; bottom: 0.5rem; gap: 0.5rem; padding: 0.6rem 0.8rem }
+  .totals { --totals-inset: 0.8rem; order: 1; top: auto; bottom: 0.5rem }
   dl { gap: 0.5rem }
   dt { font-size: 0.75rem }
   .figure { font-size: 1.05rem }

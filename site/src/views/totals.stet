@@ -3,32 +3,38 @@ import icons { Icon }
 import ../clock
 import ../saved
 import ../words { duration, money }
+import ./water { WaterWarning }
 
 pub view Totals() {
+  <section class="totals" aria-label="Totals" tabindex="-1">
+    <div class="summary"><Figures/></div>
+    if saved.quote is none { <WaterWarning/> }
+  </section>
+}
+
+view Figures() {
   estimate = saved.estimate
   minutes = estimate.schedule.minutes
 
-  <section class="totals" aria-label="Totals">
-    <dl>
-      <div>
-        <dt><Icon name={icons.receipt}/>"Price"</dt>
-        <dd class="figure">{money(estimate.dollars())}</dd>
-        <dd class="detail">
-          "{estimate.bills.size.with_noun("pet", "pets")}, {money(estimate.call_out)} call-out"
-        </dd>
-      </div>
-      <div>
-        <dt><Icon name={icons.clock}/>"Done by"</dt>
-        <dd class="figure">
-          if minutes == 0 { "–" } else { {clock.time_at(minutes)} }
-        </dd>
-        <dd class="detail">"{duration(minutes)} from {clock.time_at(0)}"</dd>
-      </div>
-      <div>
-        <dt><Icon name={icons.droplet}/>"Water"</dt>
-        <dd class="figure">"{estimate.liters()} L"</dd>
-        <dd class="detail">"of {saved.tank.remaining} L in the tank"</dd>
-      </div>
-    </dl>
-  </section>
+  <dl>
+    <div>
+      <dt><Icon name={icons.receipt}/>"Price"</dt>
+      <dd class="figure">{money(estimate.dollars())}</dd>
+      <dd class="detail">
+        "{estimate.bills.size.with_noun("pet", "pets")}, {money(estimate.call_out)} call-out"
+      </dd>
+    </div>
+    <div>
+      <dt><Icon name={icons.clock}/>"Done by"</dt>
+      <dd class="figure">
+        if minutes == 0 { "–" } else { {clock.time_at(minutes)} }
+      </dd>
+      <dd class="detail">"{duration(minutes)} from {clock.time_at(0)}"</dd>
+    </div>
+    <div>
+      <dt><Icon name={icons.droplet}/>"Water"</dt>
+      <dd class="figure">"{estimate.liters()} L"</dd>
+      <dd class="detail">"of {saved.tank.remaining} L in the tank"</dd>
+    </div>
+  </dl>
 }

@@ -1,0 +1,88 @@
+// The van's tank, and the warning when a visit needs more than it has.
+import icons { Icon }
+import ../rules/bill { Bill }
+import ../saved
+
+live needed = saved.estimate.liters()
+live bathers: List<Bill> = saved.estimate.bills.filter(bill => bill.liters() > 0)
+
+pub view Water() {
+  tank = saved.tank
+
+  <section class="panel" aria-label="Water">
+    <header>
+      <h2>"Water"</h2>
+      if saved.quote is some(quote) {
+        <span class="badge success balance">"{quote.tank_afterward().remaining} L to spare"</span>
+      } else {
+        <span class="badge danger balance">"{@needed - tank.remaining} L short"</span>
+      }
+    </header>
+    <Gauge/>
+    <div class="level">
+      <label class="inline-field">
+        "Liters left"
+        <input
+          type="number"
+          inputmode="numeric"
+          min="0"
+          max={tank.capacity}
+          value={tank.remaining}
+          on.change={saved.set_water(value)}
+        />
+      </label>
+      <button disabled={tank.remaining == tank.capacity} on.click={saved.set_water(tank.capacity)}>
+        "Fill to {tank.capacity} L"
+      </button>
+    </div>
+  </section>
+}
+
+// The water in the tank is behind, and what each pet needs is laid over it.
+view Gauge() {
+  live percent_per_liter = 100.0 / F64(max(@needed, saved.tank.capacity))
+
+  <div>
+    <div class="gauge" class.short={saved.quote is none} aria-hidden="true">
+      <div class="remaining" style.width="{F64(saved.tank.remaining) * @percent_per_liter}%"></div>
+      for bill in @bathers key bill.pet.id {
+        <div class="share" style.width="{F64(bill.liters()) * @percent_per_liter}%"></div>
+      }
+    </div>
+    <small class="muted shares">
+      if @bathers.is_empty() {
+        "Nobody's having a bath."
+      } else {
+        {@bathers.map(bill => "{bill.pet.title()} {bill.liters()} L").join(" · ")}
+      }
+    </small>
+  </div>
+}
+
+// Says by how much the tank falls short, and offers the ways out.
+pub view WaterWarning() {
+  tank = saved.tank
+
+  <div class="shortfall" role="alert">
+    <Icon name={icons.triangle_alert}/>
+    <p>
+      <strong>"{@needed - tank.remaining} L short of water, so this can't be quoted yet."</strong>
+      if @needed > tank.capacity { " Even a full tank holds only {tank.capacity} L." }
+    </p>
+    <div class="remedies">
+      if @needed <= tank.capacity {
+        <button class="small" on.click={saved.set_water(tank.capacity)}>
+          "I've filled the tank"
+        </button>
+      }
+      for bill in @bathers key bill.pet.id {
+        <button
+          class="small"
+          on.click={saved.change_pet(bill.pet.id, it => it.is_postponed = true)}
+        >
+          "Skip {bill.pet.title()} (−{bill.liters()} L)"
+        </button>
+      }
+    </div>
+  </div>
+}
