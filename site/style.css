@@ -8,6 +8,8 @@
   --font-heading: ui-rounded, "Nunito", "Trebuchet MS", var(--font-sans);
   --panel-radius: 1.1rem;
   --paper: light-dark(#f7f2e8, #151413);
+  --water: light-dark(#b5e0f8, #1f5574);
+  --water-needed: light-dark(#1674ad, #8fd0f5);
   --deep: #0e4644;
   --sunny: #ffcf5c;
 }

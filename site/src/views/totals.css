@@ -19,6 +19,10 @@ dd { margin: 0 }
 dt, .detail { color: #b5dcd8; font-size: 0.85rem; font-weight: 400 }
 .figure { font: 700 1.9rem/1.15 var(--font-heading) }
 
+.show-quote { flex: none; min-height: 3rem; padding-inline: 1.5rem; background: var(--sunny); color: #2b2100; font-size: 1.05rem; font-weight: 700 }
+.show-quote:hover:enabled { filter: brightness(1.06) }
+.show-quote:focus-visible { outline-color: white }
+
 /* On a phone the totals stay at the bottom, under the thumb. */
 @media (max-width: 44rem) {
   .totals { --totals-inset: 0.8rem; order: 1; top: auto; bottom: 0.5rem }
@@ -26,4 +30,5 @@ dt, .detail { color: #b5dcd8; font-size: 0.85rem; font-weight: 400 }
   dt { font-size: 0.75rem }
   .figure { font-size: 1.05rem }
   .detail { display: none }
+  .show-quote { min-height: 2.75rem; padding-inline: 0.7rem; font-size: 0.9rem }
 }

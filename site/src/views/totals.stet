@@ -3,11 +3,12 @@ import icons { Icon }
 import ../clock
 import ../saved
 import ../words { duration, money }
+import ./owner_quote { OwnerQuote }
 import ./water { WaterWarning }
 
 pub view Totals() {
   <section class="totals" aria-label="Totals" tabindex="-1">
-    <div class="summary"><Figures/></div>
+    <div class="summary"><Figures/><QuoteButton/></div>
     if saved.quote is none { <WaterWarning/> }
   </section>
 }
@@ -37,4 +38,23 @@ view Figures() {
       <dd class="detail">"of {saved.tank.remaining} L in the tank"</dd>
     </div>
   </dl>
+}
+
+view QuoteButton() {
+  var is_open = false
+  live can_quote = saved.quote is not none and not saved.estimate.bills.is_empty()
+
+  // Another tab may change the visit or the tank while the quote is open.
+  task withdraw {
+    run while not @can_quote
+
+    @is_open = false
+  }
+
+  <button class="show-quote" disabled={not @can_quote} on.click={@is_open = true}>
+    "Show quote"
+  </button>
+  if @is_open and saved.quote is some(quote) {
+    <OwnerQuote quote={quote} on.close={@is_open = false}/>
+  }
 }

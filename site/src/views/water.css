@@ -9,8 +9,8 @@
   background: var(--secondary);
 }
 
-.remaining { position: absolute; height: 100%; background: light-dark(#b5e0f8, #1f5574) }
-.share { position: relative; height: 45%; border-radius: 1rem; background: light-dark(#1674ad, #8fd0f5) }
+.remaining { position: absolute; height: 100%; background: var(--water) }
+.share { position: relative; height: 45%; border-radius: 1rem; background: var(--water-needed) }
 .short .share { background: var(--destructive) }
 
 .level { display: flex; flex-wrap: wrap; align-items: center; justify-content: space-between; gap: 0.5rem }

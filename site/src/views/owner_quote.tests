@@ -1,0 +1,80 @@
+import test_tabs { css, open_tab, wait }
+import ../helpers { enter, open_at_nine, pick, shown, totals }
+
+with test_tabs
+
+// Biscuit dries while Mochi is bathed, Mochi while Pickle is, and Pickle while Mochi is clipped.
+test "the owner sees each pet's price and time" {
+  tab = open_at_nine()
+  tab.click("Show quote")
+  expect shown(tab, ".hours") == ["From 9:00 AM, and all done by 11:40 AM"]
+  expect shown(tab, ".ticket h3") == ["Biscuit", "Mochi", "Pickle"]
+  expect shown(tab, ".ticket .price") == ["$115", "$124", "$47"]
+  expect shown(tab, ".back strong") == ["10:44 AM", "11:38 AM", "11:40 AM"]
+  expect shown(tab, ".sum p") == [
+    "Call-out $15",
+    "Total $301",
+    "Steps that services share are charged once, which saves you $72.",
+  ]
+}
+
+test "a shared step is listed and charged once" {
+  tab = open_at_nine()
+  tab.click("Show quote")
+  tab.click(css("summary", text: "Bath and brush, De-shed"))
+  expect shown(tab, "details[open] .item") == [
+    "Clean ears $5",
+    "Brush out $12",
+    "Shampoo and rinse $43",
+    "Condition $14",
+    "Dry in the dryer $17",
+    "Rake out undercoat $24",
+  ]
+}
+
+test "the copied message lists the pets in the order that they come back" {
+  tab = open_at_nine()
+  pick(tab, "Mochi")
+  tab.click("Leave for another day")
+  pick(tab, "Pickle")
+  tab.click("Bath and brush")
+  tab.click("Show quote")
+  tab.click("Copy as text")
+  expect (tab.copied() else "").replace("\u{202f}", " ").lines() == [
+    "Your grooming quote, starting at 9:00 AM",
+    "Pickle (Nail trim): $12, back inside at 9:54 AM",
+    "Biscuit (Bath and brush, De-shed): $115, back inside at 10:42 AM",
+    "Call-out: $15",
+    "Total: $142",
+  ]
+}
+
+test "there's no quote without the water, or without a pet" {
+  tab = open_at_nine()
+  enter(tab, "Liters left", "94")
+  expect tab.is_disabled("Show quote")
+  tab.click("Remove Biscuit")
+  expect tab.is_enabled("Show quote")
+  for name in ["Mochi", "Pickle"] { tab.click("Remove {name}") }
+
+  expect tab.is_disabled("Show quote")
+}
+
+test "an open quote is withdrawn if another tab finds the tank short, and stays closed" {
+  (first, second) = (open_at_nine(), open_tab("/"))
+  first.click("Show quote")
+  expect first.count(css(".ticket")) == 3
+  enter(second, "Liters left", "10")
+  expect first.count(css(".ticket")) == 0
+  second.click("I've filled the tank")
+  expect first.count(css(".ticket")) == 0
+}
+
+test "going ahead stops the times from drifting" {
+  tab = open_tab("/")
+  wait(1m)
+  tab.click("Show quote")
+  tab.click(css(".quote .primary"))
+  wait(10m)
+  expect totals(tab)[1] == "11:45 AM"
+}
