@@ -42,6 +42,7 @@ h1, h2, h3, p { margin: 0 }
   gap: 1rem;
 }
 
+.run-sheet { grid-column: 1 / -1 }
 .results, .pair { display: grid; grid-template-columns: minmax(0, 1fr); gap: 1rem }
 .pair { grid-template-columns: repeat(auto-fit, minmax(min(18rem, 100%), 1fr)) }
 

@@ -5,6 +5,7 @@ import widgets/toasts
 import widgets/tooltips
 import ./views/pets { Pets }
 import ./views/plan { Plan }
+import ./views/run_sheet { RunSheet }
 import ./views/totals { Totals }
 import ./views/van_limits { VanLimits }
 import ./views/water { Water }
@@ -22,6 +23,7 @@ view Page() {
         <Plan/>
         <div class="pair"><Water/><VanLimits/></div>
       </div>
+      <RunSheet/>
     </main>
     <toasts.ToastList/>
     <tooltips.Tooltips/>

@@ -1,5 +1,5 @@
 // An estimate, arranged by time.
-import ./bill { Bill }
+import ./bill { Bill, Line }
 import ./booking { Booking, Span }
 import ./estimate { Estimate }
 import ./menu { Stage }
@@ -28,4 +28,24 @@ pub fn Appointment.blocks(self) -> List<Block> {
 
 pub fn blocks(estimate: Estimate) -> List<Block> {
   appointments(estimate).flat_map(it => it.blocks()).sorted_by(block => block.span.from)
+}
+
+// One step of one pet.
+pub data Task { pet: Pet, line: Line, span: Span }
+
+pub fn Appointment.tasks(self) -> List<Task> {
+  var found = List<Task>()
+  for stage in Stage.all {
+    var from = @booking.span(stage).from
+    for line in @bill.lines_in(stage) {
+      found.push(Task { pet: @bill.pet, line, span: Span { from, to: from + line.minutes } })
+      from += line.minutes
+    }
+  }
+
+  found
+}
+
+pub fn tasks(estimate: Estimate) -> List<Task> {
+  appointments(estimate).flat_map(it => it.tasks()).sorted_by(it => it.span.from)
 }

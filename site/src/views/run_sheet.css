@@ -1,0 +1,2 @@
+.step-name { margin-inline-end: 0.4rem; padding-inline-start: 0.5rem; border-inline-start: 0.35rem solid var(--stage) }
+.step-name, .shared { white-space: nowrap }

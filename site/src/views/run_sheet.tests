@@ -1,0 +1,21 @@
+import test_tabs
+import ../helpers { open_at_nine, shown }
+
+with test_tabs
+
+test "the run sheet has each step once, and says which services share it" {
+  tab = open_at_nine()
+  for name in ["Biscuit", "Mochi"] { tab.click("Remove {name}") }
+
+  tab.click("Flea bath")
+  expect shown(tab, ".run-sheet tr:has(.step-name) > *").chunks(6).map(row => row.join("|")) == [
+    "9:00 AM|Pickle|Walk out to the van|3||",
+    "9:03 AM|Pickle|Clip nails|5||$12",
+    "9:08 AM|Pickle|Clean ears|3||$5",
+    "9:11 AM|Pickle|Brush out|4||$5",
+    "9:15 AM|Pickle|Flea soak|8|6|$14",
+    "9:23 AM|Pickle|Shampoo and rinse Once for Bath and brush + Flea bath|8|12|$18",
+    "9:31 AM|Pickle|Dry in the dryer Once for Bath and brush + Flea bath|16||$7",
+    "9:47 AM|Pickle|Walk back inside|2||",
+  ]
+}
