@@ -10,6 +10,8 @@
   --paper: light-dark(#f7f2e8, #151413);
   --water: light-dark(#b5e0f8, #1f5574);
   --water-needed: light-dark(#1674ad, #8fd0f5);
+  --sky: light-dark(#d9f0f7, #1c3045);
+  --hedge: light-dark(#b4dcb0, #24483c);
   --deep: #0e4644;
   --sunny: #ffcf5c;
 }

@@ -49,3 +49,29 @@ pub fn Appointment.tasks(self) -> List<Task> {
 pub fn tasks(estimate: Estimate) -> List<Task> {
   appointments(estimate).flat_map(it => it.tasks()).sorted_by(it => it.span.from)
 }
+
+// A pet is indoors before its turn, and home after it.
+pub type Place = indoors | busy(Stage) | waiting | home
+
+pub fn Appointment.place_at(self, minute: Int) -> Place {
+  if minute < @booking.prep_at { return :indoors }
+  if minute >= @booking.back_at() { return :home }
+  :busy(Stage.all.first_where(stage => @booking.is_in(stage, minute)) else return :waiting)
+}
+
+// A step is taken to use its water evenly.
+pub fn Appointment.liters_used_by(self, minute: Int) -> Int {
+  @tasks()
+    .sum(it => it.line.liters * (minute - it.span.from).clamp(0, it.line.minutes) / it.line.minutes)
+}
+
+// Returns the first minute at which one pet is in the tub while another is in the dryer.
+pub fn first_overlap(estimate: Estimate) -> Int? {
+  bookings = estimate.schedule.bookings
+  for minute in 0..estimate.schedule.minutes {
+    is_bathing = bookings.any(it => it.is_in(:bath, minute))
+    if is_bathing and bookings.any(it => it.is_in(:dryer, minute)) { return minute }
+  }
+
+  none
+}

@@ -1,6 +1,7 @@
 // When everything happens, and what the van lets overlap.
 import ../saved
 import ../words { duration }
+import ./preview { Preview }
 import ./start_time { StartTime }
 import ./timeline { Timeline }
 
@@ -15,6 +16,7 @@ pub view Plan() {
       }
       <StartTime/>
     </header>
+    <Preview/>
     if saved.estimate.bills.is_empty() {
       <p class="muted">"Choose a service for a pet, and the plan will appear here."</p>
     } else {

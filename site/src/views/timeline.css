@@ -1,4 +1,10 @@
-.timeline { --name-width: 6rem; --end-width: 5.2rem; position: relative; font-size: 0.875rem }
+.timeline { --name-width: 6rem; --end-width: 5.2rem; position: relative; padding-top: 1.4rem; font-size: 0.875rem }
+
+.playhead { position: absolute; inset: 0 var(--end-width) 0 var(--name-width); z-index: 1; pointer-events: none }
+.needle { position: absolute; top: 1.1rem; bottom: 0; margin-left: -1px; border-left: 2px solid var(--ring) }
+
+/* The slider overhangs by half of its thumb, so that the thumb's middle is over the needle. */
+.playhead input { display: block; width: calc(100% + 1rem); max-width: none; height: 1.4rem; margin: 0 -0.5rem; pointer-events: auto }
 
 .lane { display: grid; grid-template-columns: var(--name-width) 1fr var(--end-width); align-items: center; min-height: 2.2rem }
 .lane-name { --portrait-size: 2rem; display: flex; align-items: center; gap: 0.2rem; min-width: 0; font-weight: 600 }

@@ -1,5 +1,6 @@
 // The visit as a chart, with a lane for each pet, one for the groomer and one for the dryer.
 import ../clock
+import ../playback
 import ../rules/agenda { Appointment, Block }
 import ../rules/estimate { Estimate }
 import ../rules/menu { Stage }
@@ -11,6 +12,7 @@ pub view Timeline(estimate: Estimate) {
   blocks = agenda.blocks(estimate)
 
   <div class="timeline">
+    <Playhead total={total}/>
     <Axis total={total}/>
     for appointment in agenda.appointments(estimate) key appointment.bill.pet.id {
       <PetLane appointment={appointment} total={total}/>
@@ -40,6 +42,21 @@ pub view Timeline(estimate: Estimate) {
 
 fn percent(minutes: Int, total: Int) -> F64 {
   (F64(minutes) * 10_000.0 / F64(total)).round() / 100.0
+}
+
+view Playhead(total: Int) {
+  <div class="playhead">
+    <input
+      type="range"
+      aria-label="Time in the picture"
+      aria-valuetext={clock.time_at(playback.minute)}
+      min="0"
+      max={total}
+      value={playback.minute}
+      on.input={playback.seek(value)}
+    />
+    <span class="needle" style.left="{percent(playback.minute, total)}%"></span>
+  </div>
 }
 
 view Axis(total: Int) {

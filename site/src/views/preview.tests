@@ -1,0 +1,63 @@
+import test_tabs { BrowserTab, css, wait }
+import ../helpers { enter, open_at_nine, shown }
+
+with test_tabs
+
+test "the picture opens with one pet drying while another is bathed" {
+  tab = open_at_nine()
+  expect shown(tab, ".caption")
+    == ["10:11 AM", "Biscuit: dry in the dryer · Mochi: shampoo and rinse"]
+  expect shown(tab, ".tank-level") == ["93 L"]
+}
+
+test "the tank drains during a bath, and is seen to run out" {
+  tab = open_at_nine()
+  tab.type("Time in the picture", "26")
+  expect shown(tab, ".tank-level") == ["130 L"]
+  enter(tab, "Liters left", "19")
+  expect shown(tab, ".tank-level") == ["Out of water"]
+}
+
+test "the visit plays from the start, pauses, and stops at the end" {
+  tab = open_at_nine()
+  tab.click("Play")
+  wait(1050ms)
+  tab.click("Pause")
+  wait(2s)
+  expect shown(tab, ".caption") == ["9:10 AM", "Biscuit: brush out"]
+  tab.click("Play")
+  wait(20s)
+  expect shown(tab, ".caption") == ["11:40 AM", "Everyone's back inside."]
+
+  // A shorter visit mustn't leave the picture past its end.
+  tab.click("Remove Biscuit")
+  expect shown(tab, ".caption") == ["10:42 AM", "Everyone's back inside."]
+  tab.click("Play")
+  expect shown(tab, ".caption") == ["9:00 AM", "Mochi: walk out to the van"]
+}
+
+table furniture_at(x: Int) -> Str {
+  20..=160  => "house"
+  255..=335 => "table"
+  390..=490 => "tub"
+  500..=585 => "dryer"
+  595..=660 => "crate"
+  else      => "nowhere"
+}
+
+fn drawn_places(tab: BrowserTab, minute: Int) -> Text {
+  tab.type("Time in the picture", "{minute}")
+  scene = tab.bounding_box(css(".scene"))
+  middles = tab.bounding_boxes(css(".scene .pet")).map(box => box.x + box.width / 2.0 - scene.x)
+  middles.map(x => furniture_at((x * 760.0 / scene.width).to_int_clamped(0, 760))).join(" ")
+}
+
+test "each pet is drawn where the plan has it" {
+  tab = open_at_nine()
+  tab.set_reduced_motion(true)
+  expect drawn_places(tab, 0) == "table house house"
+  expect drawn_places(tab, 75) == "dryer tub house"
+  expect drawn_places(tab, 84) == "crate tub house"
+  expect drawn_places(tab, 130) == "house table dryer"
+  expect drawn_places(tab, 160) == "house house house"
+}
