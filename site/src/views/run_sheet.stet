@@ -3,7 +3,8 @@ import fields
 import extra/data_table
 import ../clock
 import ../rules/agenda { Task }
-import ../rules/menu { Stage }
+import ../rules/menu { Stage, Step }
+import ../rules/visit { max_pets }
 import ../saved
 import ../words { money }
 
@@ -38,17 +39,25 @@ fn row_for(task: Task) -> Row {
 }
 
 pub view RunSheet() {
+  // One page has room for the longest visit.
+  var query = data_table.Query { page_size: max_pets * Step.all.size }
   live rows = agenda.tasks(saved.estimate).map(row_for)
   live columns = [
     data_table.column("start", "Time"),
     data_table.column("pet", "Pet"),
-    data_table.column("step", "Step", cell_class: "wrap"),
+    data_table.column("step", "Step"),
     data_table.column("minutes", "Minutes"),
     data_table.column("liters", "Liters"),
     data_table.column("dollars", "Charge"),
   ]
-  live table =
-    data_table.table(@rows, row => row.id, @columns, default_sort: "start", is_paged: false)
+  live table = data_table.table(
+    @rows,
+    row => row.id,
+    @columns,
+    @query,
+    default_sort: "start",
+    on.query: @query = value,
+  )
 
   <section class="panel run-sheet" aria-label="Run sheet">
     <h2>"Run sheet"</h2>
