@@ -35,6 +35,7 @@ h1, h2, h3, p { margin: 0 }
 
 .masthead { display: flex; align-items: center; gap: 0.3rem }
 .masthead h1 { display: flex; align-items: center; gap: 0.4rem; color: var(--primary-text); font-size: 1.45rem }
+.tools { display: flex; margin-inline-start: auto }
 .masthead p { margin-inline-start: 0.7rem }
 
 .workspace {

@@ -3,6 +3,7 @@
 import icons { Icon }
 import widgets/toasts
 import widgets/tooltips
+import ./views/next_house { NextHouseButton }
 import ./views/pets { Pets }
 import ./views/plan { Plan }
 import ./views/run_sheet { RunSheet }
@@ -15,6 +16,7 @@ view Page() {
     <header class="masthead">
       <h1><Icon name={icons.paw_print}/>"Curbside"</h1>
       <p class="muted wide-only">"What it costs, and when they're back inside."</p>
+      <div class="tools"><NextHouseButton/></div>
     </header>
     <Totals/>
     <main class="workspace">

@@ -15,6 +15,11 @@ pub fn seek(to: Int) {
   @chosen = to
 }
 
+pub fn reset() {
+  @is_playing = false
+  @chosen = none
+}
+
 pub fn play_or_pause() {
   @is_playing = not @is_playing
   if @is_playing and (@chosen is none or @minute == @total) { @chosen = 0 }

@@ -9,6 +9,7 @@ import ./rules/van { Limits, Tank }
 import ./rules/visit { Visit }
 
 data Saved {
+  house_number: Int = 0,
   visit: Visit = Visit(),
   tank: Tank = Tank {},
   limits: Limits = Limits {},
@@ -54,9 +55,12 @@ pub fn change_pet(id: Int, make_change: pure fn(edit Pet)) {
 pub action remove_pet(id: Int) {
   overlap if running
 
+  house_number = @store.value.house_number
   pet = @store.change(it => it.visit.remove(id)) else return
   if not await toasts.show_with_button("Removed {pet.title()}.", "Undo") { return }
-  if not @store.change(it => it.visit.restore(pet)) {
+  if @store.value.house_number != house_number {
+    toasts.show("{pet.title()} was at an earlier house.", kind: :warning)
+  } else if not @store.change(it => it.visit.restore(pet)) {
     toasts.show("There's no room left for {pet.title()}.", kind: :warning)
   }
 }
@@ -69,4 +73,16 @@ pub fn set_water(liters: Int) {
   if not @store.change(it => it.tank.set_remaining(liters)) {
     toasts.show("The tank holds from 0 to {@tank.capacity} L.", kind: :warning)
   }
+}
+
+// The water comes from the visit that's cleared, so that two tabs can't both take it off.
+pub fn leave_house(was_done: Bool) {
+  @store.change(it => {
+    if was_done and Estimate(it.visit.pets, it.prices, it.limits).quote(it.tank) is some(done) {
+      it.tank = done.tank_afterward()
+    }
+
+    it.visit = Visit()
+    it.house_number += 1
+  })
 }

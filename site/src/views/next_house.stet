@@ -1,0 +1,43 @@
+// Ends a visit, and carries what's left in the tank on to the next one.
+import icons { Icon }
+import widgets/dialog
+import ../clock
+import ../playback
+import ../saved
+
+pub view NextHouseButton() {
+  var is_asking = false
+
+  <button class="ghost" disabled={saved.visit.pets.is_empty()} on.click={@is_asking = true}>
+    <Icon name={icons.truck}/>"Next house"
+  </button>
+  if @is_asking { <Question on.close={@is_asking = false}/> }
+}
+
+view Question(on.close) {
+  fn leave(was_done: Bool) {
+    saved.leave_house(was_done)
+    clock.start_now()
+    playback.reset()
+    on.close()
+  }
+
+  <dialog.Dialog aria-label="Next house" on.close={on.close()}>
+    <h2>"On to the next house?"</h2>
+    <p class="outcome">
+      "This clears the pets. "
+      if saved.quote is some(quote) {
+        "If the visit was done, it used {quote.estimate.liters()} L, which leaves {quote.tank_afterward().remaining} L."
+      } else {
+        "The tank didn't have the water for this visit, so if you did it, correct the level afterward."
+      }
+    </p>
+    <div class="row">
+      <button class="ghost" on.click={on.close()}>"Stay here"</button>
+      <button class="end" on.click={leave(false)}>"Just clear the pets"</button>
+      if saved.quote is not none {
+        <button class="primary" on.click={leave(true)}>"Visit done"</button>
+      }
+    </div>
+  </dialog.Dialog>
+}

@@ -1,0 +1,52 @@
+import test_tabs { open_tab }
+import ../helpers { enter, open_at_nine, shown }
+
+with test_tabs
+
+test "a finished visit leaves less water for the next, which starts now" {
+  tab = open_at_nine()
+  tab.click("Next house")
+  expect shown(tab, ".outcome")
+    == ["This clears the pets. If the visit was done, it used 95 L, which leaves 55 L."]
+  tab.click("Visit done")
+  expect shown(tab, ".tab-name").is_empty() and tab.is_disabled("Now")
+
+  tab.reload()
+  for button in ["Add a dog", "Giant", "Double", "De-shed"] { tab.click(button) }
+
+  expect shown(tab, ".balance") == ["22 L short"]
+}
+
+test "staying changes nothing, and just clearing uses no water" {
+  tab = open_at_nine()
+  tab.click("Next house")
+  tab.click("Stay here")
+  expect shown(tab, ".tab-name").size == 3
+  tab.click("Next house")
+  tab.click("Just clear the pets")
+  expect shown(tab, ".tab-name").is_empty() and tab.value("Liters left") == "150"
+}
+
+test "a visit that lacked the water can't be marked done" {
+  tab = open_at_nine()
+  enter(tab, "Liters left", "94")
+  tab.click("Next house")
+  expect tab.is_visible("Just clear the pets") and not tab.is_visible("Visit done")
+}
+
+test "finishing in two tabs takes the water once" {
+  tabs = [open_at_nine(), open_tab("/")]
+  for tab in tabs { tab.click("Next house") }
+
+  for tab in tabs { tab.click("Visit done") }
+
+  expect tabs.map(tab => tab.value("Liters left")) == ["55", "55"]
+}
+
+test "Undo doesn't bring a pet along to the next house" {
+  tab = open_at_nine()
+  for button in ["Remove Biscuit", "Next house", "Visit done", "Undo"] { tab.click(button) }
+
+  expect shown(tab, ".tab-name").is_empty()
+  expect tab.is_visible("Biscuit was at an earlier house.")
+}
