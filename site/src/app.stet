@@ -7,6 +7,7 @@ import ./views/next_house { NextHouseButton }
 import ./views/pets { Pets }
 import ./views/plan { Plan }
 import ./views/run_sheet { RunSheet }
+import ./views/settings { SettingsButton }
 import ./views/totals { Totals }
 import ./views/van_limits { VanLimits }
 import ./views/water { Water }
@@ -16,7 +17,7 @@ view Page() {
     <header class="masthead">
       <h1><Icon name={icons.paw_print}/>"Curbside"</h1>
       <p class="muted wide-only">"What it costs, and when they're back inside."</p>
-      <div class="tools"><NextHouseButton/></div>
+      <div class="tools"><SettingsButton/><NextHouseButton/></div>
     </header>
     <Totals/>
     <main class="workspace">

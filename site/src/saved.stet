@@ -5,7 +5,7 @@ import widgets/toasts
 import ./rules/estimate { Estimate }
 import ./rules/pet { Pet, Species }
 import ./rules/prices { PriceList }
-import ./rules/van { Limits, Tank }
+import ./rules/van { Capacity, Limits, Tank }
 import ./rules/visit { Visit }
 
 data Saved {
@@ -68,6 +68,12 @@ pub action remove_pet(id: Int) {
 pub fn change_limits(make_change: pure fn(edit Limits)) {
   @store.change(it => make_change(edit it.limits))
 }
+
+pub fn change_prices(make_change: pure fn(edit PriceList)) {
+  @store.change(it => make_change(edit it.prices))
+}
+
+pub fn resize_tank(capacity: Capacity) { @store.change(it => it.tank = it.tank.resized(capacity)) }
 
 pub fn set_water(liters: Int) {
   if not @store.change(it => it.tank.set_remaining(liters)) {

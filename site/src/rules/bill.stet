@@ -33,7 +33,7 @@ pub fn Bill.dollars_saved(self) -> Int {
 }
 
 // Time and water are rounded up, so that neither runs out. A price goes to the nearest dollar.
-fn line_for(step: Step, pet: Pet, prices: PriceList) -> Line {
+pub fn line_for(step: Step, pet: Pet, prices: PriceList) -> Line {
   work = scale(step, pet, pet.size.work_percent)
   water = scale(step, pet, pet.size.water_percent)
   Line {

@@ -1,0 +1,91 @@
+// What the groomer sets once: her prices, and the size of her tank.
+import fields
+import icons { Icon }
+import extra/data_table
+import widgets/dialog
+import ../rules/bill
+import ../rules/menu { Step }
+import ../rules/pet { Pet, PetSize }
+import ../rules/prices
+import ../saved
+import ../words { money }
+
+pub view SettingsButton() {
+  var is_open = false
+
+  <button class="ghost" aria-label="Settings" on.click={@is_open = true}>
+    <Icon name={icons.settings}/><span class="wide-only">"Settings"</span>
+  </button>
+  if @is_open { <Settings on.close={@is_open = false}/> }
+}
+
+view Settings(on.close) {
+  <dialog.Dialog class="settings" aria-label="Prices and tank" on.close={on.close()}>
+    <div class="row">
+      <h2>"Prices and tank"</h2>
+      <button class="primary end" on.click={on.close()}>"Done"</button>
+    </div>
+    <div class="basics">
+      <label>
+        "Call-out in dollars"
+        <input
+          inputmode="numeric"
+          value={saved.prices.call_out}
+          on.change={saved.change_prices(it => it.call_out = value)}
+        />
+      </label>
+      <label>
+        "Tank size in liters"
+        <input
+          inputmode="numeric"
+          value={saved.tank.capacity}
+          on.change={saved.resize_tank(value)}
+        />
+      </label>
+    </div>
+    <p class="muted">
+      "Set each step's price for a small, smooth pet, and the other sizes follow. "
+      "Thicker coats pay up to half as much again for washing, drying, brushing and clipping."
+    </p>
+    <StepPrices/>
+  </dialog.Dialog>
+}
+
+data Row { step: Step }
+pub Row is fields.Fields
+
+const rows = Step.all.filter(prices.has_price).map(step => Row { step })
+
+view StepPrices() {
+  live columns = [data_table.column("step", "Step", sortable: false)] + PetSize.all.map(
+    size => data_table.column(size.name, size.label, numeric: true, has_data: false)
+  )
+  live table = data_table.table(rows, row => row.step.name, @columns)
+
+  <data_table.Table table={@table} label="Step prices" cards={false}>
+    view cell(row, field) {
+      if PetSize.from_name(field) is some(size) {
+        <Price step={row.step} size={size}/>
+      } else {
+        "{row.step.label}"
+      }
+    }
+  </data_table.Table>
+}
+
+view Price(step: Step, size: PetSize) {
+  if size == :small {
+    "$ "
+    <input
+      class="base"
+      inputmode="numeric"
+      aria-label="Price of {step.label}"
+      value={saved.prices.base(step)}
+      on.change={saved.change_prices(it => it.changed[step] = value)}
+    />
+  } else {
+    <span class="scaled">
+      {money(bill.line_for(step, Pet { id: 0, size, coat: :smooth }, saved.prices).dollars)}
+    </span>
+  }
+}

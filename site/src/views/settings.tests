@@ -1,0 +1,36 @@
+import test_tabs
+import ../helpers { enter, open_at_nine, shown, totals }
+
+with test_tabs
+
+test "the groomer's own prices scale by size, reach the quote and are kept" {
+  tab = open_at_nine()
+  tab.click("Settings")
+  enter(tab, "Price of Clip nails", "20")
+  expect shown(tab, ".scaled")[..3] == ["$25", "$32", "$40"]
+
+  // This one is left without pressing Enter.
+  tab.type("Call-out in dollars", "0")
+  tab.click("Done")
+  tab.reload()
+  expect shown(tab, ".tab-price") == ["$115", "$134", "$55"] and totals(tab)[0] == "$304"
+}
+
+test "a price that isn't whole dollars is turned down" {
+  tab = open_at_nine()
+  tab.click("Settings")
+  enter(tab, "Price of Clip nails", each("-3", "1000", "12.50", "ten", ""))
+  tab.click("Done")
+  expect totals(tab)[0] == "$301"
+}
+
+test "a smaller tank holds less, and a larger one doesn't fill itself" {
+  tab = open_at_nine()
+  tab.click("Settings")
+  enter(tab, "Tank size in liters", "90")
+  enter(tab, "Tank size in liters", "300")
+  tab.click("Done")
+  expect shown(tab, ".balance") == ["5 L short"]
+  tab.click("Fill to 300 L")
+  expect shown(tab, ".balance") == ["205 L to spare"]
+}
