@@ -14,6 +14,9 @@
   --hedge: light-dark(#b4dcb0, #24483c);
   --deep: #0e4644;
   --sunny: #ffcf5c;
+
+  /* This keeps whatever has the focus from going under the totals. */
+  scroll-padding-block: 7rem;
 }
 
 .stage-prep { --stage: #d5c2f5 }
@@ -22,7 +25,7 @@
 .stage-finish { --stage: #9ee0ae }
 
 body { background: var(--paper) }
-h1, h2, h3, p { margin: 0 }
+h1, h2, h3, :where(:not(dialog)) > p { margin: 0 }
 
 .page {
   display: flex;
@@ -36,23 +39,22 @@ h1, h2, h3, p { margin: 0 }
 .masthead { display: flex; align-items: center; gap: 0.3rem }
 .masthead h1 { display: flex; align-items: center; gap: 0.4rem; color: var(--primary-text); font-size: 1.45rem }
 .tools { display: flex; margin-inline-start: auto }
-.masthead p { margin-inline-start: 0.7rem }
+.masthead > p { margin-inline-start: 0.7rem }
 
 .workspace {
   display: grid;
   grid-template-columns: minmax(0, 5fr) minmax(0, 7fr);
-  align-items: start;
   gap: 1rem;
 }
 
-.run-sheet { grid-column: 1 / -1 }
+.run-sheet { --background: var(--card); grid-column: 1 / -1 }
 .results, .pair { display: grid; grid-template-columns: minmax(0, 1fr); gap: 1rem }
 .pair { grid-template-columns: repeat(auto-fit, minmax(min(18rem, 100%), 1fr)) }
 
 .panel {
-  align-content: start;
   display: grid;
   grid-template-columns: minmax(0, 1fr);
+  align-content: start;
   gap: 0.9rem;
   padding: clamp(0.8rem, 2vw, 1.2rem);
   border: 1px solid var(--border);
@@ -65,6 +67,13 @@ h1, h2, h3, p { margin: 0 }
 
 .start-time, .inline-field { display: flex; align-items: center; gap: 0.5rem }
 
+.dialog-buttons { display: flex; flex-wrap: wrap; justify-content: end; gap: 0.5rem }
+
 @media (max-width: 62rem) {
   .workspace { grid-template-columns: minmax(0, 1fr) }
+}
+
+@media (max-width: 44rem) {
+  .dialog-buttons button { flex: auto; min-height: 2.75rem }
+  .toasts { --toasts-inset: auto 0.6rem 5.5rem auto }
 }

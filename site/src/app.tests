@@ -1,4 +1,4 @@
-import test_tabs
+import test_tabs { css }
 import ./helpers { open_at_nine, shown, totals }
 
 with test_tabs
@@ -9,4 +9,39 @@ test "the example visit is totaled in money, time and water" {
   expect totals(tab) == ["$301", "11:40 AM", "95 L"]
   expect shown(tab, ".totals .detail")
     == ["3 pets, $15 call-out", "2 h 40 min from 9:00 AM", "of 150 L in the tank"]
+}
+
+test "the example is called one until it's changed" {
+  tab = open_at_nine()
+  hint = "Try these three, or press Next house for your own."
+  expect tab.is_visible(hint)
+  tab.click("Teeth")
+  expect not tab.is_visible(hint)
+}
+
+test "the page and the quote fit a small phone, with a long name and the water warning" {
+  tab = open_at_nine()
+  tab.resize(340, 700)
+  tab.type("Name", "W".repeat(24))
+  for button in ["Add a dog", "Giant", "Double", "De-shed"] { tab.click(button) }
+
+  expect not tab.overflows_horizontally(css("html"))
+  tab.click("I've filled the tank")
+  tab.click("Show quote")
+  expect not tab.overflows_horizontally(css(".quote"))
+}
+
+// The new dogs add 20, 28 and 32 minutes of work, and the groomer is still never idle.
+test "the largest visit is planned in the roomiest van" {
+  set_time_limit(120s)
+  tab = open_at_nine()
+  for size in ["Small", "Large", "Giant"] {
+    tab.click("Add a dog")
+    tab.click(size)
+  }
+
+  expect totals(tab)[0] == "$454"
+  tab.click("3 pets")
+  tab.type("Name", "Moose")
+  expect totals(tab) == ["$454", "1:00 PM", "170 L"]
 }

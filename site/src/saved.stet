@@ -21,6 +21,7 @@ Saved is Json
 live store = storage.slot("curbside", Saved { visit: example_visit() })
 
 pub live visit = @store.value.visit
+pub live is_example = @visit == example_visit()
 pub live tank = @store.value.tank
 pub live limits = @store.value.limits
 pub live prices = @store.value.prices

@@ -32,9 +32,9 @@ view Question(on.close) {
         "The tank didn't have the water for this visit, so if you did it, correct the level afterward."
       }
     </p>
-    <div class="row">
+    <div class="dialog-buttons">
       <button class="ghost" on.click={on.close()}>"Stay here"</button>
-      <button class="end" on.click={leave(false)}>"Just clear the pets"</button>
+      <button on.click={leave(false)}>"Just clear the pets"</button>
       if saved.quote is not none {
         <button class="primary" on.click={leave(true)}>"Visit done"</button>
       }

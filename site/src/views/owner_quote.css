@@ -26,7 +26,6 @@ summary { padding-block: 0.5rem 0.2rem; color: var(--muted-foreground); font-wei
 
 .item { display: flex; justify-content: space-between; gap: 0.5rem }
 .total { font: 700 1.7rem/1.4 var(--font-heading) }
-.buttons { display: flex; flex-wrap: wrap; justify-content: end; gap: 0.5rem }
 
 @media screen and (max-width: 34rem) {
   .ticket { --portrait-size: 3.6rem; grid-template-columns: auto 1fr auto; align-items: center; justify-items: start; gap: 0 0.6rem }

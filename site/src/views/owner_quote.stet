@@ -36,7 +36,7 @@ pub view OwnerQuote(quote: Quote, on.close) {
       }
     </div>
     <Sum quote={quote}/>
-    <div class="buttons">
+    <div class="dialog-buttons">
       <button on.click={copy_message(quote)}>
         <Icon name={icons.message_square}/>"Copy as text"
       </button>

@@ -25,6 +25,9 @@ pub view Pets() {
         </button>
       }
     </header>
+    if saved.is_example {
+      <p class="muted">"Try these three, or press Next house for your own."</p>
+    }
     if saved.visit.is_full() {
       <p class="muted">"One visit takes up to {max_pets} pets."</p>
     }

@@ -27,8 +27,9 @@ dt, .detail { color: #b5dcd8; font-size: 0.85rem; font-weight: 400 }
 @media (max-width: 44rem) {
   .totals { --totals-inset: 0.8rem; order: 1; top: auto; bottom: 0.5rem }
   dl { gap: 0.5rem }
+  dl > div { display: block }
   dt { font-size: 0.75rem }
   .figure { font-size: 1.05rem }
-  .detail { display: none }
+  .detail, dt :global(svg) { display: none }
   .show-quote { min-height: 2.75rem; padding-inline: 0.7rem; font-size: 0.9rem }
 }

@@ -12,6 +12,7 @@
 .remaining { position: absolute; height: 100%; background: var(--water) }
 .share { position: relative; height: 45%; border-radius: 1rem; background: var(--water-needed) }
 .short .share { background: var(--destructive) }
+.shares { overflow-wrap: anywhere }
 
 .level { display: flex; flex-wrap: wrap; align-items: center; justify-content: space-between; gap: 0.5rem }
 .level input { width: 5.2rem }

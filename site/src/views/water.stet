@@ -53,7 +53,7 @@ view Gauge() {
       if @bathers.is_empty() {
         "Nobody's having a bath."
       } else {
-        {@bathers.map(bill => "{bill.pet.title()} {bill.liters()} L").join(" · ")}
+        {@bathers.map(bill => "{bill.pet.title()}: {bill.liters()} L").join(" · ")}
       }
     </small>
   </div>

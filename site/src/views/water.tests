@@ -5,7 +5,7 @@ with test_tabs
 
 test "the warning comes at one liter short, and filling the tank clears it" {
   tab = open_at_nine()
-  expect shown(tab, ".shares") == ["Biscuit 57 L · Mochi 26 L · Pickle 12 L"]
+  expect shown(tab, ".shares") == ["Biscuit: 57 L · Mochi: 26 L · Pickle: 12 L"]
   enter(tab, "Liters left", "95")
   expect shown(tab, ".balance") == ["0 L to spare"] and shown(tab, ".shortfall p").is_empty()
 
