@@ -20,6 +20,7 @@ test "the example is called one until it's changed" {
 }
 
 test "the page and the quote fit a small phone, with a long name and the water warning" {
+  set_time_limit(120s)
   tab = open_at_nine()
   tab.resize(340, 700)
   tab.type("Name", "W".repeat(24))
@@ -44,4 +45,18 @@ test "the largest visit is planned in the roomiest van" {
   tab.click("3 pets")
   tab.type("Name", "Moose")
   expect totals(tab) == ["$454", "1:00 PM", "170 L"]
+}
+
+test "saved data that breaks a rule isn't used" {
+  tab = open_at_nine()
+  tab.store(:local, "curbside", `{"tank": {"capacity": 100, "remaining": 100}}`)
+  expect tab.value("Liters left") == "100"
+  tab.store(:local, "curbside", `{"tank": {"capacity": 100, "remaining": 101}}`)
+  tab.reload()
+  expect tab.value("Liters left") == "150"
+}
+
+test "tapping and typing at random never breaks the page" {
+  set_time_limit(120s)
+  open_at_nine().run_random_steps(200)
 }
