@@ -56,7 +56,11 @@ fn scale(step: Step, pet: Pet, size_percent: u16) -> Int {
 }
 
 // A step's time, water and price don't depend on which services asked for it, or on how many did.
-pub proof fn sharing_a_step_adds_nothing(step: Step, a: Pet, b: Pet, prices: PriceList) {
+pub proof fn sharing_a_step_adds_nothing(a: Pet, b: Pet, prices: PriceList) {
   require a.size == b.size and a.coat == b.coat
-  claim line_for(step, a, prices) == line_for(step, b, prices)
+  claim every one in Bill(a, prices).lines {
+    every other in Bill(b, prices).lines {
+      if one.step == other.step { one == other }
+    }
+  }
 }

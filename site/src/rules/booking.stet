@@ -65,3 +65,12 @@ fn Booking.leaves_groomer_free(self, during: Span) -> Bool {
 fn Booking.dries_apart_from_bath(self, other: Booking) -> Bool {
   @span(:dryer).is_clear_of(other.span(:bath))
 }
+
+// No stage is cut short to make room, and a wet pet goes straight from the tub to the dryer.
+pub proof fn each_stage_gets_its_time(booking: Booking) {
+  claim booking.span(:prep).minutes() == booking.job.prep
+  claim booking.span(:bath).minutes() == booking.job.bath
+  claim booking.span(:dryer).minutes() == booking.job.dryer
+  claim booking.span(:finish).minutes() == booking.job.finish
+  claim booking.span(:dryer).from == booking.span(:bath).to
+}

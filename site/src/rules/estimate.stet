@@ -20,6 +20,7 @@ pub type Estimate {
 pub fn Estimate.new(pets: [Pet], prices: PriceList, limits: Limits) -> Estimate {
   claim result.bills.map(bill => bill.pet) == pets.filter(pet => pet.is_booked())
   claim result.schedule.limits == limits
+  claim every bill in result.bills { bill == Bill(bill.pet, prices) }
 
   bills = pets.filter(pet => pet.is_booked()).map(pet => Bill(pet, prices))
   schedule = planner.plan(bills.map(job_for), limits)

@@ -110,3 +110,9 @@ pub proof fn a_wet_pet_is_dried_once(pet: Pet, step: Step) {
   require pet.needs(step) and step.liters > 0
   claim pet.needs(:dry) != pet.needs(:hand_dry)
 }
+
+// A pet that won't go in the dryer is never sent there.
+pub proof fn a_hand_dried_pet_skips_the_dryer(pet: Pet, step: Step) {
+  require pet.is_hand_dried and step.stage == :dryer
+  claim not pet.needs(step)
+}

@@ -75,7 +75,7 @@ pub proof fn two_pets_never_clash(schedule: Schedule, one: Size, other: Size, mi
 }
 
 spec fn is_handled(booking: Booking, minute: Int) -> Bool {
-  any stage: Stage { stage.needs_groomer and booking.is_in(stage, minute) }
+  any stage: Stage { stage != :dryer and booking.is_in(stage, minute) }
 }
 
 // A pet is in one stage at a time, and all of them are over by the time that the owner is given.
