@@ -92,7 +92,7 @@ view Build(pet: Pet) {
         is_chosen={pet.coat == coat}
         on.choose={saved.change_pet(pet.id, it => it.coat = coat)}
       >
-        <Portrait pet={Pet { ..pet, coat, size: :giant }}/>
+        <Portrait pet={Pet { ..copy pet, coat, size: :giant }}/>
       </Option>
     }
   </Choices>
@@ -112,7 +112,7 @@ view Extras(pet: Pet) {
         is_chosen={pet.mats == mats}
         on.choose={saved.change_pet(pet.id, it => it.mats = mats)}
       >
-        <small class="difference">{difference(pet, Pet { ..pet, mats })}</small>
+        <small class="difference">{difference(pet, Pet { ..copy pet, mats })}</small>
       </Option>
     }
   </Choices>
