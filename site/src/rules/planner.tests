@@ -22,6 +22,13 @@ test "a nail trim fits inside another pet's drying" {
   expect starts(plan([nails, job], Limits {})) == [(15, 23, 23), (0, 5, 35)]
 }
 
+test "of the quickest plans, it takes one that doesn't keep a dry pet waiting" {
+  long = Job { prep: 30, bath: 0, dryer: 0, finish: 2 }
+  just_fits = Job { ..long, prep: 18 }
+  schedule = plan([job, long, just_fits], Limits { room: each(2, 3) })
+  expect schedule.bookings.map(booking => booking.back_at() - booking.prep_at) == [40, 32, 20]
+}
+
 test "no pets take no time" { expect plan([], Limits {}).minutes == 0 }
 
 type Minutes = Size where it <= 30

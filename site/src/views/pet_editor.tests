@@ -50,3 +50,10 @@ test "a pet whose name is rubbed out still has something to go by" {
   tab.type("Name", " ")
   expect shown(tab, ".tab-name")[0] == "Dog 1"
 }
+
+test "a pet's color is kept, and changes no figure" {
+  tab = open_at_nine()
+  tab.click("Black")
+  tab.reload()
+  expect tab.is_checked("Black") and totals(tab) == ["$301", "11:40 AM", "95 L"]
+}

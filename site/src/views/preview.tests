@@ -61,3 +61,12 @@ test "each pet is drawn where the plan has it" {
   expect drawn_places(tab, 130) == "house table dryer"
   expect drawn_places(tab, 160) == "house house house"
 }
+
+test "the groomer and the chart's needle follow the slider" {
+  tab = open_at_nine()
+  tab.type("Time in the picture", "40")
+  expect (tab.count(css(".at-tub")), tab.count(css(".at-table"))) == (1, 0)
+  expect tab.attribute(css(".needle"), "style") == "left: 25%;"
+  tab.type("Time in the picture", "50")
+  expect (tab.count(css(".at-tub")), tab.count(css(".at-table"))) == (0, 1)
+}

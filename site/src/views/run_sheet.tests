@@ -19,3 +19,10 @@ test "the run sheet has each step once, and says which services share it" {
     "9:47 AM|Pickle|Walk back inside|2||",
   ]
 }
+
+test "a long visit's steps are all on the one sheet" {
+  tab = open_at_nine()
+  for _ in 0..3 { tab.click("Add a cat") }
+
+  expect shown(tab, ".step-name").size == 8 + 9 + 7 + 3 * 6
+}

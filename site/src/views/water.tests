@@ -38,6 +38,16 @@ test "filling up isn't offered when a full tank wouldn't do" {
   expect not tab.is_visible("I've filled the tank")
 }
 
+test "filling up is offered when a full tank would just do" {
+  tab = open_at_nine()
+  enter(tab, "Liters left", "10")
+  tab.click("Settings")
+  enter(tab, "Tank size in liters", "95")
+  tab.click("Done")
+  tab.click("I've filled the tank")
+  expect shown(tab, ".balance") == ["0 L to spare"]
+}
+
 test "a mistyped level is turned down, and never taken for a full tank" {
   tab = open_at_nine()
   enter(tab, "Liters left", each("500", "-5", "1.5", ""))
