@@ -25,7 +25,7 @@
 .stage-finish { --stage: #9ee0ae }
 
 body { background: var(--paper) }
-h1, h2, h3, :where(:not(dialog)) > p { margin: 0 }
+:where(:not(dialog)) > :is(h1, h2, h3, p) { margin: 0 }
 
 .page {
   display: flex;
@@ -47,7 +47,7 @@ h1, h2, h3, :where(:not(dialog)) > p { margin: 0 }
   gap: 1rem;
 }
 
-.run-sheet { --background: var(--card); grid-column: 1 / -1 }
+.run-sheet { grid-column: 1 / -1 }
 .results, .pair { display: grid; grid-template-columns: minmax(0, 1fr); gap: 1rem }
 .pair { grid-template-columns: repeat(auto-fit, minmax(min(18rem, 100%), 1fr)) }
 

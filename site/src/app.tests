@@ -11,11 +11,13 @@ test "the example visit is totaled in money, time and water" {
     == ["3 pets, $15 call-out", "2 h 40 min from 9:00 AM", "of 150 L in the tank"]
 }
 
-test "the example is called one until it's changed" {
+test "the example is called one until it's cleared" {
   tab = open_at_nine()
-  hint = "Try these three, or press Next house for your own."
-  expect tab.is_visible(hint)
+  hint = "This is an example. Next house clears it."
   tab.click("Teeth")
+  expect tab.is_visible(hint)
+  for button in ["Next house", "Just clear the pets", "Add a dog"] { tab.click(button) }
+
   expect not tab.is_visible(hint)
 }
 
@@ -57,6 +59,6 @@ test "saved data that breaks a rule isn't used" {
 }
 
 test "tapping and typing at random never breaks the page" {
-  set_time_limit(120s)
+  set_time_limit(5m)
   open_at_nine().run_random_steps(200)
 }

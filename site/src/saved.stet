@@ -21,7 +21,10 @@ Saved is Json
 live store = storage.slot("curbside", Saved { visit: example_visit() })
 
 pub live visit = @store.value.visit
-pub live is_example = @visit == example_visit()
+
+pub live is_example =
+  @store.value.house_number == 0 and @visit.pets.any(pet => pet.id <= example_visit().pets.size)
+
 pub live tank = @store.value.tank
 pub live limits = @store.value.limits
 pub live prices = @store.value.prices

@@ -26,7 +26,7 @@ pub view Pets() {
       }
     </header>
     if saved.is_example {
-      <p class="muted">"Try these three, or press Next house for your own."</p>
+      <p class="muted">"This is an example. Next house clears it."</p>
     }
     if saved.visit.is_full() {
       <p class="muted">"One visit takes up to {max_pets} pets."</p>

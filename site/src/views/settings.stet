@@ -44,7 +44,7 @@ view Settings(on.close) {
       </label>
     </div>
     <p class="muted">
-      "Set each step's price for a small, smooth pet, and the other sizes follow. "
+      "Price each step for a small, smooth pet, in whole dollars, and the other sizes follow. "
       "Thicker coats pay up to half as much again for washing, drying, brushing and clipping."
     </p>
     <StepPrices/>
