@@ -1,4 +1,5 @@
 import ./menu { Service }
+import ./pet { Coat, PetSize }
 
 test "a large double coat scales each step in its own way" {
   bill = Bill(Pet { id: 1, size: :large, coat: :double, services: [:flea_bath] }, PriceList {})
@@ -35,4 +36,21 @@ test "the walks are free, whatever a saved price list says" {
   var prices = PriceList {}
   prices.changed[:hand_back] = 1
   expect Bill(Pet { id: 1, services: [:teeth] }, prices).dollars() == 10
+}
+
+// Returns a shampoo's minutes, liters and dollars at each size, smallest first. It's priced at
+// $100, so that a change of one percent shows.
+fn shampoo_by_size(coat: Coat) -> List<(Size, Size, Size)> {
+  var prices = PriceList {}
+  prices.changed[:shampoo] = 100
+  lines = PetSize.all.map(size => line_for(:shampoo, Pet { id: 1, size, coat }, prices))
+  lines.map(line => (line.minutes, line.liters, line.dollars))
+}
+
+test shampoo_by_size {
+  :smooth => [(8, 12, 100), (10, 18, 125), (13, 27, 160), (16, 36, 200)]
+  :wiry   => [(10, 14, 115), (12, 21, 144), (15, 31, 184), (19, 42, 230)]
+  :long   => [(11, 16, 130), (13, 24, 163), (17, 35, 208), (21, 47, 260)]
+  :curly  => [(12, 17, 140), (14, 26, 175), (18, 37, 224), (23, 51, 280)]
+  :double => [(12, 18, 150), (15, 27, 188), (20, 40, 240), (24, 54, 300)]
 }

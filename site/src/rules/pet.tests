@@ -27,3 +27,13 @@ test "a service that's chosen twice is kept once, and dropped at one go" {
   pet.choose(:bath, false)
   expect pet.services == [:teeth]
 }
+
+// Water is rounded up to whole liters, which would hide a small change from the tests of bills.
+test "each size has its weight and its share of water" {
+  expect PetSize.all.map(size => "{size.label}, {size.weight}: {size.water_percent}%") == [
+    "Small, to 10 kg: 100%",
+    "Medium, to 25 kg: 150%",
+    "Large, to 40 kg: 220%",
+    "Giant, over 40 kg: 300%",
+  ]
+}
