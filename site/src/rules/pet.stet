@@ -62,13 +62,21 @@ pub fn Pet.title(self) -> Text {
 }
 
 pub fn Pet.choose(edit self, service: Service, is_chosen: Bool) {
+  claim every other: Service {
+    @services.has(other) == if other == service { is_chosen } else { (old @services).has(other) }
+  }
+
   @services.retain(other => other != service)
   if is_chosen { @services.push(service) }
 }
 
 pub fn Pet.has_work(self) -> Bool { not @services.is_empty() or @mats != :clear }
 
-pub fn Pet.is_booked(self) -> Bool { @has_work() and not @is_postponed }
+pub fn Pet.is_booked(self) -> Bool {
+  claim result == (not @is_postponed and any step: Step { @needs(step) })
+
+  @has_work() and not @is_postponed
+}
 
 // Returns the chosen services that include a step. Hand drying stands in for the dryer.
 pub fn Pet.services_with(self, step: Step) -> List<Service> {
@@ -103,6 +111,27 @@ pub fn Pet.steps(self) -> List<Step> {
 pub proof fn every_service_is_done_in_full(pet: Pet, service: Service, step: Step) {
   require pet.services.has(service) and service.steps.has(step)
   claim pet.needs(if step == :dry and pet.is_hand_dried { :hand_dry } else { step })
+}
+
+// Nor does it add anything. A step is part of a chosen service, or there's another reason for it.
+pub proof fn no_step_is_unasked_for(pet: Pet, step: Step) {
+  require pet.needs(step)
+  claim match step {
+    :fetch | :hand_back => pet.services.size > 0 or pet.mats != :clear
+    :few_mats => pet.mats == :few
+    :heavy_mats => pet.mats == :heavy
+    :hand_dry => pet.is_hand_dried and pet.needs(:shampoo)
+    else => any service in pet.services { service.steps.has(step) }
+  }
+}
+
+// Mats are removed even with no service, and a pet that has anything done is walked out and back.
+pub proof fn mats_and_walks_are_never_left_out(pet: Pet) {
+  claim if pet.mats == :few { pet.needs(:few_mats) }
+  claim if pet.mats == :heavy { pet.needs(:heavy_mats) }
+  claim every step: Step {
+    if pet.needs(step) { pet.needs(:fetch) and pet.needs(:hand_back) }
+  }
 }
 
 // No choice of services sends a pet home wet, or has it dried twice.
