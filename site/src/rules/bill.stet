@@ -1,6 +1,6 @@
 // What one pet's steps take in time, water and money.
-import ./menu { Stage, Step }
-import ./pet { Pet }
+import ./menu { Service, Stage, Step }
+import ./pet { Coat, Pet }
 import ./prices { PriceList }
 
 pub data Line { key step: Step, minutes: Size, liters: Size, dollars: Size }
@@ -12,14 +12,42 @@ pub type Bill { pub readonly pet: Pet, pub readonly lines: List<Line> }
   claim every later in 0..@lines.size {
     every earlier in 0..later { @lines[earlier].step != @lines[later].step }
   }
+  // The lines are in the order that the steps are done, each with its own time and water.
+  claim @lines.map(line => line.step) == steps_of(@pet) and @lines.size <= Step.all.size
+  claim every line in @lines {
+    0 < line.minutes == step_minutes(line.step, @pet)
+      and line.liters == step_liters(line.step, @pet)
+  }
 
 pub fn Bill.new(pet: Pet, prices: PriceList) -> Bill {
+  claim result.pet == pet
+  claim every line in result.lines { line.dollars == step_dollars(line.step, pet, prices) }
+  claim result.dollars() == price_of(pet, prices)
+
   Bill { pet, lines: pet.steps().map(step => line_for(step, pet, prices)) }
 }
 
-pub fn Bill.dollars(self) -> Int { @lines.sum(line => line.dollars) }
+// What a pet should come to, going down the menu and counting each step that it needs once.
+pub spec fn price_of(pet: Pet, prices: PriceList) -> Int {
+  steps_of(pet).sum(step => step_dollars(step, pet, prices))
+}
 
-pub fn Bill.liters(self) -> Int { @lines.sum(line => line.liters) }
+pub spec fn water_for(pet: Pet) -> Int { steps_of(pet).sum(step => step_liters(step, pet)) }
+
+spec fn steps_of(pet: Pet) -> [Step] { Step.all.filter(step => pet.needs(step)) }
+
+// This is the price that the owner sees.
+pub fn Bill.dollars(self) -> Int {
+  claim never panics
+
+  @lines.sum(line => line.dollars)
+}
+
+pub fn Bill.liters(self) -> Int {
+  claim result == water_for(@pet)
+
+  @lines.sum(line => line.liters)
+}
 
 pub fn Bill.lines_in(self, stage: Stage) -> List<Line> {
   @lines.filter(line => line.step.stage == stage)
@@ -34,6 +62,11 @@ pub fn Bill.dollars_saved(self) -> Int {
 
 // Time and water are rounded up, so that neither runs out. A price goes to the nearest dollar.
 pub fn line_for(step: Step, pet: Pet, prices: PriceList) -> Line {
+  claim result.step == step
+  claim result.minutes == step_minutes(step, pet) and result.minutes > 0
+  claim result.liters == step_liters(step, pet)
+  claim result.dollars == step_dollars(step, pet, prices)
+
   work = scale(step, pet, pet.size.work_percent)
   water = scale(step, pet, pet.size.water_percent)
   Line {
@@ -55,6 +88,28 @@ fn scale(step: Step, pet: Pet, size_percent: u16) -> Int {
   }
 }
 
+// The figures that a step should have. These don't use `scale`, so a mistake there can't hide.
+spec fn step_minutes(step: Step, pet: Pet) -> Int {
+  opaque
+  (in_ten_thousandths(step.minutes, step, pet.size.work_percent, pet.coat) + 9999) / 10_000
+}
+
+spec fn step_liters(step: Step, pet: Pet) -> Int {
+  opaque
+  (in_ten_thousandths(step.liters, step, pet.size.water_percent, pet.coat) + 9999) / 10_000
+}
+
+spec fn step_dollars(step: Step, pet: Pet, prices: PriceList) -> Int {
+  opaque
+  (in_ten_thousandths(prices.base(step), step, pet.size.work_percent, pet.coat) + 5000) / 10_000
+}
+
+spec fn in_ten_thousandths(figure: Int, step: Step, size_percent: Int, coat: Coat) -> Int {
+  for_size = if step.scaling == :flat { 100 } else { size_percent }
+  for_coat = if step.scaling == :size_and_coat { Int(coat.percent) } else { 100 }
+  figure * (for_size * for_coat)
+}
+
 // A step's time, water and price don't depend on which services asked for it, or on how many did.
 pub proof fn sharing_a_step_adds_nothing(a: Pet, b: Pet, prices: PriceList) {
   require a.size == b.size and a.coat == b.coat
@@ -63,4 +118,27 @@ pub proof fn sharing_a_step_adds_nothing(a: Pet, b: Pet, prices: PriceList) {
       if one.step == other.step { one == other }
     }
   }
+}
+
+// An owner never pays more for adding services whose steps the pet was getting anyway.
+pub proof fn an_included_service_is_free(pet: Pet, with_more: Pet, prices: PriceList) {
+  require with_more == Pet { ..pet, services: with_more.services }
+  require every step: Step {
+    includes(with_more.services, step) == includes(pet.services, step)
+  }
+
+  claim price_of(with_more, prices) == price_of(pet, prices)
+
+  prove every service: Service { service.steps.has(service.steps[0]) }
+  prove with_more.services.is_empty() == pet.services.is_empty()
+  prove every step: Step { with_more.needs(step) == pet.needs(step) }
+
+  filter_same(Step.all, step => with_more.needs(step), step => pet.needs(step))
+  prove every step: Step {
+    step_dollars(step, with_more, prices) == step_dollars(step, pet, prices)
+  }
+}
+
+spec fn includes(services: [Service], step: Step) -> Bool {
+  any service in services { service.steps.has(step) }
 }

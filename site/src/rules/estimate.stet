@@ -1,5 +1,5 @@
 // A visit's money, water and time, worked out together from the same bills.
-import ./bill { Bill }
+import ./bill { Bill, price_of, water_for }
 import ./booking { Job }
 import ./pet { Pet }
 import ./planner
@@ -21,6 +21,10 @@ pub fn Estimate.new(pets: [Pet], prices: PriceList, limits: Limits) -> Estimate 
   claim result.bills.map(bill => bill.pet) == pets.filter(pet => pet.is_booked())
   claim result.schedule.limits == limits
   claim every bill in result.bills { bill == Bill(bill.pet, prices) }
+  claim result.call_out == if pets.any(pet => pet.is_booked()) { prices.call_out } else { 0 }
+
+  // The price that the owner sees for a pet counts each of its steps once.
+  claim every bill in result.bills { bill.dollars() == price_of(bill.pet, prices) }
 
   bills = pets.filter(pet => pet.is_booked()).map(pet => Bill(pet, prices))
   schedule = planner.plan(bills.map(job_for), limits)
@@ -37,9 +41,18 @@ fn job_for(bill: Bill) -> Job {
   }
 }
 
-pub fn Estimate.dollars(self) -> Int { @call_out + @bills.sum(bill => bill.dollars()) }
+pub fn Estimate.dollars(self) -> Int {
+  claim result == @call_out + @bills.sum(bill => bill.lines.sum(line => line.dollars))
 
-pub fn Estimate.liters(self) -> Int { @bills.sum(bill => bill.liters()) }
+  @call_out + @bills.sum(bill => bill.dollars())
+}
+
+pub fn Estimate.liters(self) -> Int {
+  claim result == water_for_every_step(self)
+  claim result == @bills.sum(bill => water_for(bill.pet))
+
+  @bills.sum(bill => bill.liters())
+}
 
 pub fn Estimate.dollars_saved(self) -> Int { @bills.sum(bill => bill.dollars_saved()) }
 

@@ -13,6 +13,12 @@ pub fn has_price(step: Step) -> Bool { step != :fetch and step != :hand_back }
 
 // Returns what a step costs for a small, smooth pet.
 pub fn PriceList.base(self, step: Step) -> Dollars {
+  claim result == match (step, @changed.get(step)) {
+    (:fetch | :hand_back, _) => 0
+    (_, some(her_own)) => her_own
+    (_, none) => step.dollars
+  }
+
   if not has_price(step) { return 0 }
   @changed.get(step) else Int(step.dollars)
 }
