@@ -53,7 +53,15 @@ pub fn Bill.lines_in(self, stage: Stage) -> List<Line> {
   @lines.filter(line => line.step.stage == stage)
 }
 
-pub fn Bill.minutes_in(self, stage: Stage) -> Int { @lines_in(stage).sum(line => line.minutes) }
+pub fn Bill.minutes_in(self, stage: Stage) -> Int {
+  claim result == stage_minutes(@lines, stage)
+
+  @lines_in(stage).sum(line => line.minutes)
+}
+
+pub spec fn stage_minutes(lines: [Line], stage: Stage) -> Int {
+  lines.filter(line => line.step.stage == stage).sum(line => line.minutes)
+}
 
 // Returns how much more the services would cost if each were charged for all of its steps.
 pub fn Bill.dollars_saved(self) -> Int {

@@ -1,6 +1,7 @@
 // A visit's money, water and time, worked out together from the same bills.
-import ./bill { Bill, price_of, water_for }
-import ./booking { Job }
+import ./bill { Bill, Line, price_of, stage_minutes, water_for }
+import ./booking { Booking, Job }
+import ./menu { Stage }
 import ./pet { Pet }
 import ./planner
 import ./prices { PriceList }
@@ -15,7 +16,15 @@ pub type Estimate {
 }
   // Each pet is booked for just the steps that it's billed for.
   claim @schedule.bookings.size == @bills.size
-  claim every i in 0..@bills.size { @schedule.bookings[i].job == job_for(@bills[i]) }
+  claim every i in 0..@bills.size { is_booked_for(@schedule.bookings[i], @bills[i]) }
+
+// Each stage lasts just as long as its steps. This doesn't use `job_for`, so a mistake there can't
+// hide.
+pub spec fn is_booked_for(booking: Booking, bill: Bill) -> Bool {
+  every stage: Stage {
+    booking.span(stage).to - booking.span(stage).from == stage_minutes(bill.lines, stage)
+  }
+}
 
 pub fn Estimate.new(pets: [Pet], prices: PriceList, limits: Limits) -> Estimate {
   claim result.bills.map(bill => bill.pet) == pets.filter(pet => pet.is_booked())
@@ -39,6 +48,33 @@ fn job_for(bill: Bill) -> Job {
     dryer: bill.minutes_in(:dryer),
     finish: bill.minutes_in(:finish),
   }
+}
+
+// Only the dryer's own step is ever booked as time when the groomer is free for another pet.
+pub proof fn hands_on_work_is_never_booked_as_drying(estimate: Estimate, pet: Size) {
+  require pet < estimate.bills.size
+
+  spec job = estimate.schedule.bookings[pet].job
+  spec lines = estimate.bills[pet].lines
+  claim job.dryer == lines.sum(line => if line.step == :dry { line.minutes } else { 0 })
+  claim job.prep + job.bath + job.finish
+    == lines.sum(line => if line.step == :dry { 0 } else { line.minutes })
+
+  spec booking = estimate.schedule.bookings[pet]
+  prove booking.span(:prep).to - booking.span(:prep).from == job.prep
+  prove booking.span(:bath).to - booking.span(:bath).from == job.bath
+  prove booking.span(:dryer).to - booking.span(:dryer).from == job.dryer
+  prove booking.span(:finish).to - booking.span(:finish).from == job.finish
+  stages_add_up(lines)
+}
+
+proof fn stages_add_up(lines: [Line]) {
+  claim stage_minutes(lines, :dryer)
+    == lines.sum(line => if line.step == :dry { line.minutes } else { 0 })
+  claim stage_minutes(lines, :prep) + stage_minutes(lines, :bath) + stage_minutes(lines, :finish)
+    == lines.sum(line => if line.step == :dry { 0 } else { line.minutes })
+
+  if lines.size > 0 { stages_add_up(lines[..lines.size - 1]) }
 }
 
 pub fn Estimate.dollars(self) -> Int {

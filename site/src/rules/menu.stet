@@ -56,3 +56,8 @@ claim every a: Step {
     if Int(a) < Int(b) { Int(a.stage) <= Int(b.stage) }
   }
 }
+
+// The groomer can leave a pet only while it's in the dryer, and water is used only in the tub.
+claim every step: Step { (step.stage == :dryer) == (step == :dry) }
+claim every stage: Stage { stage.needs_groomer == (stage != :dryer) }
+claim every step: Step { step.liters == 0 or step.stage == :bath }
