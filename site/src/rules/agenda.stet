@@ -1,14 +1,37 @@
 // An estimate, arranged by time.
 import ./bill { Bill, Line }
 import ./booking { Booking, Span }
-import ./estimate { Estimate }
+import ./estimate { Estimate, is_booked_for }
 import ./menu { Stage }
 import ./pet { Pet }
 
-pub data Appointment { bill: Bill, booking: Booking }
+// Only this file can pair a bill with a booking.
+pub type Appointment { pub readonly bill: Bill, pub readonly booking: Booking }
+  claim is_booked_for(@booking, @bill)
 
 // Returns the pets in the order that they come back inside.
 pub fn appointments(estimate: Estimate) -> List<Appointment> {
+  // Each pet is listed once, with its own booking.
+  claim is_permutation(
+    result.map(it => (it.bill, it.booking)),
+    range_list(0, estimate.bills.size).map(i => (estimate.bills[i], estimate.schedule.bookings[i])),
+  )
+  claim every it in result {
+    any i in 0..estimate.bills.size {
+      it.bill == estimate.bills[i] and it.booking == estimate.schedule.bookings[i]
+    }
+  }
+
+  claim every i in 0..estimate.bills.size {
+    any it in result {
+      it.bill == estimate.bills[i] and it.booking == estimate.schedule.bookings[i]
+    }
+  }
+
+  claim every i in 1..result.size {
+    result[i - 1].booking.back_at() <= result[i].booking.back_at()
+  }
+
   bookings = estimate.schedule.bookings
   all = List.filled_by(bookings.size, i => Appointment {
     bill: estimate.bills[i],
@@ -22,12 +45,46 @@ pub fn appointments(estimate: Estimate) -> List<Appointment> {
 pub data Block { pet: Pet, stage: Stage, span: Span }
 
 pub fn Appointment.blocks(self) -> List<Block> {
+  claim every block in result {
+    block.pet == @bill.pet and block.span == @booking.span(block.stage)
+  }
+
+  claim has_every_stage(result, @bill.pet, @booking)
+
   all = Stage.all.map(stage => Block { pet: @bill.pet, stage, span: @booking.span(stage) })
   all.filter(block => not block.span.is_empty())
 }
 
 pub fn blocks(estimate: Estimate) -> List<Block> {
-  appointments(estimate).flat_map(it => it.blocks()).sorted_by(block => block.span.from)
+  claim every block in result { is_in_plan(block, estimate) }
+  claim every i in 0..estimate.bills.size {
+    has_every_stage(result, estimate.bills[i].pet, estimate.schedule.bookings[i])
+  }
+
+  listed = appointments(estimate)
+  var all = List<Block>()
+  for at, appointment in listed {
+    invariant every block in all { is_in_plan(block, estimate) }
+    invariant every it in listed[..at] { has_every_stage(all, it.bill.pet, it.booking) }
+
+    all.append(appointment.blocks())
+  }
+
+  all.sorted_by(block => block.span.from)
+}
+
+spec fn is_in_plan(block: Block, estimate: Estimate) -> Bool {
+  any i in 0..estimate.bills.size {
+    block.pet == estimate.bills[i].pet
+      and block.span == estimate.schedule.bookings[i].span(block.stage)
+  }
+}
+
+spec fn has_every_stage(drawn: [Block], pet: Pet, booking: Booking) -> Bool {
+  every stage: Stage {
+    booking.span(stage).to <= booking.span(stage).from
+      or any block in drawn { block.pet == pet and block.stage == stage }
+  }
 }
 
 // One step of one pet.
@@ -54,6 +111,10 @@ pub fn tasks(estimate: Estimate) -> List<Task> {
 pub type Place = indoors | busy(Stage) | waiting | home
 
 pub fn Appointment.place_at(self, minute: Int) -> Place {
+  claim every stage: Stage { (result == :busy(stage)) == @booking.is_in(stage, minute) }
+  claim (result == :indoors) == (minute < @booking.span(:prep).from)
+  claim (result == :home) == (minute >= @booking.span(:finish).to)
+
   if minute < @booking.prep_at { return :indoors }
   if minute >= @booking.back_at() { return :home }
   :busy(Stage.all.first_where(stage => @booking.is_in(stage, minute)) else return :waiting)
