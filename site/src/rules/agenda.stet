@@ -91,16 +91,88 @@ spec fn has_every_stage(drawn: [Block], pet: Pet, booking: Booking) -> Bool {
 pub data Task { pet: Pet, line: Line, span: Span }
 
 pub fn Appointment.tasks(self) -> List<Task> {
+  // These are the steps on the bill, each inside its stage, and one after another.
+  claim result.map(task => task.line) == @bill.lines
+  claim every task in result { task.pet == @bill.pet and fits_its_stage(task, @booking) }
+  claim are_in_turn(result)
+
   var found = List<Task>()
-  for stage in Stage.all {
-    var from = @booking.span(stage).from
-    for line in @bill.lines_in(stage) {
-      found.push(Task { pet: @bill.pet, line, span: Span { from, to: from + line.minutes } })
-      from += line.minutes
-    }
+  for at, stage in Stage.all {
+    invariant found.map(task => task.line) == lines_before(@bill.lines, at)
+    invariant every task in found { task.pet == @bill.pet and fits_its_stage(task, @booking) }
+    invariant every task in found { Int(task.line.step.stage) < at }
+    invariant are_in_turn(found)
+
+    proof lines_go_by_stage(@bill, stage)
+    found.append(@tasks_in(stage))
   }
 
   found
+}
+
+fn Appointment.tasks_in(self, stage: Stage) -> List<Task> {
+  claim result.map(task => task.line) == @bill.lines.filter(line => line.step.stage == stage)
+  claim every task in result {
+    task.pet == @bill.pet and task.line.step.stage == stage and fits_its_stage(task, @booking)
+  }
+
+  claim are_in_turn(result)
+
+  lines = @bill.lines_in(stage)
+  span = @booking.span(stage)
+  var found = List<Task>(), from = span.from
+  for at, line in lines {
+    invariant found.map(task => task.line) == lines[..at]
+    invariant span.from <= from and from + lines[at..].sum(it => it.minutes) == span.to
+    invariant every task in found {
+      task.pet == @bill.pet and task.line.step.stage == stage and fits_its_stage(task, @booking)
+    }
+
+    invariant every task in found { task.span.to <= from }
+    invariant are_in_turn(found)
+
+    found.push(Task { pet: @bill.pet, line, span: Span { from, to: from + line.minutes } })
+    from += line.minutes
+  }
+
+  found
+}
+
+// A step gets all of its minutes, within the time that's booked for its stage.
+spec fn fits_its_stage(task: Task, booking: Booking) -> Bool {
+  stage = booking.span(task.line.step.stage)
+  stage.from <= task.span.from < task.span.to <= stage.to
+    and task.span.to - task.span.from == task.line.minutes
+}
+
+spec fn are_in_turn(sheet: [Task]) -> Bool {
+  every later in 0..sheet.size {
+    every earlier in 0..later { sheet[earlier].span.to <= sheet[later].span.from }
+  }
+}
+
+spec fn lines_before(lines: [Line], stage_number: Int) -> [Line] {
+  lines.filter(line => Int(line.step.stage) < stage_number)
+}
+
+proof fn lines_go_by_stage(bill: Bill, stage: Stage) {
+  claim lines_before(bill.lines, Int(stage) + 1)
+    == lines_before(bill.lines, Int(stage)) + bill.lines.filter(line => line.step.stage == stage)
+
+  sorted_lines_split(bill.lines, stage)
+}
+
+proof fn sorted_lines_split(lines: [Line], stage: Stage) {
+  require every later in 0..lines.size {
+    every earlier in 0..later {
+      Int(lines[earlier].step.stage) <= Int(lines[later].step.stage)
+    }
+  }
+
+  claim lines_before(lines, Int(stage) + 1)
+    == lines_before(lines, Int(stage)) + lines.filter(line => line.step.stage == stage)
+
+  if lines.size > 0 { sorted_lines_split(lines[..lines.size - 1], stage) }
 }
 
 pub fn tasks(estimate: Estimate) -> List<Task> {

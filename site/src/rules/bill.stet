@@ -14,6 +14,11 @@ pub type Bill { pub readonly pet: Pet, pub readonly lines: List<Line> }
   }
   // The lines are in the order that the steps are done, each with its own time and water.
   claim @lines.map(line => line.step) == steps_of(@pet) and @lines.size <= Step.all.size
+  claim every later in 0..@lines.size {
+    every earlier in 0..later {
+      Int(@lines[earlier].step.stage) <= Int(@lines[later].step.stage)
+    }
+  }
   claim every line in @lines {
     0 < line.minutes == step_minutes(line.step, @pet)
       and line.liters == step_liters(line.step, @pet)

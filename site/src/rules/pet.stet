@@ -104,6 +104,10 @@ pub fn Pet.steps(self) -> List<Step> {
     every earlier in 0..later { result[earlier] != result[later] }
   }
 
+  claim every later in 0..result.size {
+    every earlier in 0..later { Int(result[earlier].stage) <= Int(result[later].stage) }
+  }
+
   Step.all.filter(step => @needs(step))
 }
 
