@@ -1,9 +1,10 @@
 // An estimate, arranged by time.
 import ./bill { Bill, Line }
-import ./booking { Booking, Span }
+import ./booking { Booking, Span, can_share }
 import ./estimate { Estimate, is_booked_for }
 import ./menu { Stage }
 import ./pet { Pet }
+import ./van { Limits }
 
 // Only this file can pair a bill with a booking.
 pub type Appointment { pub readonly bill: Bill, pub readonly booking: Booking }
@@ -30,6 +31,14 @@ pub fn appointments(estimate: Estimate) -> List<Appointment> {
 
   claim every i in 1..result.size {
     result[i - 1].booking.back_at() <= result[i].booking.back_at()
+  }
+
+  // The run sheet's proof relies on these two.
+  claim result.sum(it => it.bill.lines.size) == estimate.bills.sum(bill => bill.lines.size)
+  claim every later in 0..result.size {
+    every earlier in 0..later {
+      can_share(result[earlier].booking, result[later].booking, estimate.schedule.limits)
+    }
   }
 
   bookings = estimate.schedule.bookings
@@ -175,8 +184,76 @@ proof fn sorted_lines_split(lines: [Line], stage: Stage) {
   if lines.size > 0 { sorted_lines_split(lines[..lines.size - 1], stage) }
 }
 
+// Returns the run sheet.
 pub fn tasks(estimate: Estimate) -> List<Task> {
-  appointments(estimate).flat_map(it => it.tasks()).sorted_by(it => it.span.from)
+  // It has each step that's billed and no more, inside a stage of that pet's own booking.
+  claim every i in 0..estimate.bills.size {
+    has_every_step(result, estimate.bills[i], estimate.schedule.bookings[i])
+  }
+
+  claim result.size == estimate.bills.sum(bill => bill.lines.size)
+  claim every i in 1..result.size { result[i - 1].span.from <= result[i].span.from }
+  claim never_compete(result)
+
+  listed = appointments(estimate)
+  var all = List<Task>()
+  for at, appointment in listed {
+    invariant every it in listed[..at] { has_every_step(all, it.bill, it.booking) }
+    invariant all.size == listed[..at].sum(it => it.bill.lines.size)
+    invariant every task in all {
+      any i in 0..at { fits_its_stage(task, listed[i].booking) }
+    }
+
+    invariant never_compete(all)
+
+    more = appointment.tasks()
+    prove has_every_step(more, appointment.bill, appointment.booking)
+    prove every a in all {
+      every b in more { can_both_be_done(a, b) }
+    } by {
+      prove every i in 0..at {
+        if fits_its_stage(a, listed[i].booking) { can_both_be_done(a, b) }
+      } by {
+        steps_share_as_stages_do(
+          a,
+          listed[i].booking,
+          b,
+          appointment.booking,
+          estimate.schedule.limits,
+        )
+      }
+    }
+
+    all.append(more)
+  }
+
+  all.sorted_by(task => task.span.from)
+}
+
+spec fn has_every_step(sheet: [Task], bill: Bill, booking: Booking) -> Bool {
+  every line in bill.lines {
+    any task in sheet {
+      task.pet == bill.pet and task.line == line and fits_its_stage(task, booking)
+    }
+  }
+}
+
+spec fn never_compete(sheet: [Task]) -> Bool {
+  every later in 0..sheet.size {
+    every earlier in 0..later { can_both_be_done(sheet[earlier], sheet[later]) }
+  }
+}
+
+// Two steps overlap only if the dryer does one and the groomer does the other.
+spec fn can_both_be_done(a: Task, b: Task) -> Bool {
+  a.span.to <= b.span.from
+    or b.span.to <= a.span.from
+    or (a.line.step == :dry) != (b.line.step == :dry)
+}
+
+proof fn steps_share_as_stages_do(a: Task, of_a: Booking, b: Task, of_b: Booking, limits: Limits) {
+  require fits_its_stage(a, of_a) and fits_its_stage(b, of_b) and can_share(of_a, of_b, limits)
+  claim can_both_be_done(a, b)
 }
 
 // A pet is indoors before its turn, and home after it.
