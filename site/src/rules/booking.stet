@@ -44,7 +44,11 @@ pub fn Booking.back_at(self) -> Int { @finish_at + @job.finish }
 
 pub fn Booking.is_aboard(self, minute: Int) -> Bool { @prep_at <= minute < @back_at() }
 
-pub fn Booking.is_in(self, stage: Stage, minute: Int) -> Bool { @span(stage).has(minute) }
+pub fn Booking.is_in(self, stage: Stage, minute: Int) -> Bool {
+  claim result == (@span(stage).from <= minute < @span(stage).to)
+
+  @span(stage).has(minute)
+}
 
 // Says whether two pets never need the groomer, the dryer or the van's power at the same time.
 pub fn can_share(a: Booking, b: Booking, limits: Limits) -> Bool {
@@ -73,4 +77,6 @@ pub proof fn each_stage_gets_its_time(booking: Booking) {
   claim booking.span(:dryer).minutes() == booking.job.dryer
   claim booking.span(:finish).minutes() == booking.job.finish
   claim booking.span(:dryer).from == booking.span(:bath).to
+  claim booking.span(:prep).from == booking.prep_at
+    and booking.span(:finish).to == booking.back_at()
 }

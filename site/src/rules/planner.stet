@@ -3,7 +3,7 @@
 // The groomer has three turns with each pet: its prep, its bath and its finish. The search adds one
 // turn at a time to every draft, and drops a draft when another has done the same work better.
 import ./booking { Booking, Job }
-import ./schedule { Schedule, books_each_job }
+import ./schedule { Schedule, books_each_job, keeps_the_rules }
 import ./van { Limits }
 
 pub fn plan(jobs: [Job], limits: Limits) -> Schedule {
@@ -12,11 +12,19 @@ pub fn plan(jobs: [Job], limits: Limits) -> Schedule {
   // Overlapping never makes a visit longer.
   claim result.minutes <= jobs.sum(job => job.minutes())
 
+  // A proposal that keeps the rules never gives way to a slower plan.
+  claim if propose(jobs, limits) returns bookings and keeps_the_rules(bookings, limits) {
+    result.minutes == 0 or any booking in bookings { result.minutes <= booking.back_at() }
+  }
+
   plain = Schedule.one_at_a_time(jobs, limits)
-  turns = search(jobs, limits)
-  bookings = List.filled_by(jobs.size, pet => booking_for(pet, jobs[pet], turns))
-  proposed = Schedule.checked(bookings, limits) else return plain
+  proposed = Schedule.checked(propose(jobs, limits), limits) else return plain
   if proposed.minutes < plain.minutes { proposed } else { plain }
+}
+
+fn propose(jobs: [Job], limits: Limits) -> List<Booking> {
+  turns = search(jobs, limits)
+  List.filled_by(jobs.size, pet => booking_for(pet, jobs[pet], turns))
 }
 
 type Progress = indoors | prepped | bathed | finished

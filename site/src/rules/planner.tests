@@ -1,3 +1,6 @@
+import random
+import ./visit { max_pets }
+
 const job = Job { prep: 5, bath: 10, dryer: 20, finish: 5 }
 
 fn starts(schedule: Schedule) -> List<(Size, Size, Size)> {
@@ -42,6 +45,7 @@ fn SmallJob.job(self) -> Job {
 
 test "no order of work is quicker than the plan" (given: SmallVisit, limits: Limits) {
   jobs = given.map(small => small.job())
+  expect Schedule.checked(propose(jobs, limits), limits) is not none
   expect plan(jobs, limits).minutes == quickest(jobs, limits)
 }
 
@@ -56,10 +60,39 @@ test "no order of work is quicker for four pets, in any van" {
   expect plan(jobs, limits).minutes == quickest(jobs, limits)
 }
 
+// Generated lists lean toward few pets and short stages, so these are drawn from a seed instead.
+fn lifelike_jobs(count: Size, seed: u64) -> List<Job> {
+  var rng = random.new(seed), jobs = List<Job>()
+  for _ in 0..count {
+    bath = if rng.below(6) == 0 { 0 } else { 8 + rng.below(40) }
+    dryer = if bath == 0 or rng.below(6) == 0 { 0 } else { 16 + rng.below(33) }
+    jobs.push(Job { prep: 3 + rng.below(25), bath, dryer, finish: 2 + rng.below(25) })
+  }
+
+  jobs
+}
+
+test "in a large visit, the search's answer is accepted and is the quickest" (
+  seed: u64,
+  limits: Limits,
+) {
+  set_time_limit(5m)
+  jobs = lifelike_jobs(4 + Int(seed % 3), seed)
+  least = quickest(jobs, limits)
+  expect Schedule.checked(propose(jobs, limits), limits)?.minutes == least
+  expect plan(jobs, limits).minutes == least
+}
+
+// The dryer starts after 15 minutes, is never idle, and leaves 5 minutes of finishing.
+test "each further pet adds only its drying, up to the largest visit" {
+  count = each(1..=max_pets)
+  expect plan(List.filled(count, job), Limits { room: each(2, 3) }).minutes == 15 + 20 * count + 5
+}
+
 // A slow model of the search, which tries every order of turns and drops none.
 fn quickest(jobs: [Job], limits: Limits) -> Int {
-  var pets = List.filled(jobs.size, ModelPet {})
-  quickest_from(jobs, limits, edit pets, 0, 0)
+  var pets = List.filled(jobs.size, ModelPet {}), minutes_left = Map<List<ModelPet>, Int>()
+  quickest_from(jobs, limits, edit pets, 0, 0, edit minutes_left)
 }
 
 type ModelPet { turns: Int = 0, dry_at: Int = 0 }
@@ -70,8 +103,14 @@ fn quickest_from(
   edit pets: List<ModelPet>,
   now: Int,
   dryer_free_at: Int,
+  edit minutes_left: Map<List<ModelPet>, Int>,
 ) -> Int {
   if pets.all(pet => pet.turns == 3) { return now }
+
+  // Orders that leave the same turns and the same drying take equally long from here on.
+  work_left = pets.map(pet => ModelPet { turns: pet.turns, dry_at: max(pet.dry_at - now, 0) })
+  if minutes_left.get(work_left) is some(known) { return now + known }
+
   var best = Int.max_value()
   for at, next in jobs {
     before = copy pets[at]
@@ -91,9 +130,13 @@ fn quickest_from(
     }
 
     pets[at] = ModelPet { turns: before.turns + 1, dry_at }
-    best = min(best, quickest_from(jobs, limits, edit pets, end, max(dryer_free_at, dry_at)))
+    best = min(
+      best,
+      quickest_from(jobs, limits, edit pets, end, max(dryer_free_at, dry_at), edit minutes_left),
+    )
     pets[at] = before
   }
 
+  minutes_left[work_left] = best - now
   best
 }

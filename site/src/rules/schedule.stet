@@ -9,12 +9,16 @@ pub type Schedule {
   pub readonly minutes: Size,
 }
   claim every booking in @bookings { booking.back_at() <= @minutes }
+  // The visit ends as the last pet goes back inside, and no later.
+  claim @minutes == 0 or any booking in @bookings { booking.back_at() == @minutes }
   claim every later in 0..@bookings.size {
     every earlier in 0..later { can_share(@bookings[earlier], @bookings[later], @limits) }
   }
   claim every minute in 0..@minutes { count_aboard(@bookings, minute) <= @limits.room }
 
 fn count_aboard(bookings: [Booking], minute: Int) -> Int {
+  claim result == bookings.count(it => it.span(:prep).from <= minute < it.span(:finish).to)
+
   bookings.count(booking => booking.is_aboard(minute))
 }
 
@@ -41,8 +45,9 @@ fn Schedule.append(edit self, job: Job) {
   @minutes = booking.back_at()
 }
 
-// Returns none if the bookings break one of the van's rules.
+// Returns none if the bookings break one of the van's rules, and for no other reason.
 pub fn Schedule.checked(bookings: [Booking], limits: Limits) -> Schedule? {
+  claim (result is not none) == keeps_the_rules(bookings, limits)
   claim if result is some(schedule) { schedule.bookings == bookings and schedule.limits == limits }
 
   for later in 0..bookings.size {
@@ -51,12 +56,24 @@ pub fn Schedule.checked(bookings: [Booking], limits: Limits) -> Schedule? {
     }
   }
 
+  prove can_all_share(bookings, limits)
   minutes = bookings.map(booking => booking.back_at()).max() else 0
   for minute in 0..minutes {
     if count_aboard(bookings, minute) > limits.room { return none }
   }
 
   Schedule { bookings, limits, minutes }
+}
+
+pub spec fn keeps_the_rules(bookings: [Booking], limits: Limits) -> Bool {
+  can_all_share(bookings, limits)
+    and every minute: Int { count_aboard(bookings, minute) <= limits.room }
+}
+
+spec fn can_all_share(bookings: [Booking], limits: Limits) -> Bool {
+  every later in 0..bookings.size {
+    every earlier in 0..later { can_share(bookings[earlier], bookings[later], limits) }
+  }
 }
 
 // The rules again, as someone would see them who looked into the van at any minute. These don't
@@ -72,6 +89,31 @@ pub proof fn two_pets_never_clash(schedule: Schedule, one: Size, other: Size, mi
     not (a.is_in(:bath, minute) and b.is_in(:dryer, minute))
       and not (b.is_in(:bath, minute) and a.is_in(:dryer, minute))
   }
+}
+
+// Nor is `can_share` too strict. If it keeps two pets apart, there's a minute at which they'd
+// clash.
+pub proof fn only_a_clash_is_refused(a: Booking, b: Booking, limits: Limits) {
+  require not can_share(a, b, limits)
+  claim any minute: Int { clash_at(a, b, limits, minute) }
+
+  // A clash begins as one of their stages does.
+  prove clash_at_a_start(a, b, limits, a) or clash_at_a_start(a, b, limits, b)
+}
+
+spec fn clash_at_a_start(a: Booking, b: Booking, limits: Limits, of: Booking) -> Bool {
+  clash_at(a, b, limits, of.span(:prep).from)
+    or clash_at(a, b, limits, of.span(:bath).from)
+    or clash_at(a, b, limits, of.span(:dryer).from)
+    or clash_at(a, b, limits, of.span(:finish).from)
+}
+
+spec fn clash_at(a: Booking, b: Booking, limits: Limits, minute: Int) -> Bool {
+  needs_power = (a.is_in(:bath, minute) and b.is_in(:dryer, minute))
+    or (b.is_in(:bath, minute) and a.is_in(:dryer, minute))
+  (is_handled(a, minute) and is_handled(b, minute))
+    or (a.is_in(:dryer, minute) and b.is_in(:dryer, minute))
+    or (needs_power and not limits.can_bathe_while_drying)
 }
 
 spec fn is_handled(booking: Booking, minute: Int) -> Bool {
