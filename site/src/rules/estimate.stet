@@ -115,6 +115,7 @@ pub fn Estimate.quote(self, tank: Tank) -> Quote? {
 
 pub fn Quote.tank_afterward(self) -> Tank {
   claim result.remaining + water_for_every_step(@estimate) == @tank.remaining
+  claim result.capacity == @tank.capacity
 
   Tank { ..@tank, remaining: @tank.remaining - @estimate.liters() }
 }

@@ -16,11 +16,18 @@ pub Tank is Json
 
 // Returns false, and leaves the tank as it was, if it can't hold that much.
 pub fn Tank.set_remaining(edit self, liters: Int) -> Bool {
+  claim result == (0 <= liters <= @capacity) and @capacity == old @capacity
+  claim @remaining == if result { liters } else { old @remaining }
+
   if liters < 0 or liters > @capacity { return false }
   @remaining = liters
   true
 }
 
 pub fn Tank.resized(self, capacity: Capacity) -> Tank {
+  // A new size never adds water, and loses only what won't fit.
+  claim result.capacity == capacity and result.remaining <= @remaining
+  claim result.remaining == @remaining or result.remaining == capacity
+
   Tank { capacity, remaining: min(@remaining, capacity) }
 }
