@@ -8,12 +8,24 @@ pub const max_pets = 6
 pub type Visit { pub readonly pets: List<Pet> = [], next_id: Int = 1 } where pets.size <= max_pets
 pub Visit is Json
 
-pub fn Visit.new() -> Visit { Visit {} }
+// The page finds a pet's price and its ticket by its id, so no two pets may have the same one. This
+// isn't a claim of the type, since a save that broke it would be dropped, prices and all.
+spec fn has_unique_ids(visit: Visit) -> Bool {
+  visit.pets.all_distinct(pet => pet.id) and every pet in visit.pets { pet.id < visit.next_id }
+}
+
+pub fn Visit.new() -> Visit {
+  claim has_unique_ids(result)
+
+  Visit {}
+}
 
 pub fn Visit.is_full(self) -> Bool { @pets.size >= max_pets }
 
 // Returns the new pet's id, or none if the visit is full. Most cats won't sit in a dryer.
 pub fn Visit.add(edit self, species: Species) -> Int? {
+  claim if has_unique_ids(old self) { has_unique_ids(self) }
+
   if @is_full() { return none }
   pet = Pet {
     id: @next_id,
@@ -27,19 +39,27 @@ pub fn Visit.add(edit self, species: Species) -> Int? {
   pet.id
 }
 
-// This does nothing if the pet has gone, as when another tab has removed it.
+// This does nothing if the pet has gone, as when another tab has removed it. The id is kept.
 pub fn Visit.change(edit self, id: Int, make_change: fn(edit Pet)) {
+  claim if has_unique_ids(old self) { has_unique_ids(self) }
+
   at = @pets.find_where(pet => pet.id == id) else return
   make_change(edit @pets[at])
+  @pets[at].id = id
 }
 
 pub fn Visit.remove(edit self, id: Int) -> Pet? {
+  claim if has_unique_ids(old self) { has_unique_ids(self) }
+
   @pets.remove(try @pets.find_where(pet => pet.id == id))
 }
 
-// Puts a removed pet back in its place. Returns false if the visit has filled up since.
+// Puts a removed pet back in its place. Returns false if the visit has filled up since, or the pet
+// wasn't removed from it.
 pub fn Visit.restore(edit self, pet: Pet) -> Bool {
-  if @is_full() or @pets.any(other => other.id == pet.id) { return false }
+  claim if has_unique_ids(old self) { has_unique_ids(self) }
+
+  if @is_full() or pet.id >= @next_id or @pets.any(other => other.id == pet.id) { return false }
   @pets.insert(@pets.count(other => other.id < pet.id), pet)
   true
 }

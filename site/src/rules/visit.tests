@@ -25,3 +25,15 @@ test "a removed pet can't come back once its place is taken" {
   expect visit.add(:cat) == 7
   expect not visit.restore(pet)
 }
+
+test "a pet can't be put back with an id that a new pet would be given" {
+  var visit = Visit()
+  expect not visit.restore(Pet { id: 1 })
+  expect visit.add(:dog) == 1
+}
+
+test "a change can't give a pet another's id" {
+  var visit = full_visit()
+  visit.change(2, pet => pet = Pet { id: 1, name: "Rex" })
+  expect visit.pets[1] == Pet { id: 2, name: "Rex" }
+}
