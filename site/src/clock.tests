@@ -26,3 +26,11 @@ test "a visit that runs past midnight says so" {
   enter(tab, "Start", "23:00")
   expect totals(tab)[1] == "1:40 AM +1 day"
 }
+
+test "the next day begins at midnight, and not a minute sooner" {
+  tab = open_at_nine()
+  enter(tab, "Start", "21:19")
+  expect totals(tab)[1] == "11:59 PM"
+  enter(tab, "Start", "21:20")
+  expect totals(tab)[1] == "12:00 AM +1 day"
+}

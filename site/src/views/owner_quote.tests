@@ -18,6 +18,18 @@ test "the owner sees each pet's price and time" {
   ]
 }
 
+// Pickle's nails are clipped while Mochi dries.
+test "a pet that comes back out of turn still has its own price and time" {
+  tab = open_at_nine()
+  tab.click("Remove Biscuit")
+  pick(tab, "Pickle")
+  tab.click("Bath and brush")
+  tab.click("Show quote")
+  expect shown(tab, ".ticket h3") == ["Pickle", "Mochi"]
+  expect shown(tab, ".ticket .price") == ["$12", "$124"]
+  expect shown(tab, ".back strong") == ["9:51 AM", "10:40 AM"]
+}
+
 test "a shared step is listed and charged once" {
   tab = open_at_nine()
   tab.click("Show quote")
