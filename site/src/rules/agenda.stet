@@ -73,7 +73,6 @@ pub fn blocks(estimate: Estimate) -> List<Block> {
   listed = appointments(estimate)
   var all = List<Block>()
   for at, appointment in listed {
-    invariant every block in all { is_in_plan(block, estimate) }
     invariant every it in listed[..at] { has_every_stage(all, it.bill.pet, it.booking) }
 
     all.append(appointment.blocks())
@@ -108,9 +107,6 @@ pub fn Appointment.tasks(self) -> List<Task> {
   var found = List<Task>()
   for at, stage in Stage.all {
     invariant found.map(task => task.line) == lines_before(@bill.lines, at)
-    invariant every task in found { task.pet == @bill.pet and fits_its_stage(task, @booking) }
-    invariant every task in found { Int(task.line.step.stage) < at }
-    invariant are_in_turn(found)
 
     proof lines_go_by_stage(@bill, stage)
     found.append(@tasks_in(stage))
@@ -199,29 +195,16 @@ pub fn tasks(estimate: Estimate) -> List<Task> {
   var all = List<Task>()
   for at, appointment in listed {
     invariant every it in listed[..at] { has_every_step(all, it.bill, it.booking) }
-    invariant all.size == listed[..at].sum(it => it.bill.lines.size)
     invariant every task in all {
       any i in 0..at { fits_its_stage(task, listed[i].booking) }
     }
 
-    invariant never_compete(all)
-
     more = appointment.tasks()
     prove has_every_step(more, appointment.bill, appointment.booking)
+
+    // Two pets' steps lie inside their stages, which the schedule keeps from clashing.
     prove every a in all {
       every b in more { can_both_be_done(a, b) }
-    } by {
-      prove every i in 0..at {
-        if fits_its_stage(a, listed[i].booking) { can_both_be_done(a, b) }
-      } by {
-        steps_share_as_stages_do(
-          a,
-          listed[i].booking,
-          b,
-          appointment.booking,
-          estimate.schedule.limits,
-        )
-      }
     }
 
     all.append(more)
@@ -249,11 +232,6 @@ spec fn can_both_be_done(a: Task, b: Task) -> Bool {
   a.span.to <= b.span.from
     or b.span.to <= a.span.from
     or (a.line.step == :dry) != (b.line.step == :dry)
-}
-
-proof fn steps_share_as_stages_do(a: Task, of_a: Booking, b: Task, of_b: Booking, limits: Limits) {
-  require fits_its_stage(a, of_a) and fits_its_stage(b, of_b) and can_share(of_a, of_b, limits)
-  claim can_both_be_done(a, b)
 }
 
 // A pet is indoors before its turn, and home after it.

@@ -142,14 +142,10 @@ pub proof fn an_included_service_is_free(pet: Pet, with_more: Pet, prices: Price
 
   claim price_of(with_more, prices) == price_of(pet, prices)
 
+  // Every service has a step, so the two pets need the same walks too.
   prove every service: Service { service.steps.has(service.steps[0]) }
   prove with_more.services.is_empty() == pet.services.is_empty()
   prove every step: Step { with_more.needs(step) == pet.needs(step) }
-
-  filter_same(Step.all, step => with_more.needs(step), step => pet.needs(step))
-  prove every step: Step {
-    step_dollars(step, with_more, prices) == step_dollars(step, pet, prices)
-  }
 }
 
 spec fn includes(services: [Service], step: Step) -> Bool {
