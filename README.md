@@ -30,23 +30,42 @@ These are **proved**, for any pets, prices and van. The claims are in site/src/r
 
 - **At no minute is the groomer booked with two pets, and at no minute are two in the dryer.** Nor
   are more pets aboard than there's room for, and no bath overlaps the dryer in a van without the
-  power. The search for a good plan isn't proved. Its answer is checked on every call, and one that
-  failed would give way to a one-pet-at-a-time plan, which is proved to keep the rules.
-- **A step that two chosen services include is done and charged once.** A pet's bill has exactly
-  one line for each step of its services, and that line is the same however many ask for it. The
-  pet is booked for the minutes on its bill. Adding those up by stage is only tested.
+  power. Each stage is booked for just the minutes of its own steps, so hands-on work never counts
+  as drying.
+- **A step that two chosen services include is done and charged once.** A pet gets every step that
+  was asked for, and no other. Its price is those steps' prices, each scaled, rounded and counted
+  once, and the total is the pets' prices and the call-out. Adding a service whose steps were all
+  included already costs nothing.
 - **A quote is refused exactly when its steps need more water than remains.** Afterward, the tank
-  has just that much less.
-- Every booked pet is in the plan, no stage is cut short, and all of a pet's stages are over by the
-  time that it's due back. Overlapping never makes a visit longer.
+  has just that much less. Changing the tank's size never adds water.
+- Every booked pet is listed for the owner once, with its own booking, in the order that they come
+  back. All of a pet's stages are over by then, and the visit ends as the last pet goes inside.
+- The run sheet has every billed step and no more. Each gets all its minutes, inside its own pet's
+  stage. Two steps overlap only if one is the dryer's and the other is the groomer's. The chart's
+  bars are the booked stages.
+- A plan from the search is turned down only if it really breaks one of the van's rules. Otherwise
+  the visit takes no longer than that plan. Overlapping never makes a visit longer.
 - A pet that gets wet is dried once, with no wait between the tub and the dryer. One that won't go
   in the dryer is never given that step.
+- Adding, changing, removing or restoring a pet never gives two pets the same id.
+
+This is **where the proofs stop**.
+
+- The search isn't proved. Its answer is **checked on every call**, and one that failed would give
+  way, with no warning, to a one-pet-at-a-time plan, which is proved to keep the rules.
+- They end at the figures that the views are given, with times in minutes from the start.
+- They take the menu as given: each service's steps, each step's figures, and the percentages for
+  sizes and coats. They also trust the ids in a saved visit.
+- They're about calls that return, and don't rule out a panic, as in the search.
 
 These are **only tested**.
 
-- That the plan is the quickest. It's compared with trying every order, for generated visits of up
-  to three pets and for one of four. Ties favor less time in the van.
-- Each step's minutes, liters and price, the money totals, and the times of day.
+- That the search's answer passes its check, and is the quickest. It's compared with trying every
+  order, for generated visits of up to six pets. One example checks that ties favor less time in
+  the van.
+- The menu, and the percentages for sizes and coats. The tests repeat them or their results, so a
+  change to one means changing its test too.
+- The times of day, and the money and time that the page says were saved.
 - All that the page shows and does, including the water warning, the chart, the van's picture, the
   run sheet, the owner's quote, saving, and working in two tabs.
 
