@@ -54,6 +54,12 @@ test "a mistyped level is turned down, and never taken for a full tank" {
   expect shown(tab, ".balance") == ["55 L to spare"]
 }
 
+test "a level with half a liter in it still stops the quote" {
+  tab = open_at_nine()
+  enter(tab, "Liters left", "40.5")
+  expect tab.is_disabled("Show quote") and shown(tab, ".balance") == ["55 L short"]
+}
+
 test "the gauge is drawn to the tank's scale" {
   tab = open_at_nine()
   liter = tab.bounding_box(css(".gauge")).width / 200.0
