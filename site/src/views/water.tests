@@ -60,6 +60,17 @@ test "a level with half a liter in it still stops the quote" {
   expect tab.is_disabled("Show quote") and shown(tab, ".balance") == ["55 L short"]
 }
 
+// The levels are in hundredths of a liter, and run from an empty tank to a full one.
+test "whatever level she enters, the visit is quoted just if that's enough" {
+  set_time_limit(120s)
+  tab = open_at_nine()
+  for level in List.filled_by(30, i => i * 677) + [9499, 9500, 1, 20_000] {
+    enter(tab, "Liters left", "{level / 100}.{(level % 100).zero_pad(2)}")
+    expect tab.is_enabled("Show quote") == (level >= 9500)
+    expect tab.is_visible(css(".shortfall")) == (level < 9500)
+  }
+}
+
 test "the gauge is drawn to the tank's scale" {
   tab = open_at_nine()
   liter = tab.bounding_box(css(".gauge")).width / 200.0
