@@ -76,9 +76,10 @@ These are **only tested**.
 - A pet goes through prep, bath, dryer and finish. The groomer changes pets only between stages.
   Moving a pet within the van takes no time, and one that's dry no longer counts as in the dryer.
 - The walks to and from the van take time, and are covered by the call-out.
-- Prices are whole dollars and water is whole liters. The steps' minutes and liters are plausible
-  guesses, and not a real groomer's. They can't be changed on the page, but are one table in
-  rules/menu.stet, which rules/pet.stet scales by size and coat.
+- Prices are whole dollars, and the level in the tank is rounded down to whole liters.
+- The steps' minutes and liters are plausible guesses, and not a real groomer's. They can't be
+  changed on the page, but are one table in rules/menu.stet, which rules/pet.stet scales by size
+  and coat.
 - A visit has at most six pets, so that the search for the quickest order stays fast.
 - A new cat starts out small and dried by hand. Otherwise, species and color only change the drawing.
 

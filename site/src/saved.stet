@@ -79,11 +79,16 @@ pub fn change_prices(make_change: pure fn(edit PriceList)) {
 
 pub fn resize_tank(capacity: Capacity) { @store.change(it => it.tank = it.tank.resized(capacity)) }
 
-pub fn set_water(liters: Int) {
-  if not @store.change(it => it.tank.set_remaining(liters)) {
-    toasts.show("The tank holds from 0 to {@tank.capacity} L.", kind: :warning)
+// Part of a liter is rounded down. Refusing it would leave the old level to be quoted by.
+pub fn set_water(liters: F64) {
+  if liters.floor().to_int() is some(whole) and @store.change(it => it.tank.set_remaining(whole)) {
+    return
   }
+
+  toasts.show("The tank holds from 0 to {@tank.capacity} L.", kind: :warning)
 }
+
+pub fn fill_tank() { set_water(F64(@tank.capacity)) }
 
 // The water comes from the visit that's cleared, so that two tabs can't both take it off.
 pub fn leave_house(was_done: Bool) {

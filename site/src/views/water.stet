@@ -24,14 +24,15 @@ pub view Water() {
         "Liters left"
         <input
           type="number"
-          inputmode="numeric"
+          inputmode="decimal"
+          step="any"
           min="0"
           max={tank.capacity}
-          value={tank.remaining}
+          value={F64(tank.remaining)}
           on.change={saved.set_water(value)}
         />
       </label>
-      <button disabled={tank.remaining == tank.capacity} on.click={saved.set_water(tank.capacity)}>
+      <button disabled={tank.remaining == tank.capacity} on.click={saved.fill_tank()}>
         "Fill to {tank.capacity} L"
       </button>
     </div>
@@ -71,9 +72,7 @@ pub view WaterWarning() {
     </p>
     <div class="remedies">
       if @needed <= tank.capacity {
-        <button class="small" on.click={saved.set_water(tank.capacity)}>
-          "I've filled the tank"
-        </button>
+        <button class="small" on.click={saved.fill_tank()}>"I've filled the tank"</button>
       }
       for bill in @bathers key bill.pet.id {
         <button

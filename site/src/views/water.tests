@@ -50,7 +50,7 @@ test "filling up is offered when a full tank would just do" {
 
 test "a mistyped level is turned down, and never taken for a full tank" {
   tab = open_at_nine()
-  enter(tab, "Liters left", each("500", "-5", "1.5", ""))
+  enter(tab, "Liters left", each("500", "-5", "-0.5", "1e30", ""))
   expect shown(tab, ".balance") == ["55 L to spare"]
 }
 
