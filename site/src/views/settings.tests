@@ -34,3 +34,11 @@ test "a smaller tank holds less, and a larger one doesn't fill itself" {
   tab.click("Fill to 300 L")
   expect shown(tab, ".balance") == ["205 L to spare"]
 }
+
+test "a call-out that she has typed is kept when Escape closes the dialog" {
+  tab = open_at_nine()
+  tab.click("Settings")
+  tab.type("Call-out in dollars", "40")
+  tab.press("escape")
+  expect totals(tab)[0] == "$326"
+}
