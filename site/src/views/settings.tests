@@ -1,4 +1,4 @@
-import test_tabs
+import test_tabs { css }
 import ../helpers { enter, open_at_nine, shown, totals }
 
 with test_tabs
@@ -41,4 +41,28 @@ test "a call-out that she has typed is kept when Escape closes the dialog" {
   tab.type("Call-out in dollars", "40")
   tab.press("escape")
   expect totals(tab)[0] == "$326"
+}
+
+type WayOut = done | escape | click_outside
+
+test "every kind of setting is kept, however the dialog is closed" {
+  set_time_limit(120s)
+  field = each("Call-out in dollars", "Tank size in liters", "Price of Brush out")
+  tab = open_at_nine()
+  tab.click("Settings")
+  tab.type(field, "77")
+  match each(WayOut.done, WayOut.escape, WayOut.click_outside) {
+    :done => tab.click("Done")
+    :escape => tab.press("escape")
+    :click_outside => {
+      tab.point_at(css(".settings"), -50.0, 50.0)
+      tab.pointer_down()
+      tab.pointer_up()
+    }
+  }
+
+  expect tab.count(css(".settings")) == 0 and tab.is_focused("Settings")
+  tab.reload()
+  tab.click("Settings")
+  expect tab.value(field) == "77"
 }
