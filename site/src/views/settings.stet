@@ -20,10 +20,19 @@ pub view SettingsButton() {
 }
 
 view Settings(on.close) {
-  <dialog.Dialog class="settings" aria-label="Prices and tank" on.close={on.close()}>
+  // A field is saved as the focus leaves it, and Escape doesn't move the focus.
+  action save_and_close() {
+    skip if running
+
+    Window.focus("settings-done")
+    await next_draw()
+    on.close()
+  }
+
+  <dialog.Dialog class="settings" aria-label="Prices and tank" on.close={save_and_close()}>
     <div class="row">
       <h2>"Prices and tank"</h2>
-      <button class="primary end" on.click={on.close()}>"Done"</button>
+      <button id="settings-done" class="primary end" on.click={on.close()}>"Done"</button>
     </div>
     <div class="basics">
       <label>
