@@ -90,3 +90,11 @@ test "going ahead stops the times from drifting" {
   wait(10m)
   expect totals(tab)[1] == "11:45 AM"
 }
+
+test "the owner's printout doesn't include the run sheet" {
+  tab = open_at_nine()
+  tab.set_printing(true)
+  expect tab.is_visible(css(".run-sheet"))
+  tab.click("Show quote")
+  expect not tab.is_visible(css(".run-sheet"))
+}
