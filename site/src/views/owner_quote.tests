@@ -98,3 +98,14 @@ test "the owner's printout doesn't include the run sheet" {
   tab.click("Show quote")
   expect not tab.is_visible(css(".run-sheet"))
 }
+
+test "all of the quote is printed, and nothing else, on wide or narrow paper" {
+  tab = open_at_nine()
+  tab.resize(each(500, 1100), 900)
+  tab.click("Show quote")
+  tab.set_printing(true)
+  expect shown(tab, ".page :not(.quote, .quote *, :has(.quote))") == []
+  expect shown(tab, ".ticket .price") == ["$115", "$124", "$47"]
+  expect shown(tab, ".back strong") == ["10:44 AM", "11:38 AM", "11:40 AM"]
+  expect shown(tab, ".total") == ["Total $301"]
+}
