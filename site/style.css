@@ -77,3 +77,8 @@ body { background: var(--paper) }
   .dialog-buttons button { flex: auto; min-height: 2.75rem }
   .toasts { --toasts-inset: auto 0.6rem 5.5rem auto }
 }
+
+/* Stet's look hides what's behind a printed dialog, but any `display` of this page's own beats it. */
+@media print {
+  .page:has(dialog[open]) :not(dialog, dialog *, :has(dialog)) { display: none !important }
+}
