@@ -1,4 +1,4 @@
-import test_tabs { open_blank_tab, wait }
+import test_tabs { open_blank_tab, open_tab, wait }
 import ./helpers { enter, open_at_nine, totals }
 
 with test_tabs
@@ -19,6 +19,16 @@ test "the start follows the local clock until it's fixed" {
   expect tab.value("Start") == "14:30"
   tab.click("Now")
   expect tab.value("Start") == "18:15"
+}
+
+test "the start is up to date as soon as she comes back to the page" {
+  tab = open_tab("/")
+  wait(5500ms)
+  tab.reload()
+  tab.hide()
+  wait(54500ms)
+  tab.show()
+  expect tab.value("Start") == "09:05"
 }
 
 test "a visit that runs past midnight says so" {
