@@ -1,4 +1,4 @@
-import test_tabs { open_blank_tab, open_tab, wait }
+import test_tabs { css, open_blank_tab, open_tab, wait }
 import ./helpers { enter, open_at_nine, totals }
 
 with test_tabs
@@ -29,6 +29,22 @@ test "the start is up to date as soon as she comes back to the page" {
   wait(54500ms)
   tab.show()
   expect tab.value("Start") == "09:05"
+}
+
+// She comes back just as a minute begins. The reload puts the page's timers out of step with that.
+test "however long she's been away, going ahead never fixes a start that has passed" {
+  (minutes_away, promised) = each((1, "09:05"), (5, "09:05"), (6, "09:10"), (56, "10:00"))
+  loaded_after = each(500ms, 9500ms, 45500ms)
+  tab = open_tab("/")
+  wait(loaded_after)
+  tab.reload()
+  tab.click("Show quote")
+  tab.hide()
+  wait(1m * minutes_away - loaded_after)
+  tab.show()
+  tab.click(css(".quote .primary"))
+  wait(10m)
+  expect tab.value("Start") == promised
 }
 
 test "a visit that runs past midnight says so" {
