@@ -1,6 +1,7 @@
 // When the visit starts, and the time of day at each of its minutes.
 import locale
 import storage
+import tab
 import time { TimeOfDay }
 
 const minutes_per_day = 24 * 60
@@ -15,10 +16,13 @@ live start = @fixed.value else @upcoming
 pub live is_fixed = @fixed.value is not none
 pub live start_time = time_of_day(@start)
 
+// Timers stop while a device sleeps, so this also reads the clock each time that the page is shown.
 task follow_the_clock {
+  run while tab.visible
+
   loop {
-    await sleep(10s)
     @upcoming = next_five_minute_mark()
+    await sleep(1s)
   }
 }
 

@@ -43,8 +43,7 @@ test "however long she's been away, going ahead never fixes a start that has pas
   wait(1m * minutes_away - loaded_after)
   tab.show()
   tab.click(css(".quote .primary"))
-  wait(10m)
-  expect tab.value("Start") == promised
+  expect tab.value("Start") == promised and tab.is_enabled("Now")
 }
 
 test "a visit that runs past midnight says so" {
