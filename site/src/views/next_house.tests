@@ -43,6 +43,18 @@ test "finishing in two tabs takes the water once" {
   expect tabs.map(tab => tab.value("Liters left")) == ["55", "55"]
 }
 
+test "a question left open in another tab doesn't end the next house's visit" {
+  (first, second) = (open_at_nine(), open_tab("/"))
+  second.click("Next house")
+  for button in ["Next house", "Visit done", "Add a dog"] { first.click(button) }
+
+  enter(first, "Start", "12:00")
+  second.click("Visit done")
+  expect shown(first, ".tab-name") == ["Dog 1"]
+  expect (first.value("Liters left"), first.value("Start")) == ("55", "12:00")
+  expect second.is_visible("Another tab had already moved on, so nothing was changed.")
+}
+
 test "Undo doesn't bring a pet along to the next house" {
   tab = open_at_nine()
   for button in ["Remove Biscuit", "Next house", "Visit done", "Undo"] { tab.click(button) }
