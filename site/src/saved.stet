@@ -1,24 +1,14 @@
 // All that the groomer enters, which is kept in the browser, and the estimate that follows from it.
-import json { Json }
 import storage
 import widgets/toasts
 import ./rules/estimate { Estimate }
 import ./rules/pet { Pet, Species }
 import ./rules/prices { PriceList }
-import ./rules/van { Capacity, Limits, Tank }
+import ./rules/van { Capacity, Limits }
 import ./rules/visit { Visit }
+import ./rules/workday { Workday }
 
-data Saved {
-  house_number: Int = 0,
-  visit: Visit = Visit(),
-  tank: Tank = Tank {},
-  limits: Limits = Limits {},
-  prices: PriceList = PriceList {},
-}
-
-Saved is Json
-
-live store = storage.slot("curbside", Saved { visit: example_visit() })
+live store = storage.slot("curbside", Workday { visit: example_visit() })
 
 pub live visit = @store.value.visit
 
@@ -90,14 +80,6 @@ pub fn set_water(liters: F64) {
 
 pub fn fill_tank() { set_water(F64(@tank.capacity)) }
 
-// The water comes from the visit that's cleared, so that two tabs can't both take it off.
 pub fn leave_house(was_done: Bool) {
-  @store.change(it => {
-    if was_done and Estimate(it.visit.pets, it.prices, it.limits).quote(it.tank) is some(done) {
-      it.tank = done.tank_afterward()
-    }
-
-    it.visit = Visit()
-    it.house_number += 1
-  })
+  _ = @store.change(it => it.leave_house(it.house_number, was_done))
 }

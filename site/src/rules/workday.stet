@@ -1,0 +1,42 @@
+// All that the groomer enters: the pets at this house, and what she takes on to the next.
+import json { Json }
+import ./bill { water_for }
+import ./estimate { Estimate }
+import ./prices { PriceList }
+import ./van { Limits, Tank }
+import ./visit { Visit }
+
+// `house_number` counts the houses that she has left.
+pub data Workday {
+  house_number: Int = 0,
+  visit: Visit = Visit(),
+  tank: Tank = Tank {},
+  limits: Limits = Limits {},
+  prices: PriceList = PriceList {},
+}
+
+pub Workday is Json
+
+// Returns false if she has already left that house, as she may have in another tab.
+pub fn Workday.leave_house(edit self, house_number: Int, was_done: Bool) -> Bool {
+  // No other house's pets or water are touched.
+  claim result == (house_number == old @house_number)
+  claim if house_number != old @house_number { identical(self, old self) }
+
+  claim if result { @visit.pets.is_empty() and @house_number > house_number }
+  claim identical(@prices, old @prices) and @limits == old @limits
+  claim @tank.capacity == old @tank.capacity
+
+  // The tank loses just the water of the pets that were groomed.
+  spec needed = (old @visit.pets).filter(pet => pet.is_booked()).sum(pet => water_for(pet))
+  spec was_used = result and was_done and needed <= old @tank.remaining
+  claim @tank.remaining == old @tank.remaining - if was_used { needed } else { 0 }
+
+  if was_done and Estimate(@visit.pets, @prices, @limits).quote(@tank) is some(done) {
+    @tank = done.tank_afterward()
+  }
+
+  @visit = Visit()
+  @house_number += 1
+  true
+}
