@@ -10,10 +10,11 @@ import ./rules/workday { Workday }
 
 live store = storage.slot("curbside", Workday { visit: example_visit() })
 
+pub live house_number = @store.value.house_number
 pub live visit = @store.value.visit
 
 pub live is_example =
-  @store.value.house_number == 0 and @visit.pets.any(pet => pet.id <= example_visit().pets.size)
+  @house_number == 0 and @visit.pets.any(pet => pet.id <= example_visit().pets.size)
 
 pub live tank = @store.value.tank
 pub live limits = @store.value.limits
@@ -49,10 +50,10 @@ pub fn change_pet(id: Int, make_change: pure fn(edit Pet)) {
 pub action remove_pet(id: Int) {
   overlap if running
 
-  house_number = @store.value.house_number
+  removed_at = @house_number
   pet = @store.change(it => it.visit.remove(id)) else return
   if not await toasts.show_with_button("Removed {pet.title()}.", "Undo") { return }
-  if @store.value.house_number != house_number {
+  if @house_number != removed_at {
     toasts.show("{pet.title()} was at an earlier house.", kind: :warning)
   } else if not @store.change(it => it.visit.restore(pet)) {
     toasts.show("There's no room left for {pet.title()}.", kind: :warning)
@@ -80,6 +81,7 @@ pub fn set_water(liters: F64) {
 
 pub fn fill_tank() { set_water(F64(@tank.capacity)) }
 
-pub fn leave_house(was_done: Bool) {
-  _ = @store.change(it => it.leave_house(it.house_number, was_done))
+// Returns false if another tab has already left that house.
+pub fn leave_house(number: Int, was_done: Bool) -> Bool {
+  @store.change(it => it.leave_house(number, was_done))
 }

@@ -32,6 +32,7 @@ pub fn Workday.leave_house(edit self, house_number: Int, was_done: Bool) -> Bool
   spec was_used = result and was_done and needed <= old @tank.remaining
   claim @tank.remaining == old @tank.remaining - if was_used { needed } else { 0 }
 
+  if house_number != @house_number { return false }
   if was_done and Estimate(@visit.pets, @prices, @limits).quote(@tank) is some(done) {
     @tank = done.tank_afterward()
   }

@@ -1,6 +1,7 @@
 // Ends a visit, and carries what's left in the tank on to the next one.
 import icons { Icon }
 import widgets/dialog
+import widgets/toasts
 import ../clock
 import ../playback
 import ../saved
@@ -15,10 +16,17 @@ pub view NextHouseButton() {
 }
 
 view Question(on.close) {
+  // This keeps its first value, even if another tab moves on.
+  var asked_at = saved.house_number
+
   fn leave(was_done: Bool) {
-    saved.leave_house(was_done)
-    clock.start_now()
-    playback.reset()
+    if saved.leave_house(@asked_at, was_done) {
+      clock.start_now()
+      playback.reset()
+    } else {
+      toasts.show("Another tab had already moved on, so nothing was changed.", kind: :warning)
+    }
+
     on.close()
   }
 
