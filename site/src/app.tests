@@ -58,6 +58,16 @@ test "saved data that breaks a rule isn't used" {
   expect tab.value("Liters left") == "150"
 }
 
+test "a new pet isn't mixed up with one in a save that has lost count of its ids" {
+  tab = open_at_nine()
+  tab.store(:local, "curbside", `{"visit": {"pets": [{"id": 1, "services": ["teeth"]}]}}`)
+  tab.reload()
+  tab.click("Add a cat")
+  expect shown(tab, ".tab-price") == ["$10", "$42"]
+  tab.click("Paw balm")
+  expect shown(tab, ".tab-price") == ["$10", "$47"]
+}
+
 test "tapping and typing at random never breaks the page" {
   set_time_limit(5m)
   open_at_nine().run_random_steps(200)
