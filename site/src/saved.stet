@@ -8,7 +8,8 @@ import ./rules/van { Capacity, Limits }
 import ./rules/visit { Visit }
 import ./rules/workday { Workday }
 
-live store = storage.slot("curbside", Workday { visit: example_visit() })
+live store =
+  storage.slot("curbside", Workday { visit: example_visit() }, from_text: workday.read_save)
 
 pub live house_number = @store.value.house_number
 pub live visit = @store.value.visit

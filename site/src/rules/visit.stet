@@ -10,7 +10,7 @@ pub Visit is Json
 
 // The page finds a pet's price and its ticket by its id, so no two pets may have the same one. This
 // isn't a claim of the type, since a save that broke it would be dropped, prices and all.
-spec fn has_unique_ids(visit: Visit) -> Bool {
+pub spec fn has_unique_ids(visit: Visit) -> Bool {
   visit.pets.all_distinct(pet => pet.id) and every pet in visit.pets { pet.id < visit.next_id }
 }
 

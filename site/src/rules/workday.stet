@@ -2,9 +2,10 @@
 import json { Json }
 import ./bill { water_for }
 import ./estimate { Estimate }
+import ./pet { Pet }
 import ./prices { PriceList }
 import ./van { Limits, Tank }
-import ./visit { Visit }
+import ./visit { Visit, has_unique_ids }
 
 // `house_number` counts the houses that she has left.
 pub data Workday {
@@ -16,6 +17,28 @@ pub data Workday {
 }
 
 pub Workday is Json
+
+// A save may have been written by hand, or by another version of the page.
+pub fn read_save(text: Str) -> Workday? {
+  claim if result is some(day) { has_unique_ids(day.visit) }
+
+  // No save is refused for its ids, and nothing else in it is changed.
+  claim match (result, json.try_decode<Workday>(text)) {
+    (some(day), some(saved)) => differs_only_in_ids(day, saved)
+    (none, none) => true
+    else => false
+  }
+
+  json.try_decode<Workday>(text)
+}
+
+spec fn differs_only_in_ids(a: Workday, b: Workday) -> Bool {
+  a == Workday { ..b, visit: a.visit }
+    and a.visit.pets.size == b.visit.pets.size
+    and every i in 0..a.visit.pets.size {
+      a.visit.pets[i] == Pet { ..b.visit.pets[i], id: a.visit.pets[i].id }
+    }
+}
 
 // Returns false if she has already left that house, as she may have in another tab.
 pub fn Workday.leave_house(edit self, house_number: Int, was_done: Bool) -> Bool {
