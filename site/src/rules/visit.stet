@@ -20,6 +20,24 @@ pub fn Visit.new() -> Visit {
   Visit {}
 }
 
+// Numbers the pets afresh, unless their ids are sound.
+pub fn Visit.mend_ids(edit self) {
+  claim has_unique_ids(self)
+  claim if has_unique_ids(old self) { self == old self }
+
+  if @are_ids_sound() { return }
+  @pets = List.filled_by(@pets.size, at => Pet { ..@pets[at], id: at + 1 })
+  @next_id = @pets.size + 1
+}
+
+fn Visit.are_ids_sound(self) -> Bool {
+  for at, pet in @pets {
+    if pet.id >= @next_id or @pets[..at].any(earlier => earlier.id == pet.id) { return false }
+  }
+
+  true
+}
+
 pub fn Visit.is_full(self) -> Bool { @pets.size >= max_pets }
 
 // Returns the new pet's id, or none if the visit is full. Most cats won't sit in a dryer.

@@ -29,7 +29,9 @@ pub fn read_save(text: Str) -> Workday? {
     else => false
   }
 
-  json.try_decode<Workday>(text)
+  var day = try json.try_decode<Workday>(text)
+  day.visit.mend_ids()
+  day
 }
 
 spec fn differs_only_in_ids(a: Workday, b: Workday) -> Bool {
