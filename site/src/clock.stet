@@ -8,8 +8,9 @@ const minutes_per_day = 24 * 60
 
 type MinuteOfDay = Int where 0 <= it < minutes_per_day
 
-// Until a start is fixed, it follows the clock.
-live fixed = storage.slot<MinuteOfDay?>("curbside.start", none)
+// Until a start is fixed, it follows the clock. saved.stet says why there are two slots.
+live earlier = storage.slot<MinuteOfDay?>("curbside.start", none)
+live fixed = storage.slot<MinuteOfDay?>("curbside.start", @earlier.value, area: :unsent)
 var upcoming = next_five_minute_mark()
 
 live start = @fixed.value else @upcoming

@@ -8,8 +8,12 @@ import ./rules/van { Capacity, Limits }
 import ./rules/visit { Visit }
 import ./rules/workday { Workday }
 
-live store =
+// The area :unsent outlasts a browser that's killed. Until the first change, the page carries on
+// from what its earlier versions saved in :local.
+live earlier =
   storage.slot("curbside", Workday { visit: example_visit() }, from_text: workday.read_save)
+
+live store = storage.slot("curbside", @earlier.value, from_text: workday.read_save, area: :unsent)
 
 pub live house_number = @store.value.house_number
 pub live visit = @store.value.visit

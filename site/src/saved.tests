@@ -17,3 +17,24 @@ test "the pets, prices, van, water and start outlast a browser that's killed" {
   tab.reload()
   expect totals(tab) == ["$211", "4:21 PM", "38 L"] and tab.value("Liters left") == "30"
 }
+
+const earlier_save = `{"house_number":0,"visit":{"pets":[{"id":3,"name":"Pickle","species":"dog",`
+  + `"size":"small","coat":"smooth","fur":"brown","services":["bath","nail_trim"],"mats":"clear",`
+  + `"is_hand_dried":false,"is_postponed":false}],"next_id":4},`
+  + `"tank":{"capacity":200,"remaining":60},"limits":{"room":2,"can_bathe_while_drying":true},`
+  + `"prices":{"call_out":15,"changed":[["nails",20]]}}`
+
+test "an earlier version's save is carried on from, and doesn't come back afterward" {
+  tab = test_tabs.open_blank_tab()
+  tab.store(:local, "curbside", earlier_save)
+  tab.store(:local, "curbside.start", "840")
+  tab.visit("/")
+  expect totals(tab) == ["$70", "2:41 PM", "12 L"]
+
+  for button in ["Next house", "Visit done", "Add a dog", "Small", "Nail trim"] {
+    tab.click(button)
+  }
+
+  tab.reload()
+  expect totals(tab) == ["$70", "9:41 AM", "12 L"] and tab.value("Liters left") == "48"
+}
