@@ -38,3 +38,13 @@ test "an earlier version's save is carried on from, and doesn't come back afterw
   tab.reload()
   expect totals(tab) == ["$70", "9:41 AM", "12 L"] and tab.value("Liters left") == "48"
 }
+
+const warning =
+  "What was saved here couldn't be read. Check the pets, prices and water before you quote."
+
+test "she's told when her save gives way to the example's prices and water" {
+  tab = test_tabs.open_tab("/")
+  tab.store(:unsent, "curbside", earlier_save.replace("small", "tiny"))
+  tab.reload()
+  expect tab.value("Liters left") == "150" and tab.is_visible(warning)
+}
