@@ -48,3 +48,23 @@ test "she's told when her save gives way to the example's prices and water" {
   tab.reload()
   expect tab.value("Liters left") == "150" and tab.is_visible(warning)
 }
+
+test "wherever and whenever a save turns up, it's used, or else a warning stays until dismissed" {
+  set_time_limit(120s)
+  text = each(
+    earlier_save,
+    earlier_save.first_bytes(100),
+    earlier_save.replace("nail_trim", "massage"),
+    earlier_save.replace(`"remaining":60`, `"remaining":201`),
+  )
+  tab = test_tabs.open_tab("/")
+  tab.store(each(test_tabs.TabStorageArea.local, :unsent), "curbside", text)
+  if each(true, false) { tab.reload() }
+  tab.click("Teeth")
+  test_tabs.wait(20s)
+  expect (tab.value("Liters left") == "60") == (text == earlier_save)
+  expect tab.is_visible(warning) == (text != earlier_save)
+
+  tab.reload()
+  expect not tab.is_visible(warning)
+}
