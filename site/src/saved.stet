@@ -29,6 +29,16 @@ pub live estimate = Estimate(@visit.pets, @prices, @limits)
 // This is none while the tank is short of water.
 pub live quote = @estimate.quote(@tank)
 
+task warn_of_a_lost_save {
+  run while @store.is_unreadable or (@store.found is none and @earlier.is_unreadable)
+
+  toasts.show(
+    "What was saved here couldn't be read. Check the pets, prices and water before you quote.",
+    kind: :error,
+    duration: 0s,
+  )
+}
+
 // The page first opens outside a house with three dogs, to show how it works.
 fn example_visit() -> Visit {
   dogs = [
