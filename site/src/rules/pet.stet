@@ -62,6 +62,7 @@ pub fn Pet.title(self) -> Text {
 }
 
 pub fn Pet.choose(edit self, service: Service, is_chosen: Bool) {
+  claim self == Pet { ..old self, services: @services }
   claim every other: Service {
     @services.has(other) == if other == service { is_chosen } else { (old @services).has(other) }
   }

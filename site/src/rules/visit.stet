@@ -43,6 +43,9 @@ pub fn Visit.is_full(self) -> Bool { @pets.size >= max_pets }
 // Returns the new pet's id, or none if the visit is full. Most cats won't sit in a dryer.
 pub fn Visit.add(edit self, species: Species) -> Int? {
   claim if has_unique_ids(old self) { has_unique_ids(self) }
+  claim (result is none) == (old @pets.size == max_pets)
+  claim if result is none { @pets == old @pets } else { @pets[..@pets.size - 1] == old @pets }
+  claim if result is some(id) { @pets.any(pet => pet.id == id and pet.species == species) }
 
   if @is_full() { return none }
   pet = Pet {
@@ -60,6 +63,8 @@ pub fn Visit.add(edit self, species: Species) -> Int? {
 // This does nothing if the pet has gone, as when another tab has removed it. The id is kept.
 pub fn Visit.change(edit self, id: Int, make_change: fn(edit Pet)) {
   claim if has_unique_ids(old self) { has_unique_ids(self) }
+  claim @pets.size == old @pets.size
+  claim every i, pet in old @pets { pet.id == id or @pets[i] == pet }
 
   at = @pets.find_where(pet => pet.id == id) else return
   make_change(edit @pets[at])
@@ -68,6 +73,10 @@ pub fn Visit.change(edit self, id: Int, make_change: fn(edit Pet)) {
 
 pub fn Visit.remove(edit self, id: Int) -> Pet? {
   claim if has_unique_ids(old self) { has_unique_ids(self) }
+  claim match result {
+    some(pet) => pet.id == id and is_permutation(old @pets, @pets + [pet])
+    none => @pets == old @pets and not @pets.any(pet => pet.id == id)
+  }
 
   @pets.remove(try @pets.find_where(pet => pet.id == id))
 }
@@ -76,6 +85,7 @@ pub fn Visit.remove(edit self, id: Int) -> Pet? {
 // wasn't removed from it.
 pub fn Visit.restore(edit self, pet: Pet) -> Bool {
   claim if has_unique_ids(old self) { has_unique_ids(self) }
+  claim if result { is_permutation(@pets, old @pets + [pet]) } else { @pets == old @pets }
 
   if @is_full() or pet.id >= @next_id or @pets.any(other => other.id == pet.id) { return false }
   @pets.insert(@pets.count(other => other.id < pet.id), pet)
