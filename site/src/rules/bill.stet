@@ -151,3 +151,13 @@ pub proof fn an_included_service_is_free(pet: Pet, with_more: Pet, prices: Price
 spec fn includes(services: [Service], step: Step) -> Bool {
   any service in services { service.steps.has(step) }
 }
+
+// Nothing is done to a pet before it's walked out or once it's back, and it isn't wetted once dry.
+pub proof fn no_step_is_out_of_turn(bill: Bill, earlier: Size, later: Size) {
+  require earlier < later < bill.lines.size
+
+  spec first = bill.lines[earlier].step
+  spec then = bill.lines[later].step
+  claim first != :hand_back and then != :fetch
+  claim if first is :dry | :hand_dry { then.liters == 0 }
+}
