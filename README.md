@@ -10,6 +10,21 @@ It's written in Stet, whose pages are experimental. It has only been tried in Ch
     stet prove          # proves the claims
     stet test           # runs the tests, some of them in Chromium
 
+## Questions for the owner
+
+The brief doesn't settle these, and each can mislead someone as the page works now.
+
+1. **Does a dry pet hold the dryer until the groomer is free to lift it out?** It now leaves by
+   itself. In the example, Mochi is drawn in a crate from 10:53, though the groomer has Pickle until
+   11:07. No time is allowed for swapping two pets either, so a real visit may run late.
+2. **Should a fixed start lapse?** It has no date, and lasts until **Now** or **Next house**. If
+   she replaces the pets by hand, the next owner is quoted from the old start, even on another day.
+   With no date, times are also an hour out after the clocks change during a visit.
+3. **Should copying or printing a quote fix its times?** Only **Go ahead** does, so the page can
+   drift away from what the owner was sent. Even after that, any edit plans the whole visit again.
+4. **Should the page ask for the water before a first quote?** It assumes the example's 150 L. And
+   only **Visit done** lowers the level, so pets that are replaced by hand use no water.
+
 ## Using it
 
 1. Add each pet, and tap its size, coat, services and extras. Each tile says what it would add to
@@ -36,8 +51,9 @@ These are **proved**, for any pets, prices and van. The claims are in site/src/r
   was asked for, and no other. Its price is those steps' prices, each scaled, rounded and counted
   once, and the total is the pets' prices and the call-out. Adding a service whose steps were all
   included already costs nothing.
-- **A quote is refused exactly when its steps need more water than remains.** Afterward, the tank
-  has just that much less. Changing the tank's size never adds water.
+- **A quote is refused exactly when its steps need more water than remains.** Leaving a house
+  takes just that much off if the visit was done and the tank had it, and never acts on a later
+  house. Changing the tank's size never adds water.
 - Every booked pet is listed for the owner once, with its own booking, in the order that they come
   back. All of a pet's stages are over by then, and the visit ends as the last pet goes inside.
 - The run sheet has every billed step and no more. Each gets all its minutes, inside its own pet's
@@ -45,9 +61,10 @@ These are **proved**, for any pets, prices and van. The claims are in site/src/r
   bars are the booked stages.
 - A plan from the search is turned down only if it really breaks one of the van's rules. Otherwise
   the visit takes no longer than that plan. Overlapping never makes a visit longer.
-- A pet that gets wet is dried once, with no wait between the tub and the dryer. One that won't go
-  in the dryer is never given that step.
-- Adding, changing, removing or restoring a pet never gives two pets the same id.
+- A pet that gets wet is dried once, after its last wetting, with no wait between the tub and the
+  dryer. One that won't go in the dryer is never given that step. The walks come first and last.
+- Adding, changing, removing or restoring a pet leaves the others as they were, and never gives two
+  pets the same id. Nor does reading a save, which mends its ids and changes nothing else.
 
 This is **where the proofs stop**.
 
@@ -55,7 +72,7 @@ This is **where the proofs stop**.
   way, with no warning, to a one-pet-at-a-time plan, which is proved to keep the rules.
 - They end at the figures that the views are given, with times in minutes from the start.
 - They take the menu as given: each service's steps, each step's figures, and the percentages for
-  sizes and coats. They also trust the ids in a saved visit.
+  sizes and coats.
 - They're about calls that return, and don't rule out a panic, as in the search.
 
 These are **only tested**.
@@ -67,7 +84,9 @@ These are **only tested**.
   change to one means changing its test too.
 - The times of day, and the money and time that the page says were saved.
 - All that the page shows and does, including the water warning, the chart, the van's picture, the
-  run sheet, the owner's quote, saving, and working in two tabs.
+  run sheet, the owner's quote, printing, saving, and working in two tabs.
+- That the level she types reaches the tank, and that **Next house** names the house it asked about.
+- A killed browser and a sleeping device, which the tests can only imitate.
 
 ## What the brief left open
 
@@ -81,6 +100,7 @@ These are **only tested**.
   changed on the page, but are one table in rules/menu.stet, which rules/pet.stet scales by size
   and coat.
 - A visit has at most six pets, so that the search for the quickest order stays fast.
+- If any of a save can't be read, the page starts from older or example figures, and warns you.
 - A new cat starts out small and dried by hand. Otherwise, species and color only change the drawing.
 
 ## The code

@@ -4,7 +4,6 @@ import ./booking { Booking, Span, can_share }
 import ./estimate { Estimate, is_booked_for }
 import ./menu { Stage }
 import ./pet { Pet }
-import ./van { Limits }
 
 // Only this file can pair a bill with a booking.
 pub type Appointment { pub readonly bill: Bill, pub readonly booking: Booking }
