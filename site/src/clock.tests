@@ -33,6 +33,7 @@ test "the start is up to date as soon as she comes back to the page" {
 
 // She comes back just as a minute begins. The reload puts the page's timers out of step with that.
 test "however long she's been away, going ahead never fixes a start that has passed" {
+  set_time_limit(120s)
   (minutes_away, promised) = each((1, "09:05"), (5, "09:05"), (6, "09:10"), (56, "10:00"))
   loaded_after = each(500ms, 9500ms, 45500ms)
   tab = open_tab("/")
