@@ -62,6 +62,31 @@ test "each pet is drawn where the plan has it" {
   expect drawn_places(tab, 160) == "house house house"
 }
 
+// The places are Biscuit's, Mochi's and Pickle's. She bathes Mochi until 10:25, has Pickle on the
+// table and then in the tub until 11:07, and clips Mochi until 11:38.
+test "a dry pet stays in the dryer, switched off, until she lets go of the pet that she has" {
+  set_time_limit(120s)
+  tab = open_at_nine()
+  tab.set_reduced_motion(true)
+  for (minute, time, places, is_running) in [
+    (82, "10:22 AM", "dryer tub house", true),
+    (83, "10:23 AM", "dryer tub house", false),
+    (84, "10:24 AM", "dryer tub house", false),
+    (85, "10:25 AM", "table dryer house", true),
+    (113, "10:53 AM", "house dryer table", false),
+    (119, "10:59 AM", "house dryer tub", false),
+    (126, "11:06 AM", "house dryer tub", false),
+    (127, "11:07 AM", "house table dryer", true),
+    (143, "11:23 AM", "house table dryer", false),
+    (157, "11:37 AM", "house table dryer", false),
+  ] {
+    expect drawn_places(tab, minute) == places and shown(tab, "strong.caption") == [time]
+    expect (tab.count(css(".heat")) > 0) == is_running
+  }
+
+  expect shown(tab, ".pet-lane .lane-end") == ["10:44 AM", "11:38 AM", "11:40 AM"]
+}
+
 test "the groomer and the chart's needle follow the slider" {
   tab = open_at_nine()
   tab.type("Time in the picture", "40")
