@@ -246,6 +246,17 @@ pub fn Appointment.place_at(self, minute: Int) -> Place {
   :busy(Stage.all.first_where(stage => @booking.is_in(stage, minute)) else return :waiting)
 }
 
+spec fn is_in_dryer(place: Place) -> Bool { place == :busy(:dryer) }
+
+spec fn is_in_her_hands(place: Place) -> Bool { place is :busy(:prep | :bath | :finish) }
+
+// While the groomer keeps hold of one pet from a minute to the next, no other leaves the dryer.
+pub proof fn no_pet_lets_itself_out(pet: Appointment, other: Appointment, minute: Size) {
+  require is_in_dryer(pet.place_at(minute))
+  require is_in_her_hands(other.place_at(minute)) and is_in_her_hands(other.place_at(minute + 1))
+  claim is_in_dryer(pet.place_at(minute + 1))
+}
+
 // A step is taken to use its water evenly.
 pub fn Appointment.liters_used_by(self, minute: Int) -> Int {
   @tasks()
