@@ -14,16 +14,20 @@ It's written in Stet, whose pages are experimental. It has only been tried in Ch
 
 The brief doesn't settle these, and each can mislead someone as the page works now.
 
-1. **Does a dry pet hold the dryer until the groomer is free to lift it out?** It now leaves by
-   itself. In the example, Mochi is drawn in a crate from 10:53, though the groomer has Pickle until
-   11:07. No time is allowed for swapping two pets either, so a real visit may run late.
-2. **Should a fixed start lapse?** It has no date, and lasts until **Now** or **Next house**. If
+1. **Should a fixed start lapse?** It has no date, and lasts until **Now** or **Next house**. If
    she replaces the pets by hand, the next owner is quoted from the old start, even on another day.
    With no date, times are also an hour out after the clocks change during a visit.
-3. **Should copying or printing a quote fix its times?** Only **Go ahead** does, so the page can
+2. **Should copying or printing a quote fix its times?** Only **Go ahead** does, so the page can
    drift away from what the owner was sent. Even after that, any edit plans the whole visit again.
-4. **Should the page ask for the water before a first quote?** It assumes the example's 150 L. And
+3. **Should the page ask for the water before a first quote?** It assumes the example's 150 L. And
    only **Visit done** lowers the level, so pets that are replaced by hand use no water.
+
+## What the owner has decided
+
+**The dryer.** The picture keeps a dry pet in the dryer, switched off, until the groomer next lets
+go of the pet that she's working on. One pet's hands-on stages that run straight on are one stretch.
+If her hands are free, she lifts it out at once. Moves take no time and a switched-off dryer needs
+no power, so this changes no plan, time or price. The chart's dryer bars show only when it runs.
 
 ## Using it
 
@@ -47,6 +51,8 @@ These are **proved**, for any pets, prices and van. The claims are in site/src/r
   are more pets aboard than there's room for, and no bath overlaps the dryer in a van without the
   power. Each stage is booked for just the minutes of its own steps, so hands-on work never counts
   as drying.
+- **The dryer holds one pet, running or not, and no pet leaves it while the groomer keeps hold of
+  another.** A dry pet stays there no longer than that.
 - **A step that two chosen services include is done and charged once.** A pet gets every step that
   was asked for, and no other. Its price is those steps' prices, each scaled, rounded and counted
   once, and the total is the pets' prices and the call-out. Adding a service whose steps were all
@@ -93,7 +99,6 @@ These are **only tested**.
 - "When the van allows it" means its room, for one to three pets, and whether it can power a bath
   and the dryer together.
 - A pet goes through prep, bath, dryer and finish. The groomer changes pets only between stages.
-  Moving a pet within the van takes no time, and one that's dry no longer counts as in the dryer.
 - The walks to and from the van take time, and are covered by the call-out.
 - Prices are whole dollars, and the level in the tank is rounded down to whole liters.
 - The steps' minutes and liters are plausible guesses, and not a real groomer's. They can't be

@@ -233,28 +233,24 @@ spec fn can_both_be_done(a: Task, b: Task) -> Bool {
     or (a.line.step == :dry) != (b.line.step == :dry)
 }
 
-// A pet is indoors before its turn, and home after it.
-pub type Place = indoors | busy(Stage) | waiting | home
+// A pet is indoors before its turn, and home after it. One that's `dry` is still in the dryer,
+// which is switched off, and one that's `waiting` is in a crate.
+pub type Place = indoors | busy(Stage) | dry | waiting | home
 
-pub fn Appointment.place_at(self, minute: Int) -> Place {
+// `all` has every pet of the visit, since a dry one needs the groomer to lift it out.
+pub fn Appointment.place_at(self, minute: Int, all: [Appointment]) -> Place {
   claim every stage: Stage { (result == :busy(stage)) == @booking.is_in(stage, minute) }
   claim (result == :indoors) == (minute < @booking.span(:prep).from)
   claim (result == :home) == (minute >= @booking.span(:finish).to)
 
   if minute < @booking.prep_at { return :indoors }
   if minute >= @booking.back_at() { return :home }
-  :busy(Stage.all.first_where(stage => @booking.is_in(stage, minute)) else return :waiting)
-}
+  if Stage.all.first_where(it => @booking.is_in(it, minute)) is some(stage) { return :busy(stage) }
 
-spec fn is_in_dryer(place: Place) -> Bool { place == :busy(:dryer) }
-
-spec fn is_in_her_hands(place: Place) -> Bool { place is :busy(:prep | :bath | :finish) }
-
-// While the groomer keeps hold of one pet from a minute to the next, no other leaves the dryer.
-pub proof fn no_pet_lets_itself_out(pet: Appointment, other: Appointment, minute: Size) {
-  require is_in_dryer(pet.place_at(minute))
-  require is_in_her_hands(other.place_at(minute)) and is_in_her_hands(other.place_at(minute + 1))
-  claim is_in_dryer(pet.place_at(minute + 1))
+  drying = @booking.span(:dryer)
+  if drying.is_empty() or minute < drying.to { return :waiting }
+  since_drying = Span { from: drying.to - 1, to: minute + 1 }
+  if all.any(it => it.booking.is_handled_throughout(since_drying)) { :dry } else { :waiting }
 }
 
 // A step is taken to use its water evenly.

@@ -23,3 +23,27 @@ test "no two steps on the run sheet compete, and none is left off" (pets: FewPet
 
   expect (sheet.last()?.span.to else 0) == estimate.schedule.minutes
 }
+
+// This follows the dryer from minute to minute. It keeps its pet until her hands are free.
+fn dryer_model(all: [Appointment], minutes: Int) -> List<Int?> {
+  var occupants = List<Int?>(), inside: Int? = none, held_before: Int? = none
+  for minute in 0..minutes {
+    held = all.find_where(it => [Stage.prep, :bath, :finish].any(s => it.booking.is_in(s, minute)))
+    if held is none or held != held_before { inside = none }
+    if all.find_where(it => it.booking.is_in(:dryer, minute)) is some(drying) { inside = drying }
+    occupants.push(inside)
+    held_before = held
+  }
+
+  occupants
+}
+
+test "the picture's dryer holds the pet that a plain model does" (pets: FewPets, limits: Limits) {
+  estimate = estimate_for(pets, limits)
+  all = appointments(estimate)
+  for minute, inside in dryer_model(all, estimate.schedule.minutes) {
+    for i, pet in all {
+      expect (pet.place_at(minute, all) is :busy(:dryer) | :dry) == (inside == i)
+    }
+  }
+}

@@ -50,6 +50,19 @@ pub fn Booking.is_in(self, stage: Stage, minute: Int) -> Bool {
   @span(stage).has(minute)
 }
 
+// Says whether the groomer has this pet for all of a span, even if that's over several stages.
+pub fn Booking.is_handled_throughout(self, span: Span) -> Bool {
+  claim result == every minute in span.from..span.to {
+    @is_in(:prep, minute) or @is_in(:bath, minute) or @is_in(:finish, minute)
+  }
+
+  for minute in span.from..span.to {
+    if not Stage.all.any(stage => stage.needs_groomer and @is_in(stage, minute)) { return false }
+  }
+
+  true
+}
+
 // Says whether two pets never need the groomer, the dryer or the van's power at the same time.
 pub fn can_share(a: Booking, b: Booking, limits: Limits) -> Bool {
   a.leaves_groomer_free(b.span(:prep))

@@ -28,7 +28,10 @@ pub view Preview() {
 }
 
 fn describe(appointments: [Appointment], minute: Int) -> Text {
-  if appointments.all(it => it.place_at(minute) == :home) { return "Everyone's back inside." }
+  if appointments.all(it => it.place_at(minute, appointments) == :home) {
+    return "Everyone's back inside."
+  }
+
   under_way = appointments.flat_map(it => it.tasks()).filter(it => it.span.has(minute))
   under_way.map(it => "{it.pet.title()}: {it.line.step.label.lower_ascii()}").join(" · ")
 }

@@ -57,7 +57,7 @@ test "each pet is drawn where the plan has it" {
   tab.set_reduced_motion(true)
   expect drawn_places(tab, 0) == "table house house"
   expect drawn_places(tab, 75) == "dryer tub house"
-  expect drawn_places(tab, 84) == "crate tub house"
+  expect drawn_places(tab, 84) == "dryer tub house"
   expect drawn_places(tab, 130) == "house table dryer"
   expect drawn_places(tab, 160) == "house house house"
 }
@@ -94,4 +94,28 @@ test "the groomer and the chart's needle follow the slider" {
   expect tab.attribute(css(".needle"), "style") == "left: 25%;"
   tab.type("Time in the picture", "50")
   expect (tab.count(css(".at-tub")), tab.count(css(".at-table"))) == (0, 1)
+}
+
+// The places are Mochi's, Biscuit's and Pickle's. Mochi is dry at 69, during Pickle's prep, which
+// ends at 72. Biscuit is dry at 139, just as she turns to Pickle's bath.
+test "a dry pet goes to a crate as soon as her hands are free" {
+  tab = open_at_nine()
+  tab.set_reduced_motion(true)
+  for choice in ["3 pets", "Enough power to bathe one pet while another dries"] {
+    tab.click(choice)
+  }
+
+  expect drawn_places(tab, 71) == "dryer crate table"
+  expect drawn_places(tab, 72) == "crate tub crate"
+  expect drawn_places(tab, 138) == "house dryer crate"
+  expect drawn_places(tab, 139) == "house crate tub"
+}
+
+// Mochi is dry at 69, as Pickle's prep runs straight on into the bath.
+test "a dryer that's switched off can hold a pet during a bath, even without the power for both" {
+  tab = open_at_nine()
+  tab.set_reduced_motion(true)
+  tab.click("Remove Biscuit")
+  tab.click("Enough power to bathe one pet while another dries")
+  expect drawn_places(tab, 69) == "dryer tub" and tab.count(css(".heat")) == 0
 }

@@ -5,7 +5,7 @@ import ./portrait { Figure }
 import ./scenery { DryerDoor, Groomer, House, Street, Tub, Van }
 
 pub view Scene(appointments: [Appointment], tank: Tank, minute: Int) {
-  places = appointments.map(it => it.place_at(minute))
+  places = appointments.map(it => it.place_at(minute, appointments))
   is_bathing = places.has(:busy(:bath))
   is_at_table = places.any(place => place is :busy(:prep | :finish))
 
@@ -47,7 +47,7 @@ fn spot_for(pet: Size, places: [Place]) -> Spot {
     :indoors | :home => Spot { x: 45 + pet % 3 * 44, y: 221 - pet / 3 * 59, scale: 0.55 }
     :busy(:prep | :finish) => Spot { x: 293, y: 169, scale: 0.95 }
     :busy(:bath) => Spot { x: 437, y: 180, scale: 0.95 }
-    :busy(:dryer) => Spot { x: 541, y: 201, scale: 0.86 }
+    :busy(:dryer) | :dry => Spot { x: 541, y: 201, scale: 0.86 }
     :waiting => Spot {
       x: 627,
       y: 202 - 70 * places[..pet].count(it => it == :waiting),
