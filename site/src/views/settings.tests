@@ -1,4 +1,4 @@
-import test_tabs { css }
+import test_tabs { BrowserTab, css }
 import ../helpers { enter, open_at_nine, shown, totals }
 
 with test_tabs
@@ -45,13 +45,8 @@ test "a call-out that she has typed is kept when Escape closes the dialog" {
 
 type WayOut = done | escape | click_outside
 
-test "every kind of setting is kept, however the dialog is closed" {
-  set_time_limit(120s)
-  field = each("Call-out in dollars", "Tank size in liters", "Price of Brush out")
-  tab = open_at_nine()
-  tab.click("Settings")
-  tab.type(field, "77")
-  match each(WayOut.done, WayOut.escape, WayOut.click_outside) {
+fn close_by(tab: BrowserTab, way: WayOut) {
+  match way {
     :done => tab.click("Done")
     :escape => tab.press("escape")
     :click_outside => {
@@ -60,9 +55,34 @@ test "every kind of setting is kept, however the dialog is closed" {
       tab.pointer_up()
     }
   }
+}
 
+test "every kind of setting is kept, however the dialog is closed" {
+  set_time_limit(120s)
+  field = each("Call-out in dollars", "Tank size in liters", "Price of Brush out")
+  tab = open_at_nine()
+  tab.click("Settings")
+  tab.type(field, "77")
+  close_by(tab, each(WayOut.done, WayOut.escape, WayOut.click_outside))
   expect tab.count(css(".settings")) == 0 and tab.is_focused("Settings")
   tab.reload()
   tab.click("Settings")
   expect tab.value(field) == "77"
+}
+
+const call_out_notice = "The call-out takes whole dollars from 0 to 999, and is still $15."
+const tank_notice = "The tank size takes whole liters from 1 to 999, and is still 200 L."
+
+test "a refused call-out or tank size leaves a notice, however the dialog is closed" {
+  set_time_limit(120s)
+  (field, typed, notice) = each(
+    ("Call-out in dollars", "17.50", call_out_notice),
+    ("Tank size in liters", "75.7", tank_notice),
+  )
+  tab = open_at_nine()
+  tab.click("Settings")
+  tab.type(field, typed)
+  close_by(tab, each(WayOut.done, WayOut.escape, WayOut.click_outside))
+  expect tab.count(css(".settings")) == 0 and tab.is_visible(notice)
+  expect totals(tab)[0] == "$301" and tab.is_visible("Fill to 200 L")
 }
