@@ -1,4 +1,4 @@
-import test_tabs { BrowserTab, css }
+import test_tabs { BrowserTab, css, wait }
 import ../helpers { enter, open_at_nine, shown, totals }
 
 with test_tabs
@@ -85,4 +85,33 @@ test "a refused call-out or tank size leaves a notice, however the dialog is clo
   close_by(tab, each(WayOut.done, WayOut.escape, WayOut.click_outside))
   expect tab.count(css(".settings")) == 0 and tab.is_visible(notice)
   expect totals(tab)[0] == "$301" and tab.is_visible("Fill to 200 L")
+}
+
+// Returns each field's label, with the notice that it should leave.
+fn notices_by_field() -> List<(Text, Text)> {
+  var all: List<(Text, Text)> = [
+    ("Call-out in dollars", call_out_notice),
+    ("Tank size in liters", tank_notice),
+  ]
+  for Row { step } in rows {
+    rule = "takes whole dollars from 0 to 999, and is still ${step.dollars}."
+    all.push(("Price of {step.label}", "The price of “{step.label}” {rule}"))
+  }
+
+  all
+}
+
+test "every field says what it takes and what it kept, for as long as Settings stays open" {
+  set_time_limit(120s)
+  typed = each("12.50", "-3", "1000", "ten", "")
+  tab = open_at_nine()
+  tab.click("Settings")
+  expect tab.count(css(".settings input")) == notices_by_field().size
+  for (field, _) in notices_by_field() { enter(tab, field, typed) }
+
+  wait(15s)
+  tab.press("escape")
+  for (_, notice) in notices_by_field() { expect tab.is_visible(notice) }
+
+  expect not tab.screen().contains("isn't valid") and totals(tab)[0] == "$301"
 }
