@@ -29,6 +29,10 @@ go of the pet that she's working on. One pet's hands-on stages that run straight
 If her hands are free, she lifts it out at once. Moves take no time and a switched-off dryer needs
 no power, so this changes no plan, time or price. The chart's dryer bars show only when it runs.
 
+**Settings.** However Settings is closed, a refused price or tank size leaves a notice that names
+the field, what it accepts and the value that was kept. It stays until she dismisses it or that
+field takes another entry.
+
 ## Using it
 
 1. Add each pet, and tap its size, coat, services and extras. Each tile says what it would add to

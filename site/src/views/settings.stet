@@ -9,6 +9,7 @@ import ../rules/pet { Pet, PetSize }
 import ../rules/prices
 import ../saved
 import ../words { money }
+import ./setting_field { Refusals, SettingField }
 
 pub view SettingsButton() {
   var is_open = false
@@ -17,10 +18,11 @@ pub view SettingsButton() {
     <Icon name={icons.settings}/><span class="wide-only">"Settings"</span>
   </button>
   if @is_open { <Settings on.close={@is_open = false}/> }
+  <Refusals/>
 }
 
 view Settings(on.close) {
-  // A field is saved as the focus leaves it, and Escape doesn't move the focus.
+  // A field is saved as the focus leaves it, and neither Escape nor every tap moves the focus.
   action save_and_close() {
     skip if running
 
@@ -32,24 +34,16 @@ view Settings(on.close) {
   <dialog.Dialog class="settings" aria-label="Prices and tank" on.close={save_and_close()}>
     <div class="row">
       <h2>"Prices and tank"</h2>
-      <button id="settings-done" class="primary end" on.click={on.close()}>"Done"</button>
+      <button id="settings-done" class="primary end" on.click={save_and_close()}>"Done"</button>
     </div>
     <div class="basics">
       <label>
         "Call-out in dollars"
-        <input
-          inputmode="numeric"
-          value={saved.prices.call_out}
-          on.change={saved.change_prices(it => it.call_out = value)}
-        />
+        <SettingField setting={:call_out}/>
       </label>
       <label>
         "Tank size in liters"
-        <input
-          inputmode="numeric"
-          value={saved.tank.capacity}
-          on.change={saved.resize_tank(value)}
-        />
+        <SettingField setting={:tank_size}/>
       </label>
     </div>
     <p class="muted">
@@ -85,13 +79,7 @@ view StepPrices() {
 view Price(step: Step, size: PetSize) {
   if size == :small {
     "$ "
-    <input
-      class="base"
-      inputmode="numeric"
-      aria-label="Price of {step.label}"
-      value={saved.prices.base(step)}
-      on.change={saved.change_prices(it => it.changed[step] = value)}
-    />
+    <SettingField class="base" aria-label="Price of {step.label}" setting={:price(step)}/>
   } else {
     <span class="scaled">
       {money(bill.line_for(step, Pet { id: 0, size, coat: :smooth }, saved.prices).dollars)}

@@ -85,6 +85,7 @@ test "a refused call-out or tank size leaves a notice, however the dialog is clo
   close_by(tab, each(WayOut.done, WayOut.escape, WayOut.click_outside))
   expect tab.count(css(".settings")) == 0 and tab.is_visible(notice)
   expect totals(tab)[0] == "$301" and tab.is_visible("Fill to 200 L")
+  expect not tab.screen().contains("isn't valid")
 }
 
 // Returns each field's label, with the notice that it should leave.
@@ -102,16 +103,63 @@ fn notices_by_field() -> List<(Text, Text)> {
 }
 
 test "every field says what it takes and what it kept, for as long as Settings stays open" {
-  set_time_limit(120s)
+  set_time_limit(5m)
   typed = each("12.50", "-3", "1000", "ten", "")
   tab = open_at_nine()
   tab.click("Settings")
   expect tab.count(css(".settings input")) == notices_by_field().size
   for (field, _) in notices_by_field() { enter(tab, field, typed) }
 
+  tab.set_frame_rate(1)
   wait(15s)
   tab.press("escape")
   for (_, notice) in notices_by_field() { expect tab.is_visible(notice) }
 
   expect not tab.screen().contains("isn't valid") and totals(tab)[0] == "$301"
+}
+
+test "a notice goes once she dismisses it or mends the entry, and comes back for another slip" {
+  tab = open_at_nine()
+  tab.click("Settings")
+  enter(tab, "Call-out in dollars", "17.50")
+  expect tab.is_visible(call_out_notice) and tab.value("Call-out in dollars") == "15"
+  tab.click("OK")
+  expect not tab.is_visible(call_out_notice)
+  enter(tab, "Call-out in dollars", "17.50")
+  enter(tab, "Tank size in liters", "0")
+  expect tab.is_visible(call_out_notice)
+
+  enter(tab, "Call-out in dollars", "17")
+  tab.click("Done")
+  expect tab.is_visible(tank_notice) and not tab.screen().contains("The call-out takes")
+  expect totals(tab)[0] == "$303"
+}
+
+test "a field and its notice follow a change in another tab" {
+  (first, second) = (open_at_nine(), test_tabs.open_tab("/"))
+  for tab in [first, second] { tab.click("Settings") }
+
+  enter(first, "Call-out in dollars", "17.50")
+  enter(second, "Call-out in dollars", "20")
+  expect first.value("Call-out in dollars") == "20"
+  expect first.is_visible(call_out_notice.replace("$15", "$20"))
+  expect not first.is_visible(call_out_notice)
+}
+
+test "the ends of each range are taken, and so are other scripts' digits" {
+  set_time_limit(120s)
+  (field, typed, kept) = each(
+    ("Call-out in dollars", "999", "999"),
+    ("Call-out in dollars", " ١٧ ", "17"),
+    ("Price of Brush out", "0", "0"),
+    ("Tank size in liters", "1", "1"),
+    ("Tank size in liters", "999", "999"),
+  )
+  tab = open_at_nine()
+  tab.click("Settings")
+  enter(tab, field, typed)
+  expect not tab.is_visible("OK")
+  tab.reload()
+  tab.click("Settings")
+  expect tab.value(field) == kept
 }
