@@ -2,16 +2,15 @@
 import storage
 import widgets/toasts
 import ./rules/estimate { Estimate }
+import ./rules/offer
 import ./rules/pet { Pet, Species }
 import ./rules/prices { PriceList }
 import ./rules/van { Capacity, Limits }
-import ./rules/visit { Visit }
 import ./rules/workday { Workday }
 
 // The area :unsent outlasts a browser that's killed. Until the first change, the page carries on
 // from what its earlier versions saved in :local.
-live earlier =
-  storage.slot("curbside", Workday { visit: example_visit() }, from_text: workday.read_save)
+live earlier = storage.slot("curbside", Workday.example(), from_text: workday.read_save)
 
 live store = storage.slot("curbside", @earlier.value, from_text: workday.read_save, area: :unsent)
 
@@ -19,7 +18,7 @@ pub live house_number = @store.value.house_number
 pub live visit = @store.value.visit
 
 pub live is_example =
-  @house_number == 0 and @visit.pets.any(pet => pet.id <= example_visit().pets.size)
+  @house_number == 0 and @visit.pets.any(pet => pet.id <= workday.example_dogs.size)
 
 pub live tank = @store.value.tank
 pub live limits = @store.value.limits
@@ -29,6 +28,8 @@ pub live estimate = Estimate(@visit.pets, @prices, @limits)
 // This is none while the tank is short of water.
 pub live quote = @estimate.quote(@tank)
 
+pub live owner_offer = offer.for_owner(@store.value, @estimate)
+
 task warn_of_a_lost_save {
   run while @store.is_unreadable or (@store.found is none and @earlier.is_unreadable)
 
@@ -37,22 +38,6 @@ task warn_of_a_lost_save {
     kind: :error,
     duration: 0s,
   )
-}
-
-// The page first opens outside a house with three dogs, to show how it works.
-fn example_visit() -> Visit {
-  dogs = [
-    Pet { id: 1, name: "Biscuit", size: :large, coat: :double, services: [:bath, :deshed] },
-    Pet { id: 2, name: "Mochi", coat: :curly, fur: :cream, services: [:haircut], mats: :few },
-    Pet { id: 3, name: "Pickle", size: :small, fur: :brown, services: [:bath, :nail_trim] },
-  ]
-  var house = Visit()
-  for dog in dogs {
-    _ = house.add(:dog)
-    house.change(dog.id, added => added = dog)
-  }
-
-  house
 }
 
 // Returns the new pet's id, or none if the visit is full.

@@ -7,16 +7,38 @@ import ./prices { PriceList }
 import ./van { Limits, Tank }
 import ./visit { Visit, has_unique_ids }
 
-// `house_number` counts the houses that she has left.
+// `house_number` counts the houses that she has left. The tank's level is assumed until she gives
+// one. A save from before that was recorded counts as having one, which is why the default is
+// false.
 pub data Workday {
   house_number: Int = 0,
   visit: Visit = Visit(),
   tank: Tank = Tank {},
+  is_level_assumed: Bool = false,
   limits: Limits = Limits {},
   prices: PriceList = PriceList {},
 }
 
 pub Workday is Json
+
+pub const example_dogs: List<Pet> = [
+  Pet { id: 1, name: "Biscuit", size: :large, coat: :double, services: [:bath, :deshed] },
+  Pet { id: 2, name: "Mochi", coat: :curly, fur: :cream, services: [:haircut], mats: :few },
+  Pet { id: 3, name: "Pickle", size: :small, fur: :brown, services: [:bath, :nail_trim] },
+]
+
+// The page first opens outside a house with three dogs, to show how it works.
+pub fn Workday.example() -> Workday {
+  claim result.is_level_assumed
+
+  var house = Visit()
+  for dog in example_dogs {
+    _ = house.add(:dog)
+    house.change(dog.id, added => added = dog)
+  }
+
+  Workday { visit: house, is_level_assumed: true }
+}
 
 // A save may have been written by hand, or by another version of the page.
 pub fn read_save(text: Str) -> Workday? {

@@ -1,4 +1,4 @@
-// What the owner sees. It's drawn from a Quote, so it can't be shown without the water for it.
+// What the owner sees. It's drawn from an Offer, so it can't be shown without the water for it.
 import icons { Icon }
 import widgets/dialog
 import widgets/toasts
@@ -6,17 +6,20 @@ import ../clock
 import ../rules/agenda { Appointment }
 import ../rules/estimate { Quote }
 import ../rules/menu { Service }
+import ../rules/offer { Offer }
 import ../rules/pet { Pet }
 import ../rules/prices
 import ../words { money }
 import ./portrait { Portrait }
 
-pub view OwnerQuote(quote: Quote, on.close) {
+pub view OwnerQuote(offer: Offer, on.close) {
   // Once the times are promised, they mustn't drift with the clock.
   fn go_ahead() {
     clock.fix_start(clock.start_time)
     on.close()
   }
+
+  quote = offer.quote
 
   <dialog.Dialog class="quote" aria-label="Your quote" on.close={on.close()}>
     <div class="heading">

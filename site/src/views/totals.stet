@@ -42,7 +42,7 @@ view Figures() {
 
 view QuoteButton() {
   var is_open = false
-  live can_quote = saved.quote is not none and not saved.estimate.bills.is_empty()
+  live can_quote = saved.owner_offer is not none
 
   // Another tab may change the visit or the tank while the quote is open.
   task withdraw {
@@ -54,7 +54,7 @@ view QuoteButton() {
   <button class="show-quote" disabled={not @can_quote} on.click={@is_open = true}>
     "Show quote"
   </button>
-  if @is_open and saved.quote is some(quote) {
-    <OwnerQuote quote={quote} on.close={@is_open = false}/>
+  if @is_open and saved.owner_offer is some(offer) {
+    <OwnerQuote offer={offer} on.close={@is_open = false}/>
   }
 }
