@@ -19,10 +19,20 @@ The brief doesn't settle these, and each can mislead someone as the page works n
    With no date, times are also an hour out after the clocks change during a visit.
 2. **Should copying or printing a quote fix its times?** Only **Go ahead** does, so the page can
    drift away from what the owner was sent. Even after that, any edit plans the whole visit again.
-3. **Should the page ask for the water before a first quote?** It assumes the example's 150 L. And
-   only **Visit done** lowers the level, so pets that are replaced by hand use no water.
 
 ## What the owner has decided
+
+**The water.** Until she has given a level, **Show quote** first asks how many liters are left.
+
+- She confirms the figure or enters another, by the rules of **Liters left**. With too little, she
+  gets the usual warning and no quote. A refused answer, or closing the question, doesn't count.
+- An accepted entry in **Liters left**, or filling the tank, also gives a level. Resizing the tank
+  and **Next house** don't. Once it's given she isn't asked again, unless a save can't be read. A
+  readable save from before this rule counts as having one.
+- Nothing is asked for a visit that needs no water, or for the three example dogs while they're
+  unchanged. Prices and the van aren't part of the dogs, and a change that's taken back is none.
+- She's asked even if the assumed level is too low for the visit, since she may have more.
+- Only **Visit done** lowers the level, so pets that are replaced by hand use no water.
 
 **The dryer.** The picture keeps a dry pet in the dryer, switched off, until the groomer next lets
 go of the pet that she's working on. One pet's hands-on stages that run straight on are one stretch.
@@ -64,6 +74,9 @@ These are **proved**, for any pets, prices and van. The claims are in site/src/r
 - **A quote is refused exactly when its steps need more water than remains.** Leaving a house
   takes just that much off if the visit was done and the tank had it, and never acts on a later
   house. Changing the tank's size never adds water.
+- **Apart from the unchanged example, no visit that needs water is offered to the owner while the
+  level is assumed.** Any other with a pet and enough water is. The example's level is assumed, and
+  neither a refused level nor leaving a house changes that.
 - Every booked pet is listed for the owner once, with its own booking, in the order that they come
   back. All of a pet's stages are over by then, and the visit ends as the last pet goes inside.
 - The run sheet has every billed step and no more. Each gets all its minutes, inside its own pet's
@@ -95,6 +108,7 @@ These are **only tested**.
 - The times of day, and the money and time that the page says were saved.
 - All that the page shows and does, including the water warning, the chart, the van's picture, the
   run sheet, the owner's quote, printing, saving, and working in two tabs.
+- Which controls give a level, and that an old save has one and an unreadable save doesn't.
 - That the level she types reaches the tank, and that **Next house** names the house it asked about.
 - A killed browser and a sleeping device, which the tests can only imitate.
 

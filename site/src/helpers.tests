@@ -26,3 +26,12 @@ pub fn shown(tab: BrowserTab, selector: Str) -> List<Text> {
 pub fn totals(tab: BrowserTab) -> List<Text> { shown(tab, ".totals .figure") }
 
 pub fn pick(tab: BrowserTab, pet: Str) { tab.click(css(".tab-name", text: pet)) }
+
+pub fn tap(tab: BrowserTab, buttons: [Str]) {
+  for button in buttons { tab.click(button) }
+}
+
+// Returns the heading of each dialog that's open.
+pub fn dialogs(tab: BrowserTab) -> List<Text> { shown(tab, "dialog h2") }
+
+pub const water_question = "How many liters are left?"

@@ -14,21 +14,41 @@ live earlier = storage.slot("curbside", Workday.example(), from_text: workday.re
 
 live store = storage.slot("curbside", @earlier.value, from_text: workday.read_save, area: :unsent)
 
-pub live house_number = @store.value.house_number
-pub live visit = @store.value.visit
+// Whatever stands in for an unreadable save may have an old level, so she has to give it again. A
+// change that can't be saved leaves the store unreadable, but mustn't be doubted in its turn.
+live is_standing_in = @store.is_unreadable and not @store.has_failed
+
+live day = if @is_standing_in {
+  Workday { ..@store.value, is_level_assumed: true }
+} else {
+  @store.value
+}
+
+fn change<R: Owned>(make_change: pure fn(edit Workday) -> R) -> R {
+  is_lost = @is_standing_in
+  @store.change(it => {
+    if is_lost { it.is_level_assumed = true }
+    make_change(edit it)
+  })
+}
+
+pub live house_number = @day.house_number
+pub live visit = @day.visit
 
 pub live is_example =
   @house_number == 0 and @visit.pets.any(pet => pet.id <= workday.example_dogs.size)
 
-pub live tank = @store.value.tank
-pub live limits = @store.value.limits
-pub live prices = @store.value.prices
+pub live tank = @day.tank
+pub live is_level_assumed = @day.is_level_assumed
+pub live limits = @day.limits
+pub live prices = @day.prices
 pub live estimate = Estimate(@visit.pets, @prices, @limits)
 
 // This is none while the tank is short of water.
 pub live quote = @estimate.quote(@tank)
 
-pub live owner_offer = offer.for_owner(@store.value, @estimate)
+pub live needs_a_level = offer.needs_a_level(@day, @estimate)
+pub live owner_offer = offer.for_owner(@day, @estimate)
 
 task warn_of_a_lost_save {
   run while @store.is_unreadable or (@store.found is none and @earlier.is_unreadable)
@@ -41,47 +61,47 @@ task warn_of_a_lost_save {
 }
 
 // Returns the new pet's id, or none if the visit is full.
-pub fn add_pet(species: Species) -> Int? { @store.change(it => it.visit.add(species)) }
+pub fn add_pet(species: Species) -> Int? { change(it => it.visit.add(species)) }
 
 pub fn change_pet(id: Int, make_change: pure fn(edit Pet)) {
-  @store.change(it => it.visit.change(id, make_change))
+  change(it => it.visit.change(id, make_change))
 }
 
 pub action remove_pet(id: Int) {
   overlap if running
 
   removed_at = @house_number
-  pet = @store.change(it => it.visit.remove(id)) else return
+  pet = change(it => it.visit.remove(id)) else return
   if not await toasts.show_with_button("Removed {pet.title()}.", "Undo") { return }
   if @house_number != removed_at {
     toasts.show("{pet.title()} was at an earlier house.", kind: :warning)
-  } else if not @store.change(it => it.visit.restore(pet)) {
+  } else if not change(it => it.visit.restore(pet)) {
     toasts.show("There's no room left for {pet.title()}.", kind: :warning)
   }
 }
 
 pub fn change_limits(make_change: pure fn(edit Limits)) {
-  @store.change(it => make_change(edit it.limits))
+  change(it => make_change(edit it.limits))
 }
 
 pub fn change_prices(make_change: pure fn(edit PriceList)) {
-  @store.change(it => make_change(edit it.prices))
+  change(it => make_change(edit it.prices))
 }
 
-pub fn resize_tank(capacity: Capacity) { @store.change(it => it.tank = it.tank.resized(capacity)) }
+pub fn resize_tank(capacity: Capacity) { change(it => it.tank = it.tank.resized(capacity)) }
 
-// Part of a liter is rounded down. Refusing it would leave the old level to be quoted by.
-pub fn set_water(liters: F64) {
-  if liters.floor().to_int() is some(whole) and @store.change(it => it.tank.set_remaining(whole)) {
-    return
-  }
+// Returns false if the entry is blank or out of range. Part of a liter is rounded down, since
+// refusing it would leave the old level to be quoted by.
+pub fn set_water(liters: F64?) -> ignorable Bool {
+  if liters?.floor().to_int() is some(whole) and change(it => it.give_level(whole)) { return true }
 
   toasts.show("The tank holds from 0 to {@tank.capacity} L.", kind: :warning)
+  false
 }
 
 pub fn fill_tank() { set_water(F64(@tank.capacity)) }
 
 // Returns false if another tab has already left that house.
 pub fn leave_house(number: Int, was_done: Bool) -> Bool {
-  @store.change(it => it.leave_house(number, was_done))
+  change(it => it.leave_house(number, was_done))
 }

@@ -1,5 +1,5 @@
 import test_tabs
-import ./helpers { enter, open_at_nine, totals }
+import ./helpers { dialogs, enter, open_at_nine, tap, totals, water_question }
 
 with test_tabs
 
@@ -67,4 +67,49 @@ test "wherever and whenever a save turns up, it's used, or else a warning stays 
 
   tab.reload()
   expect not tab.is_visible(warning)
+}
+
+test "an earlier version's save counts as having a level" {
+  tab = test_tabs.open_tab("/")
+  tab.store(each(test_tabs.TabStorageArea.local, :unsent), "curbside", earlier_save)
+  tab.reload()
+  tab.click("Show quote")
+  expect dialogs(tab) == ["Your quote"]
+}
+
+test "she's asked for the water after a lost save, even if an earlier one takes its place" {
+  set_time_limit(120s)
+  tab = test_tabs.open_tab("/")
+  enter(tab, "Liters left", "100")
+  if each(true, false) { tab.store(:local, "curbside", earlier_save) }
+  tab.store(:unsent, "curbside", earlier_save.first_bytes(100))
+  if each(true, false) { tab.reload() }
+  tab.click("Teeth")
+  tab.reload()
+  tab.click("Show quote")
+  expect dialogs(tab) == [water_question]
+  tab.click("Confirm")
+  tab.reload()
+  tab.click("Show quote")
+  expect dialogs(tab) == ["Your quote"]
+}
+
+test "a browser that can't save still takes her level, and quotes" {
+  tab = test_tabs.open_tab("/")
+  if each(true, false) {
+    tab.store(:unsent, "curbside", earlier_save.first_bytes(100))
+  }
+
+  tab.set_storage_full(true)
+  tap(tab, ["Teeth", "Show quote", "Confirm", "Close", "Paw balm", "Show quote"])
+  expect dialogs(tab) == ["Your quote"] and totals(tab)[0] == "$316"
+}
+
+test "an earlier save that takes a lost one's place isn't quoted from, even as it stands" {
+  tab = test_tabs.open_tab("/")
+  tab.store(:local, "curbside", earlier_save)
+  tab.store(:unsent, "curbside", earlier_save.first_bytes(100))
+  tab.reload()
+  tab.click("Show quote")
+  expect dialogs(tab) == [water_question] and tab.value("Liters in the tank") == "60"
 }

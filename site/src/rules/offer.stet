@@ -17,8 +17,22 @@ pub fn for_owner(day: Workday, estimate: Estimate) -> Offer? {
     offer.quote.estimate == estimate and offer.quote.tank == day.tank
   }
 
-  if estimate.bills.is_empty() { return none }
+  if estimate.bills.is_empty() or needs_a_level(day, estimate) { return none }
   Offer { quote: try estimate.quote(day.tank) }
+}
+
+// Says whether she has to give the tank's level before this visit can be quoted.
+pub fn needs_a_level(day: Workday, estimate: Estimate) -> Bool {
+  claim result == (day.is_level_assumed and estimate.liters() > 0 and not is_the_example(day))
+
+  is_unchanged =
+    day.house_number == 0 and day.visit.pets.map(in_menu_order) == example_dogs.map(in_menu_order)
+  day.is_level_assumed and estimate.liters() > 0 and not is_unchanged
+}
+
+// A service that's tapped off and on again goes to the end of its pet's list.
+fn in_menu_order(pet: Pet) -> Pet {
+  Pet { ..pet, services: Service.all.filter(service => pet.services.has(service)) }
 }
 
 spec fn is_the_example(day: Workday) -> Bool {

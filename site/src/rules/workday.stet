@@ -64,6 +64,20 @@ spec fn differs_only_in_ids(a: Workday, b: Workday) -> Bool {
     }
 }
 
+// Returns false if the tank can't hold that much, which doesn't count as giving a level.
+pub fn Workday.give_level(edit self, liters: Int) -> Bool {
+  claim result == (0 <= liters <= old @tank.capacity)
+  claim if result {
+    @tank.remaining == liters and not @is_level_assumed
+  } else {
+    identical(self, old self)
+  }
+
+  if not @tank.set_remaining(liters) { return false }
+  @is_level_assumed = false
+  true
+}
+
 // Returns false if she has already left that house, as she may have in another tab.
 pub fn Workday.leave_house(edit self, house_number: Int, was_done: Bool) -> Bool {
   // No other house's pets or water are touched.
@@ -72,7 +86,7 @@ pub fn Workday.leave_house(edit self, house_number: Int, was_done: Bool) -> Bool
 
   claim if result { @visit.pets.is_empty() and @house_number > house_number }
   claim identical(@prices, old @prices) and @limits == old @limits
-  claim @tank.capacity == old @tank.capacity
+  claim @tank.capacity == old @tank.capacity and @is_level_assumed == old @is_level_assumed
 
   // The tank loses just the water of the pets that were groomed.
   spec needed = (old @visit.pets).filter(pet => pet.is_booked()).sum(pet => water_for(pet))

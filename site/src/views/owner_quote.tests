@@ -25,6 +25,7 @@ test "a pet that comes back out of turn still has its own price and time" {
   pick(tab, "Pickle")
   tab.click("Bath and brush")
   tab.click("Show quote")
+  tab.click("Confirm")
   expect shown(tab, ".ticket h3") == ["Pickle", "Mochi"]
   expect shown(tab, ".ticket .price") == ["$12", "$124"]
   expect shown(tab, ".back strong") == ["9:51 AM", "10:40 AM"]
@@ -51,6 +52,7 @@ test "the copied message lists the pets in the order that they come back" {
   pick(tab, "Pickle")
   tab.click("Bath and brush")
   tab.click("Show quote")
+  tab.click("Confirm")
   tab.click("Copy as text")
   expect (tab.copied() else "").replace("\u{202f}", " ").lines() == [
     "Your grooming quote, starting at 9:00 AM",

@@ -4,7 +4,7 @@ import ../clock
 import ../saved
 import ../words { duration, money }
 import ./owner_quote { OwnerQuote }
-import ./water { WaterWarning }
+import ./water { WaterQuestion, WaterWarning }
 
 pub view Totals() {
   <section class="totals" aria-label="Totals" tabindex="-1">
@@ -40,21 +40,45 @@ view Figures() {
   </dl>
 }
 
+type Screen = closed | water_question | quote
+
 view QuoteButton() {
-  var is_open = false
-  live can_quote = saved.owner_offer is not none
+  var screen = Screen.closed
 
-  // Another tab may change the visit or the tank while the quote is open.
-  task withdraw {
-    run while not @can_quote
-
-    @is_open = false
+  fn go_on() {
+    @screen = if saved.needs_a_level {
+      :water_question
+    } else if saved.owner_offer is none {
+      :closed
+    } else {
+      :quote
+    }
   }
 
-  <button class="show-quote" disabled={not @can_quote} on.click={@is_open = true}>
+  // Another tab may change the visit or the tank while a dialog is open.
+  live is_out_of_date = match @screen {
+    :closed => false
+    :water_question => not saved.needs_a_level
+    :quote => saved.owner_offer is none
+  }
+
+  task withdraw {
+    run while @is_out_of_date
+
+    @screen = :closed
+  }
+
+  <button
+    class="show-quote"
+    disabled={saved.owner_offer is none and not saved.needs_a_level}
+    on.click={go_on()}
+  >
     "Show quote"
   </button>
-  if @is_open and saved.owner_offer is some(offer) {
-    <OwnerQuote offer={offer} on.close={@is_open = false}/>
+  if @screen == :water_question {
+    <WaterQuestion on.answer={go_on()} on.close={@screen = :closed}/>
+  }
+  if @screen == :quote and saved.owner_offer is some(offer) {
+    <OwnerQuote offer={offer} on.close={@screen = :closed}/>
   }
 }

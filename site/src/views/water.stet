@@ -1,5 +1,6 @@
 // The van's tank, and the warning when a visit needs more than it has.
 import icons { Icon }
+import widgets/dialog
 import ../rules/bill { Bill }
 import ../saved
 
@@ -20,23 +21,63 @@ pub view Water() {
     </header>
     <Gauge/>
     <div class="level">
-      <label class="inline-field">
-        "Liters left"
-        <input
-          type="number"
-          inputmode="decimal"
-          step="any"
-          min="0"
-          max={tank.capacity}
-          value={F64(tank.remaining)}
-          on.change={saved.set_water(value)}
-        />
-      </label>
-      <button disabled={tank.remaining == tank.capacity} on.click={saved.fill_tank()}>
+      <LitersLeft/>
+      <button
+        disabled={tank.remaining == tank.capacity and not saved.is_level_assumed}
+        on.click={saved.fill_tank()}
+      >
         "Fill to {tank.capacity} L"
       </button>
     </div>
   </section>
+}
+
+view LitersLeft() {
+  // A browser reports no change if she types the figure that was there, but that gives a level too.
+  var is_retyped = false
+
+  fn confirm() {
+    if @is_retyped { saved.set_water(F64(saved.tank.remaining)) }
+    @is_retyped = false
+  }
+
+  <label
+    class="inline-field"
+    on.input={@is_retyped = true}
+    on.change={@is_retyped = false}
+    on.keyup.enter={confirm()}
+    on.focusout={confirm()}
+  >
+    "Liters left"
+    <input
+      type="number"
+      inputmode="decimal"
+      step="any"
+      min="0"
+      max={saved.tank.capacity}
+      value={F64(saved.tank.remaining)}
+      on.change={saved.set_water(value)}
+    />
+  </label>
+}
+
+pub view WaterQuestion(on.answer, on.close) {
+  var liters: F64? = F64(saved.tank.remaining)
+
+  <dialog.Dialog aria-label="Water left" on.close={on.close()}>
+    <h2>"How many liters are left?"</h2>
+    <p>"This visit needs {@needed} L. Check the tank, then confirm or correct this figure."</p>
+    <form novalidate on.submit={if saved.set_water(@liters) { on.answer() }}>
+      <label>
+        "Liters in the tank"
+        <input type="number" inputmode="decimal" step="any" value={edit @liters}/>
+      </label>
+      <div class="dialog-buttons">
+        <button type="button" class="ghost" on.click={on.close()}>"Cancel"</button>
+        <button class="primary">"Confirm"</button>
+      </div>
+    </form>
+  </dialog.Dialog>
 }
 
 // The water in the tank is behind, and what each pet needs is laid over it.
