@@ -1,5 +1,5 @@
-import test_tabs { css, open_blank_tab, open_tab, wait }
-import ./helpers { enter, open_at_nine, totals }
+import test_tabs { BrowserTab, css, open_blank_tab, open_tab, wait }
+import ./helpers { dialogs, enter, open_at_nine, shown, tap, totals }
 
 with test_tabs
 
@@ -59,4 +59,31 @@ test "the next day begins at midnight, and not a minute sooner" {
   expect totals(tab)[1] == "11:59 PM"
   enter(tab, "Start", "21:20")
   expect totals(tab)[1] == "12:00 AM +1 day"
+}
+
+// A hidden page has no timers to run, which makes a long wait quick.
+fn come_back_after(tab: BrowserTab, time: Duration) {
+  tab.hide()
+  wait(time)
+  tab.show()
+}
+
+// A test begins on March 1, 2027.
+fn go_ahead_at_nine() -> BrowserTab {
+  tab = open_tab("/")
+  tap(tab, ["Show quote", css(".quote .primary")])
+  tab
+}
+
+const start_question = "Start from now?"
+
+test "yesterday's start is dated and questioned, and she can start from now" {
+  tab = go_ahead_at_nine()
+  come_back_after(tab, 25h)
+  tab.reload()
+  tab.click("Show quote")
+  expect dialogs(tab) == [start_question] and shown(tab, ".start-date") == ["Mar 1, 2027"]
+  tab.click("Start from now")
+  expect shown(tab, ".hours") == ["From 10:00 AM, and all done by 12:40 PM"]
+  expect shown(tab, ".back strong")[0] == "11:44 AM" and shown(tab, ".start-date") == []
 }
