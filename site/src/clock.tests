@@ -87,3 +87,22 @@ test "yesterday's start is dated and questioned, and she can start from now" {
   expect shown(tab, ".hours") == ["From 10:00 AM, and all done by 12:40 PM"]
   expect shown(tab, ".back strong")[0] == "11:44 AM" and shown(tab, ".start-date") == []
 }
+
+// The visit is planned to end 160 minutes after 9:00, and midnight is 900 minutes after.
+test "however long a start has been fixed, it's dated and questioned just when it should be" {
+  set_time_limit(5m)
+  tab = if each(true, false) { go_ahead_at_nine() } else { open_at_nine() }
+  var elapsed = 0
+  for minutes in [0, 160, 161, 361, 899, 900, 1439, 1440, 1500, 1440 * 7, 1440 * 365] {
+    come_back_after(tab, 1m * (minutes - elapsed))
+    elapsed = minutes
+    tab.click("Show quote")
+    expect dialogs(tab) == [if minutes > 160 { start_question } else { "Your quote" }]
+    if minutes > 160 { tab.click("Keep the old start") }
+
+    date = if minutes >= 900 { " on Mar 1, 2027" } else { "" }
+    expect shown(tab, ".hours") == ["From 9:00 AM{date}, and all done by 11:40 AM"]
+    tab.click(css(".quote .primary"))
+    expect shown(tab, ".start-date") == if minutes >= 900 { ["Mar 1, 2027"] } else { [] }
+  }
+}
