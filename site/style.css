@@ -66,6 +66,7 @@ body { background: var(--paper) }
 .panel h2 { margin-inline-end: auto; font-size: 1.15rem }
 
 .start-time, .inline-field { display: flex; align-items: center; gap: 0.5rem }
+.start-time { flex-wrap: wrap }
 
 .dialog-buttons { display: flex; flex-wrap: wrap; justify-content: end; gap: 0.5rem }
 

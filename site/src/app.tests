@@ -1,5 +1,5 @@
 import test_tabs { css }
-import ./helpers { open_at_nine, shown, totals }
+import ./helpers { enter, open_at_nine, shown, totals }
 
 with test_tabs
 
@@ -21,11 +21,12 @@ test "the example is called one until it's cleared" {
   expect not tab.is_visible(hint)
 }
 
-test "the page and the quote fit a small phone, with a long name and the water warning" {
+test "the page and the quote fit a small phone, with a long name, a date and the water warning" {
   set_time_limit(120s)
   tab = open_at_nine()
   tab.resize(340, 700)
   tab.type("Name", "W".repeat(24))
+  enter(tab, "Start", "02:00")
   for button in ["Add a dog", "Giant", "Double", "De-shed"] { tab.click(button) }
 
   expect not tab.overflows_horizontally(css("html"))

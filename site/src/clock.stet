@@ -3,49 +3,73 @@ import locale
 import storage
 import tab
 import time { TimeOfDay }
+import ./rules/wall_clock { MinuteOfDay, WallMinute, date_of, minutes_per_day }
 
-const minutes_per_day = 24 * 60
+// Until a start is fixed, it follows the clock.
+live fixed = storage.slot<WallMinute?>("curbside.dated_start", none, area: :unsent)
+var now = read_clock()
 
-type MinuteOfDay = Int where 0 <= it < minutes_per_day
-
-// Until a start is fixed, it follows the clock. saved.stet says why there are two slots.
-live earlier = storage.slot<MinuteOfDay?>("curbside.start", none)
-live fixed = storage.slot<MinuteOfDay?>("curbside.start", @earlier.value, area: :unsent)
-var upcoming = next_five_minute_mark()
-
-live start = @fixed.value else @upcoming
+live start = @fixed.value else wall_clock.next_five_minute_mark(@now)
 pub live is_fixed = @fixed.value is not none
 pub live start_time = time_of_day(@start)
+
+// This is none unless the start is fixed for some other day than today.
+pub live start_date: Text? = if @is_fixed and date_of(@start) != date_of(@now) {
+  locale.date(date_of(@start))
+} else {
+  none
+}
+
+// Earlier versions saved a start with no date. saved.stet says why there are two slots.
+live earlier = storage.slot<MinuteOfDay?>("curbside.start", none)
+live undated = storage.slot<MinuteOfDay?>("curbside.start", @earlier.value, area: :unsent)
+
+task date_an_old_start {
+  run while @undated.value is not none
+
+  if @undated.value is some(minute) { fix_start(time_of_day(minute)) }
+  @undated.set(none)
+}
 
 // Timers stop while a device sleeps, so this also reads the clock each time that the page is shown.
 task follow_the_clock {
   run while tab.visible
 
   loop {
-    @upcoming = next_five_minute_mark()
+    catch_up()
     await sleep(1s)
   }
 }
 
-fn next_five_minute_mark() -> MinuteOfDay {
-  now = time.time_of_day(Clock.now())
-  local = now.hour * 60 + now.minute + Window.utc_offset_minutes()
-  (local.ceil_div(5) * 5).floor_mod(minutes_per_day)
+fn catch_up() { @now = read_clock() }
+
+fn read_clock() -> WallMinute {
+  Clock.now().ms().floor_div(60_000) + Window.utc_offset_minutes()
 }
 
 fn time_of_day(minute: Int) -> TimeOfDay {
-  TimeOfDay { hour: minute / 60 % 24, minute: minute % 60, second: 0, ms: 0 }
+  of_day = minute.floor_mod(minutes_per_day)
+  TimeOfDay { hour: of_day / 60, minute: of_day % 60, second: 0, ms: 0 }
 }
 
-pub fn fix_start(at: TimeOfDay) { @fixed.set(at.hour * 60 + at.minute) }
+pub fn fix_start(at: TimeOfDay) {
+  catch_up()
+  @fixed.set(wall_clock.typed_start(at.hour * 60 + at.minute, @now))
+}
+
+pub fn keep_start() { @fixed.set(@start) }
 
 pub fn start_now() { @fixed.set(none) }
 
 // Returns the time of day, as the reader writes it, this many minutes into the visit.
 pub fn time_at(minute: Int) -> Text {
-  days = (@start + minute) / minutes_per_day
+  days = (@start.floor_mod(minutes_per_day) + minute) / minutes_per_day
   shown = locale.time(time_of_day(@start + minute))
   if days == 0 { shown } else { "{shown} +{days.with_noun("day", "days")}" }
+}
+
+pub fn start_with_date() -> Text {
+  if @start_date is some(date) { "{time_at(0)} on {date}" } else { time_at(0) }
 }
 
 // Returns up to four minutes of a visit at which the clock shows a round time. They stop short of

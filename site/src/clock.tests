@@ -106,3 +106,67 @@ test "however long a start has been fixed, it's dated and questioned just when i
     expect shown(tab, ".start-date") == if minutes >= 900 { ["Mar 1, 2027"] } else { [] }
   }
 }
+
+test "a time that's typed over six hours after it passed is tomorrow's, and the quote says so" {
+  tab = open_tab("/")
+  come_back_after(tab, 6h + 1m)
+  enter(tab, "Start", "09:00")
+  tap(tab, ["Show quote", "Copy as text"])
+  expect shown(tab, ".start-date") == ["Mar 2, 2027"]
+  expect (tab.copied() else "").replace("\u{202f}", " ").lines()[0]
+    == "Your grooming quote, starting at 9:00 AM on Mar 2, 2027"
+  tab.set_printing(true)
+  expect shown(tab, ".hours") == ["From 9:00 AM on Mar 2, 2027, and all done by 11:40 AM"]
+}
+
+// It's 1:00 AM on March 2 in Tokyo, and still March 1 in UTC.
+test "a time that's typed after midnight may be last night's, by the local calendar" {
+  tab = open_blank_tab()
+  tab.set_time_zone("Asia/Tokyo")
+  wait(7h)
+  tab.visit("/")
+  enter(tab, "Start", "23:30")
+  expect shown(tab, ".start-date") == ["Mar 1, 2027"] and totals(tab)[1] == "2:10 AM +1 day"
+  enter(tab, "Start", "00:30")
+  expect shown(tab, ".start-date") == []
+}
+
+test "going ahead just before midnight keeps tomorrow's date, which goes when tomorrow comes" {
+  tab = open_tab("/")
+  come_back_after(tab, 14h + 57m)
+  tap(tab, ["Show quote", css(".quote .primary")])
+  expect tab.value("Start") == "00:00" and shown(tab, ".start-date") == ["Mar 2, 2027"]
+  come_back_after(tab, 3m)
+  expect shown(tab, ".start-date") == [] and tab.is_enabled("Now")
+}
+
+// New York's clocks go forward early on March 14. It's 8:00 PM there on the 13th.
+test "a start keeps its time of day when the clocks change before it" {
+  tab = open_blank_tab()
+  tab.set_time_zone("America/New_York")
+  wait(24h * 12 + 16h)
+  tab.visit("/")
+  enter(tab, "Start", "09:00")
+  expect shown(tab, ".start-date") == ["Mar 14, 2027"]
+  come_back_after(tab, 12h)
+  expect tab.value("Start") == "09:00" and shown(tab, ".start-date") == []
+}
+
+test "a start that was saved with no date is read as if just typed, and only once" {
+  set_time_limit(120s)
+  (minute, time, date) = each(("180", "03:00", "Mar 1, 2027"), ("179", "02:59", "Mar 2, 2027"))
+  tab = open_tab("/")
+  tab.store(
+    each(test_tabs.TabStorageArea.local, :unsent),
+    "curbside.start",
+    minute,
+    is_heard: false,
+  )
+  tab.reload()
+  come_back_after(tab, 48h)
+  tab.reload()
+  expect tab.value("Start") == time and shown(tab, ".start-date") == [date]
+  tab.click("Now")
+  tab.reload()
+  expect tab.is_disabled("Now")
+}

@@ -15,7 +15,7 @@ import ./portrait { Portrait }
 pub view OwnerQuote(offer: Offer, on.close) {
   // Once the times are promised, they mustn't drift with the clock.
   fn go_ahead() {
-    clock.fix_start(clock.start_time)
+    clock.keep_start()
     on.close()
   }
 
@@ -26,7 +26,7 @@ pub view OwnerQuote(offer: Offer, on.close) {
       <hgroup>
         <h2>"Your quote"</h2>
         <p class="hours">
-          "From {clock.time_at(0)}, and all done by {clock.time_at(quote.estimate.schedule.minutes)}"
+          "From {clock.start_with_date()}, and all done by {clock.time_at(quote.estimate.schedule.minutes)}"
         </p>
       </hgroup>
       <button class="ghost icon" aria-label="Close" on.click={on.close()}>
@@ -102,7 +102,7 @@ action copy_message(quote: Quote) {
 }
 
 fn message(quote: Quote) -> Text {
-  var text = "Your grooming quote, starting at {clock.time_at(0)}\n"
+  var text = "Your grooming quote, starting at {clock.start_with_date()}\n"
   for Appointment { bill, booking } in agenda.appointments(quote.estimate) {
     text.add("{bill.pet.title()} ({treatments(bill.pet)}): {money(bill.dollars())}, ")
     text.add("back inside at {clock.time_at(booking.back_at())}\n")
