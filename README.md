@@ -10,17 +10,23 @@ It's written in Stet, whose pages are experimental. It has only been tried in Ch
     stet prove          # proves the claims
     stet test           # runs the tests, some of them in Chromium
 
-## Questions for the owner
-
-The brief doesn't settle these, and each can mislead someone as the page works now.
-
-1. **Should a fixed start lapse?** It has no date, and lasts until **Now** or **Next house**. If
-   she replaces the pets by hand, the next owner is quoted from the old start, even on another day.
-   With no date, times are also an hour out after the clocks change during a visit.
-2. **Should copying or printing a quote fix its times?** Only **Go ahead** does, so the page can
-   drift away from what the owner was sent. Even after that, any edit plans the whole visit again.
-
 ## What the owner has decided
+
+**The start.** A fixed start has a date, and never changes by itself, since she may be running late.
+
+- A typed time means the earliest such time that's at most six hours before the present minute.
+  **Go ahead** keeps the start that's shown, with its date. A start that was saved with no date is
+  read once, as if just typed.
+- When a fixed start isn't today, its date shows beside **Start**, and in the quote, its copied text
+  and its printout.
+- From the minute after the visit's planned end, **Show quote** first asks, each time, whether to
+  start from now or keep the old start. Either answer opens the quote, and closing the question
+  changes nothing. Starting from now does what **Now** does.
+- Copying and printing don't fix the times, as both state their start. Edits after **Go ahead**
+  still plan the whole visit again.
+- There are two limits. An old start isn't questioned before the planned end. And times go by the
+  device's wall clock, so a visit during which the clocks change may be an hour out, as may the six
+  hours.
 
 **The water.** Until she has given a level, **Show quote** first asks how many liters are left.
 
@@ -32,6 +38,7 @@ The brief doesn't settle these, and each can mislead someone as the page works n
 - Nothing is asked for a visit that needs no water, or for the three example dogs while they're
   unchanged. Prices and the van aren't part of the dogs, and a change that's taken back is none.
 - She's asked even if the assumed level is too low for the visit, since she may have more.
+- If both questions are due, the water comes first.
 - Only **Visit done** lowers the level, so pets that are replaced by hand use no water.
 
 **The dryer.** The picture keeps a dry pet in the dryer, switched off, until the groomer next lets
@@ -42,6 +49,8 @@ no power, so this changes no plan, time or price. The chart's dryer bars show on
 **Settings.** However Settings is closed, a refused price or tank size leaves a notice that names
 the field, what it accepts and the value that was kept. It stays until she dismisses it or that
 field takes another entry.
+
+**The search.** Its fallback needs no warning.
 
 ## Using it
 
@@ -77,6 +86,9 @@ These are **proved**, for any pets, prices and van. The claims are in site/src/r
 - **Apart from the unchanged example, no visit that needs water is offered to the owner while the
   level is assumed.** Any other with a pet and enough water is. The example's level is assumed, and
   neither a refused level nor leaving a house changes that.
+- **Given the start and the present minute, Show quote asks first exactly when the visit is over,**
+  and asks for the water before that. A typed time is given the day that's described above, and a
+  start that follows the clock isn't before the present minute.
 - Every booked pet is listed for the owner once, with its own booking, in the order that they come
   back. All of a pet's stages are over by then, and the visit ends as the last pet goes inside.
 - The run sheet has every billed step and no more. Each gets all its minutes, inside its own pet's
@@ -105,9 +117,10 @@ These are **only tested**.
   the van.
 - The menu, and the percentages for sizes and coats. The tests repeat them or their results, so a
   change to one means changing its test too.
+- Reading the clock, keeping and showing the start's date, and where each question's answers lead.
 - The times of day, and the money and time that the page says were saved.
 - All that the page shows and does, including the water warning, the chart, the van's picture, the
-  run sheet, the owner's quote, printing, saving, and working in two tabs.
+  run sheet, the owner's quote, the notices in Settings, printing, saving, and working in two tabs.
 - Which controls give a level, and that an old save has one and an unreadable save doesn't.
 - That the level she types reaches the tank, and that **Next house** names the house it asked about.
 - A killed browser and a sleeping device, which the tests can only imitate.

@@ -7,9 +7,9 @@ import ./rules/wall_clock { MinuteOfDay, WallMinute, date_of, minutes_per_day }
 
 // Until a start is fixed, it follows the clock.
 live fixed = storage.slot<WallMinute?>("curbside.dated_start", none, area: :unsent)
-var now = read_clock()
+pub var now = read_clock()
 
-live start = @fixed.value else wall_clock.next_five_minute_mark(@now)
+pub live start = @fixed.value else wall_clock.next_five_minute_mark(@now)
 pub live is_fixed = @fixed.value is not none
 pub live start_time = time_of_day(@start)
 
@@ -41,7 +41,7 @@ task follow_the_clock {
   }
 }
 
-fn catch_up() { @now = read_clock() }
+pub fn catch_up() { @now = read_clock() }
 
 fn read_clock() -> WallMinute {
   Clock.now().ms().floor_div(60_000) + Window.utc_offset_minutes()

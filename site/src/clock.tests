@@ -1,5 +1,5 @@
 import test_tabs { BrowserTab, css, open_blank_tab, open_tab, wait }
-import ./helpers { dialogs, enter, open_at_nine, shown, tap, totals }
+import ./helpers { dialogs, enter, open_at_nine, shown, tap, totals, water_question }
 
 with test_tabs
 
@@ -169,4 +169,61 @@ test "a start that was saved with no date is read as if just typed, and only onc
   tab.click("Now")
   tab.reload()
   expect tab.is_disabled("Now")
+}
+
+test "a time that's typed six hours after it passed is today's, and is questioned" {
+  tab = open_tab("/")
+  come_back_after(tab, 6h)
+  enter(tab, "Start", "09:00")
+  tab.click("Show quote")
+  expect shown(tab, ".old-hours")
+    == ["This visit was set to start at 9:00 AM, and to be done by 11:40 AM, which has passed."]
+}
+
+test "closing the question changes nothing, and keeping the start answers it only once" {
+  tab = go_ahead_at_nine()
+  come_back_after(tab, 3h)
+  tab.click("Show quote")
+  if each(true, false) { tab.press("escape") } else { tab.click("Cancel") }
+  expect dialogs(tab) == [] and tab.value("Start") == "09:00"
+  tap(tab, ["Show quote", "Keep the old start", "Close", "Show quote"])
+  expect dialogs(tab) == [start_question]
+}
+
+// The reload puts the page's timers out of step with the minute.
+test "she's asked the instant that the minute after the visit's end begins" {
+  tab = go_ahead_at_nine()
+  come_back_after(tab, 160m + 59500ms)
+  tab.reload()
+  wait(500ms)
+  tab.click("Show quote")
+  expect dialogs(tab) == [start_question]
+}
+
+// With Biscuit's teeth, the visit ends at 11:45.
+test "the water comes first, and then the start, even if that ran out while she checked" {
+  tab = go_ahead_at_nine()
+  tab.click("Teeth")
+  (before, during) = each((166m, 0m), (165m, 1m))
+  come_back_after(tab, before)
+  tab.click("Show quote")
+  come_back_after(tab, during)
+  expect dialogs(tab) == [water_question]
+  tab.click("Confirm")
+  expect dialogs(tab) == [start_question]
+  tab.click("Keep the old start")
+  expect shown(tab, ".hours") == ["From 9:00 AM, and all done by 11:45 AM"]
+}
+
+test "a quote stays open as its visit ends, but a question goes if another tab overtakes it" {
+  (first, second) = (go_ahead_at_nine(), open_tab("/"))
+  first.click("Show quote")
+  second.hide()
+  come_back_after(first, 3h)
+  expect dialogs(first) == ["Your quote"]
+  tap(first, ["Close", "Show quote"])
+  expect dialogs(first) == [start_question]
+  second.show()
+  second.click(each("Now", "Teeth"))
+  expect dialogs(first) == []
 }

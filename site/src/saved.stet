@@ -18,7 +18,7 @@ live store = storage.slot("curbside", @earlier.value, from_text: workday.read_sa
 // change that can't be saved leaves the store unreadable, but mustn't be doubted in its turn.
 live is_standing_in = @store.is_unreadable and not @store.has_failed
 
-live day = if @is_standing_in {
+pub live day = if @is_standing_in {
   Workday { ..@store.value, is_level_assumed: true }
 } else {
   @store.value
@@ -39,7 +39,6 @@ pub live is_example =
   @house_number == 0 and @visit.pets.any(pet => pet.id <= workday.example_dogs.size)
 
 pub live tank = @day.tank
-pub live is_level_assumed = @day.is_level_assumed
 pub live limits = @day.limits
 pub live prices = @day.prices
 pub live estimate = Estimate(@visit.pets, @prices, @limits)
@@ -47,7 +46,6 @@ pub live estimate = Estimate(@visit.pets, @prices, @limits)
 // This is none while the tank is short of water.
 pub live quote = @estimate.quote(@tank)
 
-pub live needs_a_level = offer.needs_a_level(@day, @estimate)
 pub live owner_offer = offer.for_owner(@day, @estimate)
 
 task warn_of_a_lost_save {

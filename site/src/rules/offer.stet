@@ -2,6 +2,7 @@
 import ./estimate { Estimate, Quote }
 import ./menu { Service }
 import ./pet { Pet }
+import ./wall_clock { WallMinute }
 import ./workday { Workday, example_dogs }
 
 // Only `for_owner` makes one, and the owner's quote can't be drawn without it.
@@ -21,8 +22,30 @@ pub fn for_owner(day: Workday, estimate: Estimate) -> Offer? {
   Offer { quote: try estimate.quote(day.tank) }
 }
 
+pub type Screen = closed | water_question | start_question | quote
+
+// Returns what Show quote opens.
+pub fn first_screen(day: Workday, estimate: Estimate, start: WallMinute, now: WallMinute) -> Screen {
+  // No quote opens unasked once the last of its pets should be back inside.
+  claim if result == :quote {
+    now <= start or any booking in estimate.schedule.bookings { now <= start + booking.back_at() }
+  }
+
+  // Nor is she asked about the start any sooner, or before the water.
+  claim if result == :start_question {
+    every booking in estimate.schedule.bookings { start + booking.back_at() < now }
+  }
+
+  claim (result == :water_question) == needs_a_level(day, estimate)
+  claim (result is :start_question | :quote) == (for_owner(day, estimate) is not none)
+
+  if needs_a_level(day, estimate) { return :water_question }
+  if for_owner(day, estimate) is none { return :closed }
+  if now - start > estimate.schedule.minutes { :start_question } else { :quote }
+}
+
 // Says whether she has to give the tank's level before this visit can be quoted.
-pub fn needs_a_level(day: Workday, estimate: Estimate) -> Bool {
+fn needs_a_level(day: Workday, estimate: Estimate) -> Bool {
   claim result == (day.is_level_assumed and estimate.liters() > 0 and not is_the_example(day))
 
   is_unchanged =

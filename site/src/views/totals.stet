@@ -1,9 +1,11 @@
 // The visit's money, time and water, side by side.
 import icons { Icon }
 import ../clock
+import ../rules/offer { Screen }
 import ../saved
 import ../words { duration, money }
 import ./owner_quote { OwnerQuote }
+import ./start_time { StartQuestion }
 import ./water { WaterQuestion, WaterWarning }
 
 pub view Totals() {
@@ -40,45 +42,33 @@ view Figures() {
   </dl>
 }
 
-type Screen = closed | water_question | quote
-
 view QuoteButton() {
   var screen = Screen.closed
+  live due = offer.first_screen(saved.day, saved.estimate, clock.start, clock.now)
 
   fn go_on() {
-    @screen = if saved.needs_a_level {
-      :water_question
-    } else if saved.owner_offer is none {
-      :closed
-    } else {
-      :quote
-    }
+    clock.catch_up()
+    @screen = @due
   }
 
-  // Another tab may change the visit or the tank while a dialog is open.
-  live is_out_of_date = match @screen {
-    :closed => false
-    :water_question => not saved.needs_a_level
-    :quote => saved.owner_offer is none
-  }
-
+  // Another tab may settle a question, or change the visit or the tank while the quote is open.
   task withdraw {
-    run while @is_out_of_date
+    run while if @screen == :quote {
+      saved.owner_offer is none
+    } else {
+      @screen != :closed and @screen != @due
+    }
 
     @screen = :closed
   }
 
-  <button
-    class="show-quote"
-    disabled={saved.owner_offer is none and not saved.needs_a_level}
-    on.click={go_on()}
-  >
-    "Show quote"
-  </button>
-  if @screen == :water_question {
-    <WaterQuestion on.answer={go_on()} on.close={@screen = :closed}/>
-  }
-  if @screen == :quote and saved.owner_offer is some(offer) {
-    <OwnerQuote offer={offer} on.close={@screen = :closed}/>
+  <button class="show-quote" disabled={@due == :closed} on.click={go_on()}>"Show quote"</button>
+  match @screen {
+    :closed => {}
+    :water_question => <WaterQuestion on.answer={go_on()} on.close={@screen = :closed}/>
+    :start_question => <StartQuestion on.answer={@screen = :quote} on.close={@screen = :closed}/>
+    :quote => if saved.owner_offer is some(shown) {
+      <OwnerQuote offer={shown} on.close={@screen = :closed}/>
+    }
   }
 }

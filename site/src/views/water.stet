@@ -23,7 +23,7 @@ pub view Water() {
     <div class="level">
       <LitersLeft/>
       <button
-        disabled={tank.remaining == tank.capacity and not saved.is_level_assumed}
+        disabled={tank.remaining == tank.capacity and not saved.day.is_level_assumed}
         on.click={saved.fill_tank()}
       >
         "Fill to {tank.capacity} L"
