@@ -48,6 +48,9 @@ test "the largest visit is planned in the roomiest van" {
   tab.click("3 pets")
   tab.type("Name", "Moose")
   expect totals(tab) == ["$454", "1:00 PM", "170 L"]
+  tab.click("Show quote")
+  enter(tab, "Liters in the tank", "170")
+  expect tab.count(css(".ticket")) == 6
 }
 
 test "saved data that breaks a rule isn't used" {

@@ -213,6 +213,8 @@ test "the water comes first, and then the start, even if that ran out while she 
   expect dialogs(tab) == [start_question]
   tab.click("Keep the old start")
   expect shown(tab, ".hours") == ["From 9:00 AM, and all done by 11:45 AM"]
+  tab.press("escape")
+  expect tab.is_focused("Show quote")
 }
 
 test "a quote stays open as its visit ends, but a question goes if another tab overtakes it" {
@@ -226,4 +228,12 @@ test "a quote stays open as its visit ends, but a question goes if another tab o
   second.show()
   second.click(each("Now", "Teeth"))
   expect dialogs(first) == []
+}
+
+test "typing yesterday's time again moves the start to today" {
+  tab = go_ahead_at_nine()
+  come_back_after(tab, 23h)
+  expect shown(tab, ".start-date") == ["Mar 1, 2027"]
+  enter(tab, "Start", "09:00")
+  expect shown(tab, ".start-date") == [] and tab.value("Start") == "09:00"
 }
