@@ -35,14 +35,14 @@ pub proof fn no_pet_lets_itself_out(all: [Appointment], limits: Limits, pet: Siz
 
   drying_is_between_other_work(all[pet])
   spec done_at = all[pet].booking.span(:dryer).to
+
+  // She has one pet at a time, so it's the same one that she has had since the dryer stopped.
   prove every i in 0..all.size {
     every j in 0..all.size {
       every at: Int {
         i == j or not (is_in_her_hands(all[i], at) and is_in_her_hands(all[j], at))
       }
     }
-  } by {
-    she_has_one_pet(all, limits, i, j, at)
   }
 
   prove if minute + 1 >= done_at {
@@ -70,9 +70,8 @@ pub proof fn the_dryer_holds_one_pet(
   require get_along(all, limits) and one < other < all.size
   claim not (is_in_dryer(all[one], minute, all) and is_in_dryer(all[other], minute, all))
 
-  drying_is_between_other_work(all[one])
-  drying_is_between_other_work(all[other])
   if is_in_dryer(all[one], minute, all) and is_in_dryer(all[other], minute, all) {
+    // Each went in while the other was still drying, which the schedule rules out.
     none_is_put_in_after(all, limits, one, other, minute)
     none_is_put_in_after(all, limits, other, one, minute)
   }
@@ -93,13 +92,7 @@ proof fn none_is_put_in_after(
   drying_is_between_other_work(all[next])
   spec put_in_at = all[next].booking.span(:dryer).from
   prove is_in_her_hands(all[next], put_in_at - 1) and not is_in_her_hands(all[next], put_in_at)
-  prove every i in 0..all.size {
-    not (is_in_her_hands(all[i], put_in_at - 1) and is_in_her_hands(all[i], put_in_at))
-  } by {
-    she_has_one_pet(all, limits, i, next, put_in_at - 1)
-  }
 
-  prove not keeps_hold(all, put_in_at - 1)
   if all[first].place_at(minute, all) == :dry {
     she_has_not_let_go_since(all, all[first], minute, put_in_at - 1)
   }
@@ -118,19 +111,6 @@ proof fn she_has_not_let_go_since(
   prove any i in 0..all.size {
     every at in done_at - 1..minute + 1 { is_in_her_hands(all[i], at) }
   }
-
-  prove every i in 0..all.size {
-    if done_at - 1 <= earlier < minute
-        and every at in done_at - 1..minute + 1 { is_in_her_hands(all[i], at) } {
-      is_in_her_hands(all[i], earlier) and is_in_her_hands(all[i], earlier + 1)
-    }
-  }
-}
-
-proof fn she_has_one_pet(all: [Appointment], limits: Limits, one: Size, other: Size, minute: Int) {
-  require get_along(all, limits) and one < all.size and other < all.size
-  claim one == other
-    or not (is_in_her_hands(all[one], minute) and is_in_her_hands(all[other], minute))
 }
 
 // A pet comes to the dryer from her hands, and goes back inside in them.

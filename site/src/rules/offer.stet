@@ -25,7 +25,12 @@ pub fn for_owner(day: Workday, estimate: Estimate) -> Offer? {
 pub type Screen = closed | water_question | start_question | quote
 
 // Returns what Show quote opens.
-pub fn first_screen(day: Workday, estimate: Estimate, start: WallMinute, now: WallMinute) -> Screen {
+pub fn first_screen(
+  day: Workday,
+  estimate: Estimate,
+  start: WallMinute,
+  now: WallMinute,
+) -> Screen {
   // No quote opens unasked once the last of its pets should be back inside.
   claim if result == :quote {
     now <= start or any booking in estimate.schedule.bookings { now <= start + booking.back_at() }

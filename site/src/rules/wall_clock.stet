@@ -8,7 +8,9 @@ pub type MinuteOfDay = Int where 0 <= it < minutes_per_day
 // This counts from the midnight that began 1970, and covers the years 0 to 9999, as a Date does.
 pub type WallMinute = Int where -719_528 * minutes_per_day <= it < 2_932_897 * minutes_per_day
 
-pub fn date_of(minute: WallMinute) -> Date { Date.from_day_number(minute.floor_div(minutes_per_day)) }
+pub fn date_of(minute: WallMinute) -> Date {
+  Date.from_day_number(minute.floor_div(minutes_per_day))
+}
 
 const most_minutes_ago = 6 * 60
 
