@@ -19,14 +19,12 @@ It's written in Stet, whose pages are experimental. It has only been tried in Ch
   read once, as if just typed.
 - When a fixed start isn't today, its date shows beside **Start**, and in the quote, its copied text
   and its printout.
-- From the minute after the visit's planned end, **Show quote** first asks, each time, whether to
-  start from now or keep the old start. Either answer opens the quote, and closing the question
-  changes nothing. Starting from now does what **Now** does.
+- From the minute after the visit's planned end, **Show quote** first asks whether to start from now
+  or keep the old start. Either answer opens the quote, and closing the question changes nothing.
 - Copying and printing don't fix the times, as both state their start. Edits after **Go ahead**
   still plan the whole visit again.
-- There are two limits. An old start isn't questioned before the planned end. And times go by the
-  device's wall clock, so a visit during which the clocks change may be an hour out, as may the six
-  hours.
+- There are two limits. An old start isn't questioned before the planned end, and a visit during
+  which the clocks change may be an hour out.
 
 **The water.** Until she has given a level, **Show quote** first asks how many liters are left.
 
@@ -36,19 +34,16 @@ It's written in Stet, whose pages are experimental. It has only been tried in Ch
   and **Next house** don't. Once it's given she isn't asked again, unless a save can't be read. A
   readable save from before this rule counts as having one.
 - Nothing is asked for a visit that needs no water, or for the three example dogs while they're
-  unchanged. Prices and the van aren't part of the dogs, and a change that's taken back is none.
-- She's asked even if the assumed level is too low for the visit, since she may have more.
+  unchanged.
 - If both questions are due, the water comes first.
-- Only **Visit done** lowers the level, so pets that are replaced by hand use no water.
 
 **The dryer.** The picture keeps a dry pet in the dryer, switched off, until the groomer next lets
 go of the pet that she's working on. One pet's hands-on stages that run straight on are one stretch.
 If her hands are free, she lifts it out at once. Moves take no time and a switched-off dryer needs
-no power, so this changes no plan, time or price. The chart's dryer bars show only when it runs.
+no power, so this changes no plan, time or price.
 
 **Settings.** However Settings is closed, a refused price or tank size leaves a notice that names
-the field, what it accepts and the value that was kept. It stays until she dismisses it or that
-field takes another entry.
+the field, what it accepts and the value that was kept.
 
 **The search.** Its fallback needs no warning.
 
@@ -80,15 +75,15 @@ These are **proved**, for any pets, prices and van. The claims are in site/src/r
   was asked for, and no other. Its price is those steps' prices, each scaled, rounded and counted
   once, and the total is the pets' prices and the call-out. Adding a service whose steps were all
   included already costs nothing.
-- **A quote is refused exactly when its steps need more water than remains.** Leaving a house
-  takes just that much off if the visit was done and the tank had it, and never acts on a later
-  house. Changing the tank's size never adds water.
+- **A visit is found short, and can't be quoted, exactly when its steps need more water than
+  remains.** Leaving a house takes just that much off if the visit was done and the tank had it, and
+  never acts on a later house. Changing the tank's size never adds water.
 - **Apart from the unchanged example, no visit that needs water is offered to the owner while the
   level is assumed.** Any other with a pet and enough water is. The example's level is assumed, and
   neither a refused level nor leaving a house changes that.
-- **Given the start and the present minute, Show quote asks first exactly when the visit is over,**
-  and asks for the water before that. A typed time is given the day that's described above, and a
-  start that follows the clock isn't before the present minute.
+- **Given the start and the present minute, a visit that can be quoted is questioned first exactly
+  when it's over.** The question about the water comes before that. A typed time is given the day
+  that's described above, and a start that follows the clock isn't before the present minute.
 - Every booked pet is listed for the owner once, with its own booking, in the order that they come
   back. All of a pet's stages are over by then, and the visit ends as the last pet goes inside.
 - The run sheet has every billed step and no more. Each gets all its minutes, inside its own pet's
@@ -105,7 +100,7 @@ This is **where the proofs stop**.
 
 - The search isn't proved. Its answer is **checked on every call**, and one that failed would give
   way, with no warning, to a one-pet-at-a-time plan, which is proved to keep the rules.
-- They end at the figures that the views are given, with times in minutes from the start.
+- They end at the figures that the views are given, with a visit's times in minutes from its start.
 - They take the menu as given: each service's steps, each step's figures, and the percentages for
   sizes and coats.
 - They're about calls that return, and don't rule out a panic, as in the search.
@@ -137,6 +132,13 @@ These are **only tested**.
   and coat.
 - A visit has at most six pets, so that the search for the quickest order stays fast.
 - If any of a save can't be read, the page starts from older or example figures, and warns you.
+- Times go by the device's wall clock, and so do the six hours for a typed start.
+- Starting from now does what **Now** does. Keeping an old start answers for that one quote.
+- She's asked for the water even if the assumed level is too low, since she may have more.
+- The example's dogs are unchanged whatever the prices and the van, and once a change is taken back.
+- Only **Visit done** lowers the level, so pets that are replaced by hand use no water.
+- A notice from Settings stays until she dismisses it, or that field accepts another entry.
+- The chart's dryer bars show only when it's running.
 - A new cat starts out small and dried by hand. Otherwise, species and color only change the drawing.
 
 ## The code
