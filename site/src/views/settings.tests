@@ -163,3 +163,18 @@ test "the ends of each range are taken, and so are other scripts' digits" {
   tab.click("Settings")
   expect tab.value(field) == kept
 }
+
+// If the press took the focus, the second entry's notice would push the first from under it.
+test "a notice can be dismissed while another bad entry is still being typed" {
+  tab = open_at_nine()
+  tab.click("Settings")
+  enter(tab, "Call-out in dollars", "17.50")
+  tab.type("Tank size in liters", "75.7")
+  tab.hover("OK")
+  tab.pointer_down()
+  wait(200ms)
+  tab.pointer_up()
+  expect not tab.is_visible(call_out_notice)
+  tab.click("Done")
+  expect tab.is_visible(tank_notice)
+}
