@@ -28,7 +28,9 @@ view Page() {
       </div>
       <RunSheet/>
     </main>
-    <toasts.ToastList/>
+    // A field that lost the focus to a press here could add a toast, and move the one that's
+    // pressed.
+    <toasts.ToastList on.mousedown={event.prevent_default()}/>
     <tooltips.Tooltips/>
   </div>
 }
