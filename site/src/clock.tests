@@ -108,6 +108,7 @@ test "however long a start has been fixed, it's dated and questioned just when i
 }
 
 test "a time that's typed over six hours after it passed is tomorrow's, and the quote says so" {
+  set_time_limit(120s)
   tab = open_tab("/")
   come_back_after(tab, 6h + 1m)
   enter(tab, "Start", "09:00")

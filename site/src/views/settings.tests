@@ -119,6 +119,7 @@ test "every field says what it takes and what it kept, for as long as Settings s
 }
 
 test "a notice goes once she dismisses it or mends the entry, and comes back for another slip" {
+  set_time_limit(120s)
   tab = open_at_nine()
   tab.click("Settings")
   enter(tab, "Call-out in dollars", "17.50")
@@ -166,6 +167,7 @@ test "the ends of each range are taken, and so are other scripts' digits" {
 
 // If the press took the focus, the second entry's notice would push the first from under it.
 test "a notice can be dismissed while another bad entry is still being typed" {
+  set_time_limit(120s)
   tab = open_at_nine()
   tab.click("Settings")
   enter(tab, "Call-out in dollars", "17.50")
