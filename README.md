@@ -21,8 +21,7 @@ It's written in Stet, whose pages are experimental. It has only been tried in Ch
   and its printout.
 - From the minute after the visit's planned end, **Show quote** first asks whether to start from now
   or keep the old start. Either answer opens the quote, and closing the question changes nothing.
-- Copying and printing don't fix the times, as both state their start. Edits after **Go ahead**
-  still plan the whole visit again.
+- Copying and printing don't fix the times, as both state their start.
 - There are two limits. An old start isn't questioned before the planned end, and a visit during
   which the clocks change may be an hour out.
 
@@ -46,6 +45,35 @@ no power, so this changes no plan, time or price.
 the field, what it accepts and the value that was kept.
 
 **The search.** Its fallback needs no warning.
+
+**Under way.** **Go ahead** records the agreed prices and times, and the visit is under way from the
+minute after that start. Until then, edits plan all of it again, and changing the start forgets the
+agreement. A typed start alone never puts it under way, and nor does a save from before this rule.
+
+- **The page knows only the clock and what she tells it.** It assumes that she follows the plan.
+- A stage or a step has *begun* from the minute after its start, is *over* from the minute after its
+  end, and is *in hand* between. The page shows what she's doing, until when, and what's next, and
+  the run sheet marks the steps that are over.
+- She can still edit, add and remove pets. Stages that have begun keep their starts. The rest are
+  planned again to end soonest, with none starting before the present minute. Passing time, a
+  reload, or a change that alters no minutes moves nothing.
+- A change is refused whole, with a notice that says why, if it would:
+  - alter a stage that's over, or add one before a stage of that pet's that has begun
+  - shorten a bath in hand, or make any stage in hand end before the present minute
+  - remove or skip a pet that has come out
+  - change the prices, the tank's size, or the van's room or power.
+- **+5 min** lengthens her hands-on step in hand, at no charge or water, and plans the rest again. A
+  running dryer keeps its time, and the run sheet shows the extra minutes.
+- **Liters left** is what's in the tank now, and an entry or a fill sets that. A bath's water comes
+  off when the bath is over, never taking it below 0. Only the baths that aren't over count against
+  it, each in full. **Visit done** takes off only what hasn't come off yet.
+- The quote, its copied text and its printout say what each changed price, time and total was. They
+  mark new pets and name dropped ones. **Go ahead** agrees the new figures, and moves nothing. The
+  question about an old start goes by the revised end.
+- **Now** or a typed start first asks whether to start over. Doing so, or answering **Start from
+  now**, means that the work wasn't done. It keeps the pets, forgets the agreement and the extra
+  minutes, and plans afresh. It puts back the water that came off since she last gave a level at
+  this house, or else since **Go ahead**, and so does **Just clear the pets**.
 
 ## Using it
 
