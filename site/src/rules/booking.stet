@@ -16,6 +16,23 @@ pub fn Span.is_empty(self) -> Bool { @to <= @from }
 
 pub fn Span.has(self, minute: Int) -> Bool { @from <= minute < @to }
 
+// These three say where a visit that's under way has got to. A stage with no steps never begins.
+pub fn Span.has_begun(self, present: Int) -> Bool {
+  claim result == (@from < @to and present >= @from + 1)
+
+  not @is_empty() and @from < present
+}
+
+pub fn Span.is_over(self, present: Int) -> Bool {
+  claim result == (@from < @to and present >= @to + 1)
+
+  not @is_empty() and @to < present
+}
+
+pub fn Span.is_in_hand(self, present: Int) -> Bool {
+  @has_begun(present) and not @is_over(present)
+}
+
 fn Span.is_clear_of(self, other: Span) -> Bool {
   @is_empty() or other.is_empty() or @to <= other.from or other.to <= @from
 }
@@ -61,6 +78,18 @@ pub fn Booking.is_handled_throughout(self, span: Span) -> Bool {
   }
 
   true
+}
+
+// Says whether the stages that have begun keep their starts, and no other starts in the past.
+// `earlier` is none for a pet that wasn't booked.
+pub fn Booking.carries_on_from(self, earlier: Booking?, present: Int) -> Bool {
+  Stage.all.all(stage => {
+    span = @span(stage)
+    match earlier {
+      some(was) if was.span(stage).has_begun(present) => span.from == was.span(stage).from
+      else => not span.has_begun(present)
+    }
+  })
 }
 
 // Says whether two pets never need the groomer, the dryer or the van's power at the same time.

@@ -3,6 +3,7 @@
 // The groomer has three turns with each pet: its prep, its bath and its finish. The search adds one
 // turn at a time to every draft, and drops a draft when another has done the same work better.
 import ./booking { Booking, Job }
+import ./menu { Stage }
 import ./schedule { Schedule, books_each_job, keeps_the_rules }
 import ./van { Limits }
 
@@ -23,8 +24,39 @@ pub fn plan(jobs: [Job], limits: Limits) -> Schedule {
 }
 
 fn propose(jobs: [Job], limits: Limits) -> List<Booking> {
-  turns = search(jobs, limits)
-  List.filled_by(jobs.size, pet => booking_for(pet, jobs[pet], turns))
+  propose_rest(jobs, List.filled<Booking?>(jobs.size, none), 0, limits)
+    else panic("a pet's own turns are always in order")
+}
+
+// Plans what hasn't begun by the present minute. `earlier` has each job's booking so far, if it has
+// one. Returns none if the stages that have begun leave no way to keep the van's rules.
+pub fn replan(jobs: [Job], earlier: [Booking?], present: Size, limits: Limits) -> Schedule? {
+  require earlier.size == jobs.size
+  claim if result is some(schedule) {
+    books_each_job(schedule, jobs)
+      and schedule.limits == limits
+      and every i in 0..jobs.size { schedule.bookings[i].carries_on_from(earlier[i], present) }
+  }
+
+  bookings = try propose_rest(jobs, earlier, present, limits)
+  for pet, booking in bookings {
+    if not booking.carries_on_from(earlier[pet], present) { return none }
+  }
+
+  Schedule.checked(bookings, limits)
+}
+
+fn propose_rest(jobs: [Job], earlier: [Booking?], present: Size, limits: Limits) -> List<Booking>? {
+  var begun = List<Turn>()
+  for pet, job in jobs {
+    if earlier[pet] is some(booking) { begun.append(turns_begun(pet, job, booking, present)) }
+  }
+
+  turns = begun + search(jobs, begun, present, limits)
+  var bookings = List<Booking>()
+  for pet, job in jobs { bookings.push(try booking_for(pet, job, turns)) }
+
+  bookings
 }
 
 type Progress = indoors | prepped | bathed | finished
@@ -41,11 +73,40 @@ type Draft { situation: Situation, score: Score = Score {}, turns: List<Turn> = 
 
 const turns_per_pet = 3
 
-// Of the quickest orders, this picks one that keeps the pets in the van for the least time.
-fn search(jobs: [Job], limits: Limits) -> List<Turn> {
-  progress = List.filled(jobs.size, Progress.indoors)
-  var drafts: List<Draft> = [Draft { situation: Situation { progress } }]
-  for _ in 0..jobs.size * turns_per_pet { drafts = add_a_turn(drafts, jobs, limits) }
+// Each turn keeps its start, and takes the job's new minutes. An empty bath counts once the finish
+// has begun.
+fn turns_begun(pet: Size, job: Job, booking: Booking, present: Size) -> List<Turn> {
+  turns = [
+    Turn { pet, reaches: :prepped, start: booking.prep_at, end: booking.prep_at + job.prep },
+    Turn { pet, reaches: :bathed, start: booking.bath_at, end: booking.bath_at + job.bath },
+    Turn { pet, reaches: :finished, start: booking.finish_at, end: booking.finish_at + job.finish },
+  ]
+  last = [Stage.prep, :bath, :finish].find_last_where(it => booking.span(it).has_begun(present))
+    else return []
+  turns[..last + 1]
+}
+
+// Returns how things will stand once she's through the turns that have begun.
+fn first_draft(jobs: [Job], begun: [Turn], present: Size) -> Draft {
+  groomer_free_at = max(present, begun.map(turn => turn.end).max() else 0)
+  var situation = Situation { progress: List.filled(jobs.size, Progress.indoors) }
+  var dryer_free_at = groomer_free_at
+  for turn in begun {
+    situation.progress[turn.pet] = turn.reaches
+    if turn.reaches == :bathed and turn.end + jobs[turn.pet].dryer > dryer_free_at {
+      situation.drying = turn.pet
+      dryer_free_at = turn.end + jobs[turn.pet].dryer
+    }
+  }
+
+  Draft { situation, score: Score { groomer_free_at, dryer_free_at } }
+}
+
+// Returns the turns that haven't begun. Of the quickest orders, this picks one that keeps the pets
+// in the van for the least time.
+fn search(jobs: [Job], begun: [Turn], present: Size, limits: Limits) -> List<Turn> {
+  var drafts: List<Draft> = [first_draft(jobs, begun, present)]
+  for _ in begun.size..jobs.size * turns_per_pet { drafts = add_a_turn(drafts, jobs, limits) }
 
   best = drafts.min_by(draft => (draft.score.groomer_free_at, draft.score.minutes_aboard))
     else panic("a pet that's aboard can always be finished")
@@ -143,7 +204,12 @@ fn with_late_preps(take turns: List<Turn>) -> List<Turn> {
   turns
 }
 
-fn booking_for(pet: Size, job: Job, turns: [Turn]) -> Booking {
+// Returns none if one of the pet's stages runs into the next, as only begun turns can make it.
+fn booking_for(pet: Size, job: Job, turns: [Turn]) -> Booking? {
   [prep, bath, finish] = turns.filter(turn => turn.pet == pet) else panic("a pet has three turns")
+  if bath.start < prep.start + job.prep or finish.start < bath.start + job.bath + job.dryer {
+    return none
+  }
+
   Booking { job, prep_at: prep.start, bath_at: bath.start, finish_at: finish.start }
 }

@@ -89,6 +89,68 @@ test "each further pet adds only its drying, up to the largest visit" {
   expect plan(List.filled(count, job), Limits { room: each(2, 3) }).minutes == 15 + 20 * count + 5
 }
 
+// The plan has them at (0, 5, 35) and (20, 25, 55).
+fn replanned(jobs: [Job], present: Size) -> List<(Size, Size, Size)>? {
+  before = plan([job, job], Limits {}).bookings
+  starts(try replan(jobs, List.filled_by(jobs.size, i => before.get(i)), present, Limits {}))
+}
+
+test "a prep can move in the minute that it starts, and not after" {
+  quicker = Job { ..job, prep: 3 }
+  expect replanned([job, quicker], 20) == [(0, 5, 35), (22, 25, 55)]
+  expect replanned([job, quicker], 21) == [(0, 5, 35), (20, 25, 55)]
+}
+
+test "a pet that's added after the others are back comes out at the present minute" {
+  expect replanned([job, job, job], 70) == [(0, 5, 35), (20, 25, 55), (70, 75, 105)]
+}
+
+test "there's no plan if a bath in hand would end before the dryer is free" {
+  expect replanned([job, Job { ..job, bath: 9 }], 26) is none
+}
+
+// The stage in her hands gets longer, the stages to come get other lengths, and a pet may be added.
+test "no order of the work that's left is quicker than the new plan" (seed: u64, limits: Limits) {
+  set_time_limit(5m)
+  var rng = random.new(seed)
+  before = plan(lifelike_jobs(1 + rng.below(4), seed), limits)
+  present = 1 + rng.below(before.minutes + 10)
+  var jobs = lifelike_jobs(before.bookings.size + rng.below(2), seed +% 1)
+  var pets = List.filled(jobs.size, ModelPet {}), now = present
+  for at, booking in before.bookings {
+    edit next = jobs[at]
+    if booking.prep_at < present {
+      next.prep = booking.job.prep
+      if present <= booking.prep_at + next.prep { next.prep += rng.below(20) }
+      now = max(now, booking.prep_at + next.prep)
+      pets[at].turns = 1
+    }
+
+    if booking.job.bath > 0 and booking.bath_at < present {
+      next = Job { ..next, bath: booking.job.bath, dryer: booking.job.dryer }
+      if present <= booking.bath_at + next.bath { next.bath += rng.below(20) }
+      now = max(now, booking.bath_at + next.bath)
+      dry_at = if next.dryer > 0 { booking.bath_at + next.bath + next.dryer } else { 0 }
+      pets[at] = ModelPet { turns: 2, dry_at }
+    }
+
+    if booking.finish_at < present {
+      next = booking.job
+      if present <= booking.back_at() { next.finish += rng.below(20) }
+      now = max(now, booking.finish_at + next.finish)
+      pets[at].turns = 3
+    }
+  }
+
+  var minutes_left = Map<List<ModelPet>, Int>()
+  dryer_free_at = pets.map(pet => pet.dry_at).max() else 0
+  least = quickest_from(jobs, limits, edit pets, now, dryer_free_at, edit minutes_left)
+  earlier = List.filled_by(jobs.size, i => before.bookings.get(i))
+  after = replan(jobs, earlier, present, limits) else panic("the search's answer was turned down")
+  is_all_over = jobs.size == before.bookings.size and present > before.minutes
+  expect after.minutes == if is_all_over { before.minutes } else { least }
+}
+
 // A slow model of the search, which tries every order of turns and drops none.
 fn quickest(jobs: [Job], limits: Limits) -> Int {
   var pets = List.filled(jobs.size, ModelPet {}), minutes_left = Map<List<ModelPet>, Int>()
