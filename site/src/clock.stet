@@ -4,13 +4,16 @@ import storage
 import tab
 import time { TimeOfDay }
 import ./rules/wall_clock { MinuteOfDay, WallMinute, date_of, minutes_per_day }
+import ./saved
 
-// Until a start is fixed, it follows the clock.
-live fixed = storage.slot<WallMinute?>("curbside.dated_start", none, area: :unsent)
+// Until a start is fixed, it follows the clock. An agreement has its own copy, so that the two are
+// never saved or lost apart.
+live chosen = storage.slot<WallMinute?>("curbside.dated_start", none, area: :unsent)
+live fixed: WallMinute? = saved.agreement?.start else @chosen.value
 pub var now = read_clock()
 
-pub live start = @fixed.value else wall_clock.next_five_minute_mark(@now)
-pub live is_fixed = @fixed.value is not none
+pub live start = @fixed else wall_clock.next_five_minute_mark(@now)
+pub live is_fixed = @fixed is not none
 pub live start_time = time_of_day(@start)
 
 // This is none unless the start is fixed for some other day than today.
@@ -52,14 +55,18 @@ fn time_of_day(minute: Int) -> TimeOfDay {
   TimeOfDay { hour: of_day / 60, minute: of_day % 60, second: 0, ms: 0 }
 }
 
-pub fn fix_start(at: TimeOfDay) {
-  catch_up()
-  @fixed.set(wall_clock.typed_start(at.hour * 60 + at.minute, @now))
+pub fn start_meant_by(at: TimeOfDay) -> WallMinute {
+  wall_clock.typed_start(at.hour * 60 + at.minute, @now)
 }
 
-pub fn keep_start() { @fixed.set(@start) }
+pub fn fix_start(at: TimeOfDay) {
+  catch_up()
+  @chosen.set(start_meant_by(at))
+}
 
-pub fn start_now() { @fixed.set(none) }
+pub fn keep_start() { @chosen.set(@start) }
+
+pub fn start_now() { @chosen.set(none) }
 
 // Returns the time of day, as the reader writes it, this many minutes into the visit.
 pub fn time_at(minute: Int) -> Text {

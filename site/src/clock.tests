@@ -1,5 +1,7 @@
 import test_tabs { BrowserTab, css, open_blank_tab, open_tab, wait }
-import ./helpers { dialogs, enter, open_at_nine, shown, tap, totals, water_question }
+import ./helpers {
+  come_back_after, dialogs, enter, open_at_nine, shown, tap, totals, water_question,
+}
 
 with test_tabs
 
@@ -59,13 +61,6 @@ test "the next day begins at midnight, and not a minute sooner" {
   expect totals(tab)[1] == "11:59 PM"
   enter(tab, "Start", "21:20")
   expect totals(tab)[1] == "12:00 AM +1 day"
-}
-
-// A hidden page has no timers to run, which makes a long wait quick.
-fn come_back_after(tab: BrowserTab, time: Duration) {
-  tab.hide()
-  wait(time)
-  tab.show()
 }
 
 // A test begins on March 1, 2027.
@@ -213,7 +208,7 @@ test "the water comes first, and then the start, even if that ran out while she 
   tab.click("Confirm")
   expect dialogs(tab) == [start_question]
   tab.click("Keep the old start")
-  expect shown(tab, ".hours") == ["From 9:00 AM, and all done by 11:45 AM"]
+  expect shown(tab, ".hours") == ["From 9:00 AM, and all done by 11:45 AM (was 11:40 AM)"]
   tab.press("escape")
   expect tab.is_focused("Show quote")
 }

@@ -1,4 +1,4 @@
-import test_tabs { BrowserTab, css, open_tab }
+import test_tabs { BrowserTab, css, open_tab, wait }
 
 // Opens the page on its three example dogs, with the visit starting at 9:00.
 //
@@ -35,3 +35,36 @@ pub fn tap(tab: BrowserTab, buttons: [Str]) {
 pub fn dialogs(tab: BrowserTab) -> List<Text> { shown(tab, "dialog h2") }
 
 pub const water_question = "How many liters are left?"
+
+// A hidden page has no timers to run, which makes a long wait quick.
+pub fn come_back_after(tab: BrowserTab, time: Duration) {
+  tab.hide()
+  wait(time)
+  tab.show()
+}
+
+// Gives the tank's level as 150 L, and goes ahead with the example at 9:00. The plan is:
+//
+//            prep   bath   dryer  dry at  finish  back
+//   Biscuit   9:00   9:16   9:44   10:23   10:25  10:44
+//   Mochi     9:44  10:11  10:25   10:53   11:07  11:38
+//   Pickle   10:44  10:59  11:07   11:23   11:38  11:40
+pub fn agree_at_nine() -> BrowserTab {
+  tab = open_tab("/")
+  enter(tab, "Liters left", "150")
+  tap(tab, ["Show quote", go_ahead])
+  tab
+}
+
+pub const go_ahead = css(".quote .primary")
+
+// Returns each ticket of the open quote, as one line.
+pub fn tickets(tab: BrowserTab) -> List<Text> {
+  shown(tab, ".ticket :is(h3, .price, .back)").chunks(3).map(parts => parts.join(" | "))
+}
+
+// Copies the open quote, and returns its lines.
+pub fn copied_quote(tab: BrowserTab) -> List<Text> {
+  tab.click("Copy as text")
+  (tab.copied() else "").replace("\u{202f}", " ").lines().map(line => Text(line))
+}

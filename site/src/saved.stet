@@ -1,6 +1,8 @@
 // All that the groomer enters, which is kept in the browser, and the estimate that follows from it.
 import storage
+import time { TimeOfDay }
 import widgets/toasts
+import ./clock
 import ./rules/estimate { Estimate }
 import ./rules/offer
 import ./rules/pet { Pet, Species }
@@ -41,6 +43,7 @@ pub live is_example =
 pub live tank = @day.tank
 pub live limits = @day.limits
 pub live prices = @day.prices
+pub live agreement = @day.agreement
 pub live estimate = Estimate(@visit.pets, @prices, @limits)
 
 // This is none while the tank is short of water.
@@ -98,6 +101,19 @@ pub fn set_water(liters: F64?) -> ignorable Bool {
 }
 
 pub fn fill_tank() { set_water(F64(@tank.capacity)) }
+
+// Once the times are promised, they mustn't drift with the clock.
+pub fn go_ahead() {
+  start = clock.start
+  clock.keep_start()
+  change(it => it.go_ahead(start))
+}
+
+// Forgets any agreement. With no time, the start follows the clock.
+pub fn start_over(at: TimeOfDay?) {
+  if at is some(typed) { clock.fix_start(typed) } else { clock.start_now() }
+  if @agreement is not none { change(it => it.start_over()) }
+}
 
 // Returns false if another tab has already left that house.
 pub fn leave_house(number: Int, was_done: Bool) -> Bool {

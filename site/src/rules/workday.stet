@@ -1,11 +1,13 @@
 // All that the groomer enters: the pets at this house, and what she takes on to the next.
 import json { Json }
+import ./agreement { Agreement, Terms }
 import ./bill { water_for }
 import ./estimate { Estimate }
 import ./pet { Pet }
 import ./prices { PriceList }
 import ./van { Limits, Tank }
 import ./visit { Visit, has_unique_ids }
+import ./wall_clock { WallMinute }
 
 // `house_number` counts the houses that she has left. The tank's level is assumed until she gives
 // one. A save from before that was recorded counts as having one, which is why the default is
@@ -17,6 +19,7 @@ pub data Workday {
   is_level_assumed: Bool = false,
   limits: Limits = Limits {},
   prices: PriceList = PriceList {},
+  agreement: Agreement? = none,
 }
 
 pub Workday is Json
@@ -78,13 +81,20 @@ pub fn Workday.give_level(edit self, liters: Int) -> Bool {
   true
 }
 
+pub fn Workday.go_ahead(edit self, start: WallMinute) {
+  terms = Terms.of_estimate(Estimate(@visit.pets, @prices, @limits))
+  @agreement = Agreement { start, terms }
+}
+
+pub fn Workday.start_over(edit self) { @agreement = none }
+
 // Returns false if she has already left that house, as she may have in another tab.
 pub fn Workday.leave_house(edit self, house_number: Int, was_done: Bool) -> Bool {
   // No other house's pets or water are touched.
   claim result == (house_number == old @house_number)
   claim if house_number != old @house_number { identical(self, old self) }
 
-  claim if result { @visit.pets.is_empty() and @house_number > house_number }
+  claim if result { @visit.pets.is_empty() and @house_number > house_number and @agreement is none }
   claim identical(@prices, old @prices) and @limits == old @limits
   claim @tank.capacity == old @tank.capacity and @is_level_assumed == old @is_level_assumed
 
@@ -99,6 +109,7 @@ pub fn Workday.leave_house(edit self, house_number: Int, was_done: Bool) -> Bool
   }
 
   @visit = Visit()
+  @agreement = none
   @house_number += 1
   true
 }

@@ -1,5 +1,7 @@
 import test_tabs { css, open_tab, wait }
-import ../helpers { enter, open_at_nine, pick, shown, totals }
+import ../helpers {
+  agree_at_nine, copied_quote, enter, go_ahead, open_at_nine, pick, shown, tap, tickets, totals,
+}
 
 with test_tabs
 
@@ -110,4 +112,61 @@ test "all of the quote is printed, and nothing else, on wide or narrow paper" {
   expect shown(tab, ".ticket .price") == ["$115", "$124", "$47"]
   expect shown(tab, ".back strong") == ["10:44 AM", "11:38 AM", "11:40 AM"]
   expect shown(tab, ".total") == ["Total $301"]
+}
+
+test "until the visit is under way, a change plans all of it again, and the quote says what it was" {
+  tab = agree_at_nine()
+  pick(tab, "Mochi")
+  tap(tab, ["Heavy", "Show quote"])
+  expect tickets(tab) == [
+    "Mochi | $147 (was $124) | Back inside at 11:11 AM (was 11:38 AM)",
+    "Biscuit | $115 | Back inside at 11:53 AM (was 10:44 AM)",
+    "Pickle | $47 | Back inside at 11:55 AM (was 11:40 AM)",
+  ]
+  tap(tab, [go_ahead, "Show quote"])
+  expect shown(tab, ".was") == [] and shown(tab, ".total") == ["Total $324"]
+}
+
+// The cat is dried by hand, in 34 minutes of work. Pickle's nails take 7 at the larger size.
+test "the quote, its text and its printout have the old figures, and the new and dropped pets" {
+  set_time_limit(120s)
+  tab = agree_at_nine()
+  tap(tab, ["Remove Biscuit", "Leave for another day", "1 pet"])
+  pick(tab, "Pickle")
+  tap(tab, ["Bath and brush", "Medium", "Add a cat", "Settings"])
+  enter(tab, "Call-out in dollars", "20")
+  tap(tab, ["Done", "Show quote", css("summary", text: "Nail trim")])
+  expect copied_quote(tab) == [
+    "Your grooming quote, starting at 9:00 AM",
+    "Pickle (Nail trim): $15 (was $47), back inside at 9:12 AM (was 11:40 AM)",
+    "New: Cat 4 (Bath and brush, Dried by hand): $42, back inside at 9:46 AM",
+    "Dropped: Biscuit, Mochi",
+    "Call-out: $20 (was $15)",
+    "Total: $77 (was $301)",
+    "All done by 9:46 AM (was 11:40 AM)",
+  ]
+  for is_printing in [false, true] {
+    tab.set_printing(is_printing)
+    expect tickets(tab) == [
+      "Pickle | $15 (was $47) | Back inside at 9:12 AM (was 11:40 AM)",
+      "Cat 4 New | $42 | Back inside at 9:46 AM",
+    ]
+    expect shown(tab, ".hours, details[open] .item, .dropped, .sum .item") == [
+      "From 9:00 AM, and all done by 9:46 AM (was 11:40 AM)",
+      "Clip nails $15 (was $12)",
+      "Dropped: Biscuit, Mochi",
+      "Call-out $20 (was $15)",
+      "Total $77 (was $301)",
+    ]
+  }
+}
+
+test "changing the start before the visit is under way forgets the agreement, unasked" {
+  set_time_limit(120s)
+  tab = agree_at_nine()
+  tab.click("Teeth")
+  typed = each<Text?>("09:30", none)
+  if typed is some(time) { enter(tab, "Start", time) } else { tab.click("Now") }
+  tab.click("Show quote")
+  expect shown(tab, ".was") == [] and shown(tab, ".total") == ["Total $311"]
 }

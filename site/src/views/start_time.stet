@@ -1,21 +1,28 @@
+import time { TimeOfDay }
 import widgets/dialog
 import ../clock
 import ../saved
 
 pub view StartTime() {
+  fn change_start(to: TimeOfDay?) {
+    clock.catch_up()
+    if to is some(typed) and clock.is_fixed and clock.start_meant_by(typed) == clock.start { return }
+    saved.start_over(to)
+  }
+
   <div class="start-time">
     <label class="inline-field">
       "Start"
-      <input type="time" value={clock.start_time} on.change={clock.fix_start(value)}/>
+      <input type="time" value={clock.start_time} on.change={change_start(value)}/>
     </label>
     if clock.start_date is some(date) { <span class="badge warning start-date">{date}</span> }
-    <button class="small" disabled={not clock.is_fixed} on.click={clock.start_now()}>"Now"</button>
+    <button class="small" disabled={not clock.is_fixed} on.click={change_start(none)}>"Now"</button>
   </div>
 }
 
 pub view StartQuestion(on.answer, on.close) {
   fn start_now() {
-    clock.start_now()
+    saved.start_over(none)
     on.answer()
   }
 

@@ -68,7 +68,7 @@ view QuoteButton() {
     :water_question => <WaterQuestion on.answer={go_on()} on.close={@screen = :closed}/>
     :start_question => <StartQuestion on.answer={@screen = :quote} on.close={@screen = :closed}/>
     :quote => if saved.owner_offer is some(shown) {
-      <OwnerQuote offer={shown} on.close={@screen = :closed}/>
+      <OwnerQuote offer={shown} agreed={saved.agreement?.terms} on.close={@screen = :closed}/>
     }
   }
 }
