@@ -222,7 +222,7 @@ test "a quote stays open as its visit ends, but a question goes if another tab o
   tap(first, ["Close", "Show quote"])
   expect dialogs(first) == [start_question]
   second.show()
-  second.click(each("Now", "Teeth"))
+  second.click(each("Now", "Add a dog"))
   expect dialogs(first) == []
 }
 

@@ -68,3 +68,25 @@ pub fn copied_quote(tab: BrowserTab) -> List<Text> {
   tab.click("Copy as text")
   (tab.copied() else "").replace("\u{202f}", " ").lines().map(line => Text(line))
 }
+
+// Waits until this time on the day that a test begins, when it's 9:00.
+pub fn come_back_at(tab: BrowserTab, hour: Int, minute: Int) {
+  since_midnight = Duration.from_ms(Clock.now().ms().floor_mod(24h.ms()))
+  come_back_after(tab, 1h * hour + 1m * minute - since_midnight)
+}
+
+pub fn backs(tab: BrowserTab) -> List<Text> { shown(tab, ".pet-lane .lane-end") }
+
+// Returns what the chart says of each of the pets' stages.
+pub fn bars(tab: BrowserTab) -> List<Text> {
+  var labels = List<Text>()
+  for pet in shown(tab, ".pet-lane .lane-name > span") {
+    for stage in ["prep", "bath", "dryer", "finish"] {
+      bar = css(".pet-lane .bar[aria-label^='{pet}: {stage}']")
+      if tab.count(bar) == 0 { continue }
+      labels.push((tab.attribute(bar, "aria-label") else "").replace("\u{202f}", " "))
+    }
+  }
+
+  labels
+}

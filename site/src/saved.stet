@@ -3,12 +3,14 @@ import storage
 import time { TimeOfDay }
 import widgets/toasts
 import ./clock
-import ./rules/estimate { Estimate }
 import ./rules/offer
 import ./rules/pet { Pet, Species }
-import ./rules/prices { PriceList }
-import ./rules/van { Capacity, Limits }
-import ./rules/workday { Workday }
+import ./rules/revision { Refusal }
+import ./rules/van { Limits }
+import ./rules/visit { Visit }
+import ./rules/wall_clock { WallMinute }
+import ./rules/workday { Setup, Workday }
+import ./words
 
 // The area :unsent outlasts a browser that's killed. Until the first change, the page carries on
 // from what its earlier versions saved in :local.
@@ -26,11 +28,13 @@ pub live day = if @is_standing_in {
   @store.value
 }
 
-fn change<R: Owned>(make_change: pure fn(edit Workday) -> R) -> R {
-  is_lost = @is_standing_in
+// What a change may do depends on the present minute, so this reads the clock afresh.
+fn change<R: Owned, E>(make_change: pure fn(edit Workday, WallMinute) -> R fails E) -> R fails E {
+  clock.catch_up()
+  (is_lost, now) = (@is_standing_in, clock.now)
   @store.change(it => {
     if is_lost { it.is_level_assumed = true }
-    make_change(edit it)
+    make_change(edit it, now)
   })
 }
 
@@ -44,7 +48,11 @@ pub live tank = @day.tank
 pub live limits = @day.limits
 pub live prices = @day.prices
 pub live agreement = @day.agreement
-pub live estimate = Estimate(@visit.pets, @prices, @limits)
+pub live estimate = workday.estimate_for(@visit, @prices, @limits, @agreement)
+
+// This counts minutes from the start, and is 0 unless the visit is under way.
+pub live present = @day.present(clock.now)
+pub live is_under_way = @present > 0
 
 // This is none while the tank is short of water.
 pub live quote = @estimate.quote(@tank)
@@ -61,40 +69,53 @@ task warn_of_a_lost_save {
   )
 }
 
+fn explain(refusal: Refusal) {
+  toasts.show(words.reason(refusal), kind: :warning, duration: 10s)
+}
+
+// Returns none, and says why, if the change is refused.
+fn change_visit<R: Owned>(make_change: pure fn(edit Visit) -> R) -> ignorable R? {
+  change((it, now) => it.change_visit(now, make_change)) catch refusal {
+    explain(refusal)
+    return none
+  }
+}
+
 // Returns the new pet's id, or none if the visit is full.
-pub fn add_pet(species: Species) -> Int? { change(it => it.visit.add(species)) }
+pub fn add_pet(species: Species) -> Int? { try change_visit(it => it.add(species)) }
 
 pub fn change_pet(id: Int, make_change: pure fn(edit Pet)) {
-  change(it => it.visit.change(id, make_change))
+  change_visit(it => it.change(id, make_change))
 }
 
 pub action remove_pet(id: Int) {
   overlap if running
 
   removed_at = @house_number
-  pet = change(it => it.visit.remove(id)) else return
+  some(some(pet)) = change_visit(it => it.remove(id)) else return
   if not await toasts.show_with_button("Removed {pet.title()}.", "Undo") { return }
   if @house_number != removed_at {
     toasts.show("{pet.title()} was at an earlier house.", kind: :warning)
-  } else if not change(it => it.visit.restore(pet)) {
+  } else if change_visit(it => it.restore(pet)) == false {
     toasts.show("There's no room left for {pet.title()}.", kind: :warning)
   }
 }
 
 pub fn change_limits(make_change: pure fn(edit Limits)) {
-  change(it => make_change(edit it.limits))
+  change_setup(it => make_change(edit it.limits)) catch refusal { explain(refusal) }
 }
 
-pub fn change_prices(make_change: pure fn(edit PriceList)) {
-  change(it => make_change(edit it.prices))
+// Fails with a Refusal while the visit is under way.
+pub fn change_setup(make_change: pure fn(edit Setup)) {
+  change((it, now) => it.change_setup(now, make_change))
 }
-
-pub fn resize_tank(capacity: Capacity) { change(it => it.tank = it.tank.resized(capacity)) }
 
 // Returns false if the entry is blank or out of range. Part of a liter is rounded down, since
 // refusing it would leave the old level to be quoted by.
 pub fn set_water(liters: F64?) -> ignorable Bool {
-  if liters?.floor().to_int() is some(whole) and change(it => it.give_level(whole)) { return true }
+  if liters?.floor().to_int() is some(whole) and change((it, _) => it.give_level(whole)) {
+    return true
+  }
 
   toasts.show("The tank holds from 0 to {@tank.capacity} L.", kind: :warning)
   false
@@ -106,16 +127,16 @@ pub fn fill_tank() { set_water(F64(@tank.capacity)) }
 pub fn go_ahead() {
   start = clock.start
   clock.keep_start()
-  change(it => it.go_ahead(start))
+  change((it, _) => it.go_ahead(start))
 }
 
 // Forgets any agreement. With no time, the start follows the clock.
 pub fn start_over(at: TimeOfDay?) {
   if at is some(typed) { clock.fix_start(typed) } else { clock.start_now() }
-  if @agreement is not none { change(it => it.start_over()) }
+  if @agreement is not none { change((it, _) => it.start_over()) }
 }
 
 // Returns false if another tab has already left that house.
 pub fn leave_house(number: Int, was_done: Bool) -> Bool {
-  change(it => it.leave_house(number, was_done))
+  change((it, _) => it.leave_house(number, was_done))
 }

@@ -1,4 +1,4 @@
-// What Go ahead records, so that a later quote can say what has changed.
+// What Go ahead records, so that the page can follow the visit and say what has changed.
 import json { Json }
 import ./bill { Bill }
 import ./booking { Booking }
@@ -6,7 +6,14 @@ import ./estimate { Estimate }
 import ./menu { Step }
 import ./wall_clock { WallMinute }
 
-pub data Agreement { start: WallMinute, terms: Terms }
+// `bookings` is the plan that she's following, which is saved because it depends on when each
+// change was made. `changed_at` is the minute of the visit at which she made the last one.
+pub data Agreement {
+  start: WallMinute,
+  terms: Terms,
+  bookings: List<Booking>,
+  changed_at: Size = 0,
+}
 
 // The figures on the quote that the owner agreed to.
 pub data Terms { promises: List<Promise>, call_out: Int, dollars: Int, minutes: Size }
@@ -22,6 +29,10 @@ pub data Promise {
 pub Agreement is Json
 pub Terms is Json
 pub Promise is Json
+
+// Returns how many minutes into the visit it is, which is 0 until it's under way. A clock that's
+// put back can't reopen what was over at her last change.
+pub fn Agreement.present(self, now: WallMinute) -> Size { max(now - @start, Int(@changed_at)) }
 
 pub fn Terms.of_estimate(estimate: Estimate) -> Terms {
   claim result.dollars == estimate.dollars() and result.call_out == estimate.call_out

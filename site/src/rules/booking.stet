@@ -1,4 +1,5 @@
 // One pet's time in the van. All times are in minutes from the start of the visit.
+import json { Json }
 import ./menu { Stage }
 import ./van { Limits }
 
@@ -29,9 +30,7 @@ pub fn Span.is_over(self, present: Int) -> Bool {
   not @is_empty() and @to < present
 }
 
-pub fn Span.is_in_hand(self, present: Int) -> Bool {
-  @has_begun(present) and not @is_over(present)
-}
+pub fn Span.is_in_hand(self, present: Int) -> Bool { @has_begun(present) and not @is_over(present) }
 
 fn Span.is_clear_of(self, other: Span) -> Bool {
   @is_empty() or other.is_empty() or @to <= other.from or other.to <= @from
@@ -41,6 +40,9 @@ fn Span.is_clear_of(self, other: Span) -> Bool {
 // there's no way to write a booking that leaves a wet pet waiting.
 pub data Booking { job: Job, prep_at: Size, bath_at: Size, finish_at: Size }
   where prep_at + job.prep <= bath_at and bath_at + job.bath + job.dryer <= finish_at
+
+pub Job is Json
+pub Booking is Json
 
 pub fn Booking.without_waits(job: Job, start: Size) -> Booking {
   bath_at = start + job.prep

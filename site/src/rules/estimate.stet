@@ -35,13 +35,44 @@ pub fn Estimate.new(pets: [Pet], prices: PriceList, limits: Limits) -> Estimate 
   // The price that the owner sees for a pet counts each of its steps once.
   claim every bill in result.bills { bill.dollars() == price_of(bill.pet, prices) }
 
-  bills = pets.filter(pet => pet.is_booked()).map(pet => Bill(pet, prices))
+  bills = bills_for(pets, prices)
   schedule = planner.plan(bills.map(job_for), limits)
-  call_out = if bills.is_empty() { 0 } else { prices.call_out }
-  Estimate { bills, schedule, call_out }
+  Estimate { bills, schedule, call_out: call_out_for(bills, prices) }
 }
 
-fn job_for(bill: Bill) -> Job {
+// Keeps to a plan that was made before. Returns none unless that's for just these bills' minutes,
+// and keeps the van's rules.
+pub fn Estimate.as_booked(
+  bills: [Bill],
+  bookings: [Booking],
+  prices: PriceList,
+  limits: Limits,
+) -> Estimate? {
+  claim if result is some(estimate) {
+    estimate.bills == bills
+      and estimate.schedule.bookings == bookings
+      and estimate.schedule.limits == limits
+      and estimate.call_out == if bills.is_empty() { 0 } else { prices.call_out }
+  }
+
+  if bookings.map(booking => booking.job) != bills.map(job_for) { return none }
+  schedule = try Schedule.checked(bookings, limits)
+  Estimate { bills, schedule, call_out: call_out_for(bills, prices) }
+}
+
+pub fn bills_for(pets: [Pet], prices: PriceList) -> List<Bill> {
+  pets.filter(pet => pet.is_booked()).map(pet => Bill(pet, prices))
+}
+
+fn call_out_for(bills: [Bill], prices: PriceList) -> Int {
+  if bills.is_empty() { 0 } else { prices.call_out }
+}
+
+pub fn Estimate.booking_of(self, pet_id: Int) -> Booking? {
+  @schedule.bookings[try @bills.find_where(bill => bill.pet.id == pet_id)]
+}
+
+pub fn job_for(bill: Bill) -> Job {
   Job {
     prep: bill.minutes_in(:prep),
     bath: bill.minutes_in(:bath),

@@ -11,6 +11,10 @@ pub PriceList is Json
 // The walks to and from the van are part of the call-out, and have no price of their own.
 pub fn has_price(step: Step) -> Bool { step != :fetch and step != :hand_back }
 
+pub fn PriceList.charges_the_same(self, other: PriceList) -> Bool {
+  @call_out == other.call_out and Step.all.all(step => @base(step) == other.base(step))
+}
+
 // Returns what a step costs for a small, smooth pet.
 pub fn PriceList.base(self, step: Step) -> Dollars {
   claim result == match (step, @changed.get(step)) {

@@ -2,10 +2,11 @@
 import json { Json }
 import ./agreement { Agreement, Terms }
 import ./bill { water_for }
-import ./estimate { Estimate }
+import ./estimate { Estimate, bills_for }
 import ./pet { Pet }
 import ./prices { PriceList }
-import ./van { Limits, Tank }
+import ./revision { Refusal }
+import ./van { Capacity, Limits, Tank }
 import ./visit { Visit, has_unique_ids }
 import ./wall_clock { WallMinute }
 
@@ -81,9 +82,73 @@ pub fn Workday.give_level(edit self, liters: Int) -> Bool {
   true
 }
 
+// Returns how many minutes into the visit it is, which is 0 unless it's under way.
+pub fn Workday.present(self, now: WallMinute) -> Size { @agreement?.present(now) else 0 }
+
+pub fn Workday.estimate(self) -> Estimate { estimate_for(@visit, @prices, @limits, @agreement) }
+
+// A saved plan fits its pets, unless it was written by hand or with another menu.
+pub fn estimate_for(
+  visit: Visit,
+  prices: PriceList,
+  limits: Limits,
+  agreement: Agreement?,
+) -> Estimate {
+  if agreement is some(agreed) {
+    bills = bills_for(visit.pets, prices)
+    if Estimate.as_booked(bills, agreed.bookings, prices, limits) is some(kept) { return kept }
+  }
+
+  Estimate(visit.pets, prices, limits)
+}
+
+// If there's an agreement already, this only gives it the new figures.
 pub fn Workday.go_ahead(edit self, start: WallMinute) {
-  terms = Terms.of_estimate(Estimate(@visit.pets, @prices, @limits))
-  @agreement = Agreement { start, terms }
+  estimate = @estimate()
+  terms = Terms.of_estimate(estimate)
+  @agreement = match @agreement {
+    some(agreed) => Agreement { ..agreed, terms }
+    none => Agreement { start, terms, bookings: estimate.schedule.bookings }
+  }
+}
+
+// Fails with a Refusal, and changes nothing, if it's too late for that change.
+pub fn Workday.change_visit<R>(edit self, now: WallMinute, make_change: fn(edit Visit) -> R) -> R {
+  var visit = copy @visit
+  answer = make_change(edit visit)
+  @replan(visit.pets, now)
+  @visit = visit
+  answer
+}
+
+fn Workday.replan(edit self, pets: [Pet], now: WallMinute) {
+  agreed = @agreement else return
+  present = agreed.present(now)
+  bookings = if present == 0 {
+    Estimate(pets, @prices, @limits).schedule.bookings
+  } else {
+    revision.rebook(@estimate(), bills_for(pets, @prices), present)
+  }
+
+  @agreement = Agreement { ..copy agreed, bookings, changed_at: present }
+}
+
+// What can't change while a visit is under way.
+pub data Setup { prices: PriceList, limits: Limits, capacity: Capacity }
+
+pub fn Workday.change_setup(edit self, now: WallMinute, make_change: fn(edit Setup)) {
+  var setup = Setup { prices: @prices, limits: @limits, capacity: @tank.capacity }
+  make_change(edit setup)
+  if @present(now) > 0 {
+    is_same = setup.limits == @limits and setup.capacity == @tank.capacity
+    if is_same and setup.prices.charges_the_same(@prices) { return }
+    fail Refusal.changes_setup
+  }
+
+  @prices = setup.prices
+  @limits = setup.limits
+  @tank = @tank.resized(setup.capacity)
+  @replan(copy @visit.pets, now)
 }
 
 pub fn Workday.start_over(edit self) { @agreement = none }
@@ -94,7 +159,10 @@ pub fn Workday.leave_house(edit self, house_number: Int, was_done: Bool) -> Bool
   claim result == (house_number == old @house_number)
   claim if house_number != old @house_number { identical(self, old self) }
 
-  claim if result { @visit.pets.is_empty() and @house_number > house_number and @agreement is none }
+  claim if result {
+    @visit.pets.is_empty() and @house_number > house_number and @agreement is none
+  }
+
   claim identical(@prices, old @prices) and @limits == old @limits
   claim @tank.capacity == old @tank.capacity and @is_level_assumed == old @is_level_assumed
 

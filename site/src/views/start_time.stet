@@ -6,7 +6,10 @@ import ../saved
 pub view StartTime() {
   fn change_start(to: TimeOfDay?) {
     clock.catch_up()
-    if to is some(typed) and clock.is_fixed and clock.start_meant_by(typed) == clock.start { return }
+    if to is some(typed) and clock.is_fixed and clock.start_meant_by(typed) == clock.start {
+      return
+    }
+
     saved.start_over(to)
   }
 

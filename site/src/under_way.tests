@@ -1,0 +1,144 @@
+// The whole page, while a visit is under way. helpers.tests has the plan that each test begins
+// with.
+import test_tabs { BrowserTab, css, open_tab }
+import ./helpers {
+  agree_at_nine, backs, bars, come_back_at, copied_quote, dialogs, enter, go_ahead, open_at_nine,
+  pick, shown, tap, tickets, totals,
+}
+
+with test_tabs
+
+const with_heavy_mats: List<Text> = [
+  "Biscuit | $115 | Back inside at 10:59 AM (was 10:44 AM)",
+  "Mochi | $147 (was $124) | Back inside at 11:53 AM (was 11:38 AM)",
+  "Pickle | $47 | Back inside at 11:55 AM (was 11:40 AM)",
+]
+
+fn is_told(tab: BrowserTab, notice: Str) -> Bool { tab.has_text(css(".toasts"), notice) }
+
+test "heavy mats at 9:50 move only what hasn't begun, in every tab and after a reload" {
+  set_time_limit(120s)
+  tab = agree_at_nine()
+  come_back_at(tab, 9, 50)
+  second = open_tab("/")
+  pick(tab, "Mochi")
+  tab.click("Heavy")
+  plan = bars(tab)
+  expect plan[..3] + [plan[4]] == [
+    "Biscuit: prep, 9:00 AM to 9:16 AM",
+    "Biscuit: bath, 9:16 AM to 9:44 AM",
+    "Biscuit: dryer, 9:44 AM to 10:23 AM",
+    "Mochi: prep, 9:44 AM to 10:26 AM",
+  ]
+  tab.reload()
+  for each_tab in [second, tab] {
+    each_tab.click("Show quote")
+    expect tickets(each_tab) == with_heavy_mats and bars(each_tab) == plan
+    expect shown(each_tab, ".total") == ["Total $324 (was $301)"]
+  }
+
+  expect copied_quote(tab) == [
+    "Your grooming quote, starting at 9:00 AM",
+    "Biscuit (Bath and brush, De-shed): $115, back inside at 10:59 AM (was 10:44 AM)",
+    "Mochi (Full haircut, Mat removal): $147 (was $124), back inside at 11:53 AM (was 11:38 AM)",
+    "Pickle (Bath and brush, Nail trim): $47, back inside at 11:55 AM (was 11:40 AM)",
+    "Call-out: $15",
+    "Total: $324 (was $301)",
+    "All done by 11:55 AM (was 11:40 AM)",
+  ]
+  tap(tab, [go_ahead, "Show quote"])
+  expect shown(tab, ".was") == [] and shown(tab, ".total") == ["Total $324"] and bars(tab) == plan
+}
+
+test "a prep can change in the minute that it ends" {
+  tab = agree_at_nine()
+  come_back_at(tab, 10, 11)
+  pick(tab, "Mochi")
+  tap(tab, ["Heavy", "Show quote"])
+  expect tickets(tab) == with_heavy_mats
+}
+
+// The reload puts the page's timers out of step with the minute.
+test "a prep can't change from the instant that the next minute begins" {
+  tab = agree_at_nine()
+  come_back_at(tab, 10, 11)
+  test_tabs.wait(59500ms)
+  tab.reload()
+  pick(tab, "Mochi")
+  test_tabs.wait(500ms)
+  tab.click("Heavy")
+  expect is_told(tab, "That would change Mochi's prep, which is over.")
+  expect tab.is_checked("A few") and not tab.is_checked("Heavy") and totals(tab)[0] == "$301"
+}
+
+test "each change that comes too late is refused with a notice, and paw balm isn't" {
+  set_time_limit(120s)
+  tab = agree_at_nine()
+  come_back_at(tab, 10, 30)
+  plan = bars(tab)
+  tab.click("Teeth")
+  expect is_told(tab, "That would change Biscuit's prep, which is over.")
+  expect not tab.is_checked("Teeth")
+
+  pick(tab, "Mochi")
+  tap(tab, ["Remove Mochi", "Leave for another day"])
+  expect is_told(tab, "Mochi has already come out, and can't be removed or skipped.")
+  expect not tab.is_visible("Undo") and not tab.is_checked("Leave for another day")
+
+  power = "Enough power to bathe one pet while another dries"
+  tap(tab, ["1 pet", power])
+  expect is_told(tab, "The prices and the van can't change while a visit is under way.")
+  expect tab.is_checked("2 pets") and tab.is_checked(power)
+
+  tab.click("Settings")
+  for (field, name, kept, unit) in [
+    ("Call-out in dollars", "The call-out", "15", "$15"),
+    ("Price of Clip nails", "The price of “Clip nails”", "12", "$12"),
+    ("Tank size in liters", "The tank size", "200", "200 L"),
+  ] {
+    enter(tab, field, "20")
+    expect is_told(tab, "{name} can't change while a visit is under way, and is still {unit}.")
+    expect tab.value(field) == kept
+    tab.click("OK")
+  }
+
+  tab.click("Done")
+  expect totals(tab)[0] == "$301" and bars(tab) == plan
+  pick(tab, "Biscuit")
+  tab.click("Paw balm")
+  expect totals(tab)[0] == "$306" and backs(tab) == ["10:46 AM", "11:40 AM", "11:42 AM"]
+}
+
+test "a pet that hasn't come out can be dropped, and the quote names it" {
+  tab = agree_at_nine()
+  come_back_at(tab, 10, 30)
+  pick(tab, "Pickle")
+  tap(tab, [each("Leave for another day", "Remove Pickle"), "Show quote"])
+  expect shown(tab, ".dropped, .total") == ["Dropped: Pickle", "Total $254 (was $301)"]
+  expect tickets(tab) == [
+    "Biscuit | $115 | Back inside at 10:44 AM",
+    "Mochi | $124 | Back inside at 11:24 AM (was 11:38 AM)",
+  ]
+}
+
+test "a dog that's added after the end comes out now, and the quote goes by the revised end" {
+  tab = agree_at_nine()
+  come_back_at(tab, 11, 45)
+  tap(tab, ["Add a dog", "Show quote"])
+  expect bars(tab).has("Dog 4: prep, 11:45 AM to 11:56 AM")
+  expect tickets(tab) == [
+    "Biscuit | $115 | Back inside at 10:44 AM",
+    "Mochi | $124 | Back inside at 11:38 AM",
+    "Pickle | $47 | Back inside at 11:40 AM",
+    "Dog 4 New | $43 | Back inside at 12:28 PM",
+  ]
+  expect shown(tab, ".total") == ["Total $344 (was $301)"]
+}
+
+test "a typed start alone never puts the visit under way" {
+  tab = open_at_nine()
+  come_back_at(tab, 10, 30)
+  pick(tab, "Mochi")
+  tab.click("Heavy")
+  expect backs(tab) == ["11:11 AM", "11:53 AM", "11:55 AM"]
+}
