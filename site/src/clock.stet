@@ -55,7 +55,9 @@ fn time_of_day(minute: Int) -> TimeOfDay {
   TimeOfDay { hour: of_day / 60, minute: of_day % 60, second: 0, ms: 0 }
 }
 
-pub fn start_meant_by(at: TimeOfDay) -> WallMinute {
+pub fn is_fixed_at(time: TimeOfDay) -> Bool { @fixed == start_meant_by(time) }
+
+fn start_meant_by(at: TimeOfDay) -> WallMinute {
   wall_clock.typed_start(at.hour * 60 + at.minute, @now)
 }
 

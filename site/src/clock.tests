@@ -222,7 +222,7 @@ test "a quote stays open as its visit ends, but a question goes if another tab o
   tap(first, ["Close", "Show quote"])
   expect dialogs(first) == [start_question]
   second.show()
-  second.click(each("Now", "Add a dog"))
+  tap(second, each<List<Text>>(["Now", "Start over"], ["Add a dog"]))
   expect dialogs(first) == []
 }
 
@@ -231,5 +231,6 @@ test "typing yesterday's time again moves the start to today" {
   come_back_after(tab, 23h)
   expect shown(tab, ".start-date") == ["Mar 1, 2027"]
   enter(tab, "Start", "09:00")
+  tab.click("Start over")
   expect shown(tab, ".start-date") == [] and tab.value("Start") == "09:00"
 }

@@ -142,3 +142,55 @@ test "a typed start alone never puts the visit under way" {
   tab.click("Heavy")
   expect backs(tab) == ["11:11 AM", "11:53 AM", "11:55 AM"]
 }
+
+test "Now and a typed start ask first, and starting over forgets the agreement" {
+  set_time_limit(120s)
+  (typed, hours) = each<(Text?, Text)>(
+    (none, "From 10:30 AM, and all done by 1:10 PM"),
+    ("10:15", "From 10:15 AM, and all done by 12:55 PM"),
+  )
+  tab = agree_at_nine()
+  come_back_at(tab, 10, 30)
+  plan = bars(tab)
+  for answer in ["Cancel", "Start over"] {
+    expect tab.value("Start") == "09:00" and bars(tab) == plan
+    if typed is some(time) { enter(tab, "Start", time) } else { tab.click("Now") }
+    expect dialogs(tab) == ["Start over?"]
+    tab.click(answer)
+  }
+
+  tab.reload()
+  tab.click("Show quote")
+  expect shown(tab, ".hours") == [hours] and shown(tab, ".was") == []
+
+  // It's no longer under way, even with a start that has passed.
+  tap(tab, ["Close", "Remove Biscuit"])
+  expect totals(tab)[0] == "$186"
+}
+
+// Measuring the page moves this test to Chromium, which reports a change at each key.
+test "the question waits until she has typed all of the time" {
+  set_time_limit(120s)
+  tab = agree_at_nine()
+  expect not tab.overflows_horizontally(css("html"))
+  come_back_at(tab, 10, 30)
+  tab.focus("Start")
+  for key in ["1", "0", "4", "5"] { tab.press(key) }
+
+  expect dialogs(tab) == []
+  if each(true, false) { tab.press("enter") } else { tab.focus("Name") }
+  expect tab.has_text(css(".outcome"), "Starting over at 10:45")
+  tab.press("escape")
+  expect dialogs(tab) == [] and tab.value("Start") == "09:00"
+}
+
+test "the question about starting over goes when another tab moves on" {
+  (first, second) = (agree_at_nine(), open_tab("/"))
+  second.hide()
+  come_back_at(first, 10, 30)
+  first.click("Now")
+  expect dialogs(first) == ["Start over?"]
+  second.show()
+  tap(second, ["Next house", "Visit done"])
+  expect dialogs(first) == []
+}

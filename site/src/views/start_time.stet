@@ -1,26 +1,80 @@
+import locale
 import time { TimeOfDay }
 import widgets/dialog
 import ../clock
 import ../saved
 
 pub view StartTime() {
+  var is_asking = false
+
+  // A time that she has entered while the visit is under way, which isn't the start yet.
+  var typed: TimeOfDay? = none
+
+  // A browser reports a change at each key, and the question mustn't cut in on her typing.
+  var is_typing = false
+
   fn change_start(to: TimeOfDay?) {
     clock.catch_up()
-    if to is some(typed) and clock.is_fixed and clock.start_meant_by(typed) == clock.start {
-      return
+    if saved.is_under_way {
+      @typed = to
+      @is_asking = to is none or not @is_typing
+    } else if to is not some(time) or not clock.is_fixed_at(time) {
+      saved.start_over(to)
     }
+  }
 
-    saved.start_over(to)
+  fn stop_typing() {
+    @is_typing = false
+    if @typed is not none { @is_asking = true }
+  }
+
+  fn close() {
+    @is_asking = false
+    @typed = none
+  }
+
+  // Another tab may start over or move on, and then the question is about a visit that's gone.
+  task withdraw {
+    restart on saved.house_number, saved.agreement?.start
+
+    close()
   }
 
   <div class="start-time">
-    <label class="inline-field">
+    <label
+      class="inline-field"
+      on.keydown={@is_typing = true}
+      on.keyup.enter={stop_typing()}
+      on.focusout={stop_typing()}
+    >
       "Start"
-      <input type="time" value={clock.start_time} on.change={change_start(value)}/>
+      <input type="time" value={@typed else clock.start_time} on.change={change_start(value)}/>
     </label>
     if clock.start_date is some(date) { <span class="badge warning start-date">{date}</span> }
     <button class="small" disabled={not clock.is_fixed} on.click={change_start(none)}>"Now"</button>
   </div>
+  if @is_asking { <StartOverQuestion at={@typed} on.close={close()}/> }
+}
+
+const what_starting_over_does =
+  "means that the work wasn't done. It keeps the pets, forgets what was agreed, and plans afresh."
+
+view StartOverQuestion(at: TimeOfDay?, on.close) {
+  fn start_over() {
+    saved.start_over(at)
+    on.close()
+  }
+
+  from = if at is some(time) { "at {locale.time(time)}" } else { "from now" }
+
+  <dialog.Dialog aria-label="Visit under way" on.close={on.close()}>
+    <h2>"Start over?"</h2>
+    <p class="outcome">"This visit is under way. Starting over {from} {what_starting_over_does}"</p>
+    <div class="dialog-buttons">
+      <button class="ghost" on.click={on.close()}>"Cancel"</button>
+      <button class="primary" on.click={start_over()}>"Start over"</button>
+    </div>
+  </dialog.Dialog>
 }
 
 pub view StartQuestion(on.answer, on.close) {
@@ -35,6 +89,9 @@ pub view StartQuestion(on.answer, on.close) {
       "This visit was set to start at {clock.start_with_date()}, "
       "and to be done by {clock.time_at(saved.estimate.schedule.minutes)}, which has passed."
     </p>
+    if saved.is_under_way {
+      <p class="muted">"Starting from now {what_starting_over_does}"</p>
+    }
     <div class="dialog-buttons">
       <button class="ghost" on.click={on.close()}>"Cancel"</button>
       <button on.click={on.answer()}>"Keep the old start"</button>
