@@ -44,7 +44,7 @@ pub live visit = @day.visit
 pub live is_example =
   @house_number == 0 and @visit.pets.any(pet => pet.id <= workday.example_dogs.size)
 
-pub live tank = @day.tank
+pub live tank = @day.tank_at(clock.now)
 pub live limits = @day.limits
 pub live prices = @day.prices
 pub live agreement = @day.agreement
@@ -54,10 +54,12 @@ pub live estimate = workday.estimate_for(@visit, @prices, @limits, @agreement)
 pub live present = @day.present(clock.now)
 pub live is_under_way = @present > 0
 
-// This is none while the tank is short of water.
-pub live quote = @estimate.quote(@tank)
+pub live liters_due = @estimate.liters_due(@present)
 
-pub live owner_offer = offer.for_owner(@day, @estimate)
+// This is none while the tank is short of water.
+pub live quote = @estimate.quote(@tank, @present)
+
+pub live owner_offer = offer.for_owner(@day, @estimate, clock.now)
 
 task warn_of_a_lost_save {
   run while @store.is_unreadable or (@store.found is none and @earlier.is_unreadable)
@@ -113,7 +115,7 @@ pub fn change_setup(make_change: pure fn(edit Setup)) {
 // Returns false if the entry is blank or out of range. Part of a liter is rounded down, since
 // refusing it would leave the old level to be quoted by.
 pub fn set_water(liters: F64?) -> ignorable Bool {
-  if liters?.floor().to_int() is some(whole) and change((it, _) => it.give_level(whole)) {
+  if liters?.floor().to_int() is some(whole) and change((it, now) => it.give_level(whole, now)) {
     return true
   }
 
@@ -138,5 +140,5 @@ pub fn start_over(at: TimeOfDay?) {
 
 // Returns false if another tab has already left that house.
 pub fn leave_house(number: Int, was_done: Bool) -> Bool {
-  change((it, _) => it.leave_house(number, was_done))
+  change((it, now) => it.leave_house(number, was_done, now))
 }

@@ -7,12 +7,14 @@ import ./menu { Step }
 import ./wall_clock { WallMinute }
 
 // `bookings` is the plan that she's following, which is saved because it depends on when each
-// change was made. `changed_at` is the minute of the visit at which she made the last one.
+// change was made. `changed_at` is the minute of the visit at which she made the last one, and
+// `level_given_at` the minute at which she last gave the tank's level.
 pub data Agreement {
   start: WallMinute,
   terms: Terms,
   bookings: List<Booking>,
   changed_at: Size = 0,
+  level_given_at: Size = 0,
 }
 
 // The figures on the quote that the owner agreed to.

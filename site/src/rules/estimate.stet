@@ -128,25 +128,60 @@ pub fn Estimate.minutes_saved(self) -> Int {
   @schedule.bookings.sum(booking => booking.job.minutes()) - @schedule.minutes
 }
 
-// An estimate that there's enough water to carry out.
-pub type Quote { pub readonly estimate: Estimate, pub readonly tank: Tank }
-  claim water_for_every_step(@estimate) <= @tank.remaining
+// Returns the water of the baths that are over by `present`, and weren't at the minute `since`.
+pub fn Estimate.liters_used(self, since: Size, present: Size) -> Size {
+  claim result == water_between(self, since, present)
+
+  var liters = 0
+  for at, bill in @bills {
+    bath = @schedule.bookings[at].span(:bath)
+    if bath.is_over(present) and not bath.is_over(since) { liters += bill.liters() }
+  }
+
+  liters
+}
+
+// Each bath counts once, in full, in the one stretch of time that has its end.
+pub spec fn water_between(estimate: Estimate, since: Int, until: Int) -> Int {
+  range_list(0, estimate.bills.size).sum(i => {
+    bath = estimate.schedule.bookings[i].span(:bath)
+    is_between = bath.from < bath.to and since <= bath.to < until
+    if is_between { water_for(estimate.bills[i].pet) } else { 0 }
+  })
+}
+
+// Returns the water of the baths that aren't over.
+pub fn Estimate.liters_due(self, present: Size) -> Int {
+  claim result == water_for_every_step(self) - water_between(self, 0, present)
+  claim if present == 0 { result == @liters() }
+
+  @liters() - @liters_used(0, present)
+}
+
+// An estimate that there's enough water to carry out, from the present minute on.
+pub type Quote { pub readonly estimate: Estimate, pub readonly tank: Tank, present: Size }
+  claim water_for_every_step(@estimate) - water_between(@estimate, 0, @present) <= @tank.remaining
 
 spec fn water_for_every_step(estimate: Estimate) -> Int {
   estimate.bills.sum(bill => bill.lines.sum(line => line.liters))
 }
 
-pub fn Estimate.quote(self, tank: Tank) -> Quote? {
-  claim (result is none) == (water_for_every_step(self) > tank.remaining)
-  claim if result is some(quote) { quote.estimate == self and quote.tank == tank }
+// `tank` is as it stands at the present minute.
+pub fn Estimate.quote(self, tank: Tank, present: Size = 0) -> Quote? {
+  claim (result is none)
+    == (water_for_every_step(self) - water_between(self, 0, present) > tank.remaining)
+  claim if result is some(quote) {
+    quote.estimate == self and quote.tank == tank and quote.present == present
+  }
 
-  if @liters() > tank.remaining { return none }
-  Quote { estimate: self, tank }
+  if @liters_due(present) > tank.remaining { return none }
+  Quote { estimate: self, tank, present }
 }
 
 pub fn Quote.tank_afterward(self) -> Tank {
-  claim result.remaining + water_for_every_step(@estimate) == @tank.remaining
+  claim result.remaining + water_for_every_step(@estimate) - water_between(@estimate, 0, @present)
+    == @tank.remaining
   claim result.capacity == @tank.capacity
 
-  Tank { ..@tank, remaining: @tank.remaining - @estimate.liters() }
+  Tank { ..@tank, remaining: @tank.remaining - @estimate.liters_due(@present) }
 }

@@ -9,17 +9,17 @@ import ./workday { Workday, example_dogs }
 pub type Offer { pub readonly quote: Quote }
 
 // The estimate has to be that of the day's pets.
-pub fn for_owner(day: Workday, estimate: Estimate) -> Offer? {
+pub fn for_owner(day: Workday, estimate: Estimate, now: WallMinute) -> Offer? {
   // No bath is promised out of water that she never reported, except to the example's dogs.
   spec is_known_to_do = not day.is_level_assumed or estimate.liters() == 0 or is_the_example(day)
-  claim (result is not none)
-    == (is_known_to_do and estimate.liters() <= day.tank.remaining and estimate.bills.size > 0)
+  spec is_enough = estimate.liters_due(day.present(now)) <= day.tank_at(now).remaining
+  claim (result is not none) == (is_known_to_do and is_enough and estimate.bills.size > 0)
   claim if result is some(offer) {
-    offer.quote.estimate == estimate and offer.quote.tank == day.tank
+    offer.quote.estimate == estimate and offer.quote.tank == day.tank_at(now)
   }
 
   if estimate.bills.is_empty() or needs_a_level(day, estimate) { return none }
-  Offer { quote: try estimate.quote(day.tank) }
+  Offer { quote: try estimate.quote(day.tank_at(now), day.present(now)) }
 }
 
 pub type Screen = closed | water_question | start_question | quote
@@ -42,10 +42,10 @@ pub fn first_screen(
   }
 
   claim (result == :water_question) == needs_a_level(day, estimate)
-  claim (result is :start_question | :quote) == (for_owner(day, estimate) is not none)
+  claim (result is :start_question | :quote) == (for_owner(day, estimate, now) is not none)
 
   if needs_a_level(day, estimate) { return :water_question }
-  if for_owner(day, estimate) is none { return :closed }
+  if for_owner(day, estimate, now) is none { return :closed }
   if now - start > estimate.schedule.minutes { :start_question } else { :quote }
 }
 

@@ -2,7 +2,7 @@
 import json { Json }
 import ./agreement { Agreement, Terms }
 import ./bill { water_for }
-import ./estimate { Estimate, bills_for }
+import ./estimate { Estimate, bills_for, water_between }
 import ./pet { Pet }
 import ./prices { PriceList }
 import ./revision { Refusal }
@@ -12,7 +12,8 @@ import ./wall_clock { WallMinute }
 
 // `house_number` counts the houses that she has left. The tank's level is assumed until she gives
 // one. A save from before that was recorded counts as having one, which is why the default is
-// false.
+// false. `tank` stays as she left or gave it until the visit is done, and `tank_at` follows the
+// baths.
 pub data Workday {
   house_number: Int = 0,
   visit: Visit = Visit(),
@@ -68,17 +69,36 @@ spec fn differs_only_in_ids(a: Workday, b: Workday) -> Bool {
     }
 }
 
+// Returns the tank as it is now, less the baths that have ended since its level was given.
+pub fn Workday.tank_at(self, now: WallMinute) -> Tank {
+  claim result.capacity == @tank.capacity
+  claim result.remaining == match @agreement {
+    some(agreed) =>
+      max(@tank.remaining - water_between(@estimate(), agreed.level_given_at, @present(now)), 0)
+    none => @tank.remaining
+  }
+
+  agreed = @agreement else return @tank
+  used = @estimate().liters_used(agreed.level_given_at, agreed.present(now))
+  Tank { ..@tank, remaining: max(@tank.remaining - used, 0) }
+}
+
 // Returns false if the tank can't hold that much, which doesn't count as giving a level.
-pub fn Workday.give_level(edit self, liters: Int) -> Bool {
+pub fn Workday.give_level(edit self, liters: Int, now: WallMinute) -> Bool {
   claim result == (0 <= liters <= old @tank.capacity)
   claim if result {
-    @tank.remaining == liters and not @is_level_assumed
+    @tank.remaining == liters and @tank_at(now).remaining == liters and not @is_level_assumed
   } else {
     identical(self, old self)
   }
 
   if not @tank.set_remaining(liters) { return false }
   @is_level_assumed = false
+  if edit @agreement is some(agreed) {
+    agreed.changed_at = agreed.present(now)
+    agreed.level_given_at = agreed.changed_at
+  }
+
   true
 }
 
@@ -151,10 +171,11 @@ pub fn Workday.change_setup(edit self, now: WallMinute, make_change: fn(edit Set
   @replan(copy @visit.pets, now)
 }
 
+// The water that came off is back, since it was never taken from `tank`.
 pub fn Workday.start_over(edit self) { @agreement = none }
 
 // Returns false if she has already left that house, as she may have in another tab.
-pub fn Workday.leave_house(edit self, house_number: Int, was_done: Bool) -> Bool {
+pub fn Workday.leave_house(edit self, house_number: Int, was_done: Bool, now: WallMinute) -> Bool {
   // No other house's pets or water are touched.
   claim result == (house_number == old @house_number)
   claim if house_number != old @house_number { identical(self, old self) }
@@ -166,14 +187,16 @@ pub fn Workday.leave_house(edit self, house_number: Int, was_done: Bool) -> Bool
   claim identical(@prices, old @prices) and @limits == old @limits
   claim @tank.capacity == old @tank.capacity and @is_level_assumed == old @is_level_assumed
 
-  // The tank loses just the water of the pets that were groomed.
-  spec needed = (old @visit.pets).filter(pet => pet.is_booked()).sum(pet => water_for(pet))
-  spec was_used = result and was_done and needed <= old @tank.remaining
-  claim @tank.remaining == old @tank.remaining - if was_used { needed } else { 0 }
+  // The tank loses just the water of the pets that were groomed, apart from baths that are over.
+  spec whole = (old @visit.pets).filter(pet => pet.is_booked()).sum(pet => water_for(pet))
+  spec needed = whole - water_between(old @estimate(), 0, old @present(now))
+  spec level = if result and was_done { old @tank_at(now).remaining } else { old @tank.remaining }
+  claim @tank.remaining == level - if result and was_done and needed <= level { needed } else { 0 }
 
   if house_number != @house_number { return false }
-  if was_done and Estimate(@visit.pets, @prices, @limits).quote(@tank) is some(done) {
-    @tank = done.tank_afterward()
+  if was_done {
+    tank = @tank_at(now)
+    @tank = @estimate().quote(tank, @present(now))?.tank_afterward() else tank
   }
 
   @visit = Visit()

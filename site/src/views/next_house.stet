@@ -30,6 +30,8 @@ view Question(on.close) {
     on.close()
   }
 
+  drawn = saved.day.tank.remaining - saved.tank.remaining
+
   <dialog.Dialog aria-label="Next house" on.close={on.close()}>
     <h2>"On to the next house?"</h2>
     <p class="outcome">
@@ -39,6 +41,7 @@ view Question(on.close) {
       } else {
         "The tank didn't have the water for this visit, so if you did it, correct the level afterward."
       }
+      if drawn > 0 { " Just clearing the pets puts back {drawn} L." }
     </p>
     <div class="dialog-buttons">
       <button class="ghost" on.click={on.close()}>"Stay here"</button>

@@ -9,8 +9,16 @@ import ./scene { Scene }
 pub view Preview() {
   live appointments = agenda.appointments(saved.estimate)
 
+  // The picture drains the tank from the visit's start, so it adds back the baths that are over.
+  live liters = saved.tank.remaining + saved.estimate.liters_used(0, saved.present)
+
   <figure class.playing={playback.is_playing}>
-    <Scene appointments={@appointments} tank={saved.tank} minute={playback.minute}/>
+    <Scene
+      appointments={@appointments}
+      liters={@liters}
+      capacity={saved.tank.capacity}
+      minute={playback.minute}
+    />
     if not @appointments.is_empty() {
       <figcaption>
         <button class="small" on.click={playback.play_or_pause()}>

@@ -1,10 +1,10 @@
 // The house and a cutaway of the van, with everyone where the plan has them at one minute.
 import ../rules/agenda { Appointment, Place }
-import ../rules/van { Tank }
 import ./portrait { Figure }
 import ./scenery { DryerDoor, Groomer, House, Street, Tub, Van }
 
-pub view Scene(appointments: [Appointment], tank: Tank, minute: Int) {
+// `liters` is the level at the start. After a fill partway through, it may be more than would fit.
+pub view Scene(appointments: [Appointment], liters: Int, capacity: Int, minute: Int) {
   places = appointments.map(it => it.place_at(minute, appointments))
   is_bathing = places.has(:busy(:bath))
   is_at_table = places.any(place => place is :busy(:prep | :finish))
@@ -18,8 +18,8 @@ pub view Scene(appointments: [Appointment], tank: Tank, minute: Int) {
     <Street/>
     <House/>
     <RoofTank
-      liters={tank.remaining - appointments.sum(it => it.liters_used_by(minute))}
-      capacity={tank.capacity}
+      liters={min(liters - appointments.sum(it => it.liters_used_by(minute)), capacity)}
+      capacity={capacity}
     />
     <Van/>
     for i, appointment in appointments key appointment.bill.pet.id {

@@ -36,7 +36,7 @@ view Figures() {
     </div>
     <div>
       <dt><Icon name={icons.droplet}/>"Water"</dt>
-      <dd class="figure">"{estimate.liters()} L"</dd>
+      <dd class="figure">"{saved.liters_due} L"</dd>
       <dd class="detail">"of {saved.tank.remaining} L in the tank"</dd>
     </div>
   </dl>

@@ -2,10 +2,19 @@
 import icons { Icon }
 import widgets/dialog
 import ../rules/bill { Bill }
+import ../rules/booking { Span }
+import ../rules/menu { Stage }
 import ../saved
 
-live needed = saved.estimate.liters()
-live bathers: List<Bill> = saved.estimate.bills.filter(bill => bill.liters() > 0)
+live needed = saved.liters_due
+
+live bathers: List<Bill> = saved.estimate.bills.filter(
+  bill => bill.liters() > 0 and not span_of(bill, :bath).is_over(saved.present)
+)
+
+fn span_of(bill: Bill, stage: Stage) -> Span {
+  saved.estimate.booking_of(bill.pet.id)?.span(stage) else panic("every bill has a booking")
+}
 
 pub view Water() {
   tank = saved.tank
@@ -66,7 +75,9 @@ pub view WaterQuestion(on.answer, on.close) {
 
   <dialog.Dialog aria-label="Water left" on.close={on.close()}>
     <h2>"How many liters are left?"</h2>
-    <p>"This visit needs {@needed} L. Check the tank, then confirm or correct this figure."</p>
+    <p>
+      "{if saved.is_under_way { "The rest of this visit" } else { "This visit" }} needs {@needed} L. " "Check the tank, then confirm or correct this figure."
+    </p>
     <form novalidate on.submit={if saved.set_water(@liters) { on.answer() }}>
       <label>
         "Liters in the tank"
@@ -93,7 +104,7 @@ view Gauge() {
     </div>
     <small class="muted shares">
       if @bathers.is_empty() {
-        "Nobody's having a bath."
+        if saved.estimate.liters() > 0 { "Every bath is over." } else { "Nobody's having a bath." }
       } else {
         {@bathers.map(bill => "{bill.pet.title()}: {bill.liters()} L").join(" · ")}
       }
@@ -116,6 +127,7 @@ pub view WaterWarning() {
         <button class="small" on.click={saved.fill_tank()}>"I've filled the tank"</button>
       }
       for bill in @bathers key bill.pet.id {
+        if span_of(bill, :prep).has_begun(saved.present) { continue }
         <button
           class="small"
           on.click={saved.change_pet(bill.pet.id, it => it.is_postponed = true)}

@@ -1,5 +1,7 @@
 import test_tabs { css }
-import ../helpers { enter, open_at_nine, pick, shown, totals }
+import ../helpers {
+  agree_at_nine, come_back_at, dialogs, enter, open_at_nine, pick, shown, tap, totals,
+}
 
 with test_tabs
 
@@ -76,4 +78,87 @@ test "the gauge is drawn to the tank's scale" {
   liter = tab.bounding_box(css(".gauge")).width / 200.0
   drawn = tab.bounding_boxes(css(".gauge div")).map(box => (box.width / liter).to_fixed(0))
   expect drawn == ["150", "57", "26", "12"]
+}
+
+test "under way, a bath comes off once it's over, and only the others count against the level" {
+  set_time_limit(120s)
+  tab = agree_at_nine()
+  come_back_at(tab, 9, 44)
+  expect tab.value("Liters left") == "150" and totals(tab)[2] == "95 L"
+  come_back_at(tab, 9, 45)
+  expect tab.value("Liters left") == "93" and totals(tab)[2] == "38 L"
+  expect shown(tab, ".balance, .shares") == ["55 L to spare", "Mochi: 26 L · Pickle: 12 L"]
+
+  come_back_at(tab, 9, 50)
+  enter(tab, "Liters left", "37")
+  expect shown(tab, ".balance") == ["1 L short"] and tab.is_disabled("Show quote")
+  enter(tab, "Liters left", "38")
+  tab.reload()
+  tab.click("Show quote")
+  expect dialogs(tab) == ["Your quote"]
+  tab.click("Close")
+
+  come_back_at(tab, 10, 15)
+  pick(tab, "Mochi")
+  tab.click("Flea bath")
+  expect totals(tab) == ["$319", "11:50 AM", "47 L"] and shown(tab, ".balance") == ["9 L short"]
+  expect shown(tab, ".remedies button") == ["I've filled the tank", "Skip Pickle (−12 L)"]
+  tap(tab, ["Fill to 200 L", "Next house", "Visit done"])
+  expect tab.value("Liters left") == "153"
+}
+
+test "a dog that's added after the end takes only its own water" {
+  tab = agree_at_nine()
+  come_back_at(tab, 11, 45)
+  expect tab.value("Liters left") == "55" and shown(tab, ".shares") == ["Every bath is over."]
+  tap(tab, ["Add a dog", "Next house", "Visit done"])
+  expect tab.value("Liters left") == "37"
+}
+
+test "each way of saying that the work wasn't done puts back the water since Go ahead" {
+  set_time_limit(120s)
+  (hour, level, buttons) = each<(Int, Text, List<Text>)>(
+    (10, "67", ["Now", "Start over"]),
+    (10, "67", ["Next house", "Just clear the pets"]),
+    (12, "55", ["Show quote", "Start from now"]),
+  )
+  tab = agree_at_nine()
+  come_back_at(tab, hour, 30)
+  expect tab.value("Liters left") == level
+  tap(tab, buttons)
+  expect tab.value("Liters left") == "150"
+}
+
+test "the level stops at 0, and only what came off since she gave it is put back" {
+  tab = agree_at_nine()
+  come_back_at(tab, 9, 50)
+  enter(tab, "Liters left", "20")
+  come_back_at(tab, 10, 30)
+  expect tab.value("Liters left") == "0" and shown(tab, ".balance") == ["12 L short"]
+  tab.click("Next house")
+  expect tab.has_text(css(".outcome"), "Just clearing the pets puts back 20 L.")
+  tab.click("Just clear the pets")
+  expect tab.value("Liters left") == "20"
+}
+
+test "the picture's tank doesn't lose a bath twice, or hold more than fits" {
+  tab = agree_at_nine()
+  come_back_at(tab, 9, 50)
+  tab.type("Time in the picture", "160")
+  expect shown(tab, ".tank-level") == ["55 L"]
+  tab.click("Fill to 200 L")
+  expect shown(tab, ".tank-level") == ["162 L"]
+  tab.type("Time in the picture", "0")
+  expect shown(tab, ".tank-level") == ["200 L"]
+}
+
+test "a bath that ends while she's typing a level doesn't take her entry away" {
+  set_time_limit(120s)
+  tab = agree_at_nine()
+  expect not tab.overflows_horizontally(css("html"))
+  come_back_at(tab, 9, 44)
+  tab.type("Liters left", "80")
+  test_tabs.wait(61s)
+  tab.press("enter")
+  expect tab.value("Liters left") == "80"
 }
