@@ -3,9 +3,11 @@
 import icons { Icon }
 import widgets/toasts
 import widgets/tooltips
+import ./saved
 import ./views/next_house { NextHouseButton }
 import ./views/pets { Pets }
 import ./views/plan { Plan }
+import ./views/progress { Progress }
 import ./views/run_sheet { RunSheet }
 import ./views/settings { SettingsButton }
 import ./views/totals { Totals }
@@ -21,6 +23,7 @@ view Page() {
     </header>
     <Totals/>
     <main class="workspace">
+      if saved.is_under_way { <Progress/> }
       <Pets/>
       <div class="results">
         <Plan/>

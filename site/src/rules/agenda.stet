@@ -233,6 +233,24 @@ spec fn can_both_be_done(a: Task, b: Task) -> Bool {
     or (a.line.step == :dry) != (b.line.step == :dry)
 }
 
+// Returns the step of the run sheet that has her hands at the present minute.
+pub fn step_in_hand(sheet: [Task], present: Size) -> Task? {
+  claim match result {
+    some(task) =>
+      sheet.has(task) and task.line.step != :dry and task.span.from < present <= task.span.to
+    none => every task in sheet {
+      task.line.step == :dry or not (task.span.from < present <= task.span.to)
+    }
+  }
+
+  sheet.first_where(task => task.line.step.stage.needs_groomer and task.span.is_in_hand(present))
+}
+
+// Returns the first of her steps that hasn't begun.
+pub fn next_step(sheet: [Task], present: Size) -> Task? {
+  sheet.first_where(task => task.line.step.stage.needs_groomer and not task.span.has_begun(present))
+}
+
 // A pet is indoors before its turn, and home after it. One that's `dry` is still in the dryer,
 // which is switched off, and one that's `waiting` is in a crate.
 pub type Place = indoors | busy(Stage) | dry | waiting | home

@@ -18,11 +18,12 @@ data Row {
   minutes: Int,
   liters: Int,
   dollars: Int,
+  is_over: Bool,
 }
 
 pub Row is fields.Fields
 
-fn row_for(task: Task) -> Row {
+fn row_for(task: Task, present: Size) -> Row {
   (pet, line) = (task.pet, task.line)
   services = pet.services_with(line.step)
   Row {
@@ -35,13 +36,14 @@ fn row_for(task: Task) -> Row {
     minutes: line.minutes,
     liters: line.liters,
     dollars: line.dollars,
+    is_over: task.span.is_over(present),
   }
 }
 
 pub view RunSheet() {
   // One page has room for the longest visit.
   var query = data_table.Query { page_size: max_pets * Step.all.size }
-  live rows = agenda.tasks(saved.estimate).map(row_for)
+  live rows = agenda.tasks(saved.estimate).map(task => row_for(task, saved.present))
   live columns = [
     data_table.column("start", "Time"),
     data_table.column("pet", "Pet"),
@@ -83,6 +85,7 @@ pub view RunSheet() {
 
 view StepName(row: Row) {
   <span class="step-name stage-{row.stage.name}">"{row.step} "</span>
+  if row.is_over { <span class="badge success over">"Done"</span> " " }
   if not row.shared_by.is_empty() {
     <small class="success shared">"Once for {row.shared_by}"</small>
   }

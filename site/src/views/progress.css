@@ -1,0 +1,9 @@
+.panel.progress { display: flex; grid-column: 1 / -1; align-items: center; border-color: var(--primary) }
+
+.doing { flex: 1; min-width: 0; overflow-wrap: anywhere }
+.doing h2 { color: var(--primary-text); font-size: 0.85rem }
+.current { font: 700 1.25rem/1.3 var(--font-heading) }
+
+@media (max-width: 44rem) {
+  .current { font-size: 1.05rem }
+}

@@ -1,0 +1,32 @@
+// What she's doing in a visit that's under way, until when, and what's next.
+import ../clock
+import ../rules/agenda { Task }
+import ../saved
+
+pub view Progress() {
+  live tasks = agenda.tasks(saved.estimate)
+  live in_hand = agenda.step_in_hand(@tasks, saved.present)
+  live next = agenda.next_step(@tasks, saved.present)
+  live drying = @tasks.first_where(it => it.line.step == :dry and it.span.is_in_hand(saved.present))
+
+  <section class="panel progress" aria-label="Under way">
+    <div class="doing" role="status">
+      <h2>"Under way"</h2>
+      <p class="current">
+        match (@in_hand, @next) {
+          (some(task), _) => "{describe(task)} until {clock.time_at(task.span.to)}"
+          (none, some(task)) => "Hands free until {clock.time_at(task.span.from)}"
+          (none, none) => "All the work is done."
+        }
+      </p>
+      if @next is some(task) {
+        <p class="muted">"Next, {describe(task)} at {clock.time_at(task.span.from)}"</p>
+      }
+      if @drying is some(task) {
+        <p class="muted">"{task.pet.title()} is drying until {clock.time_at(task.span.to)}"</p>
+      }
+    </div>
+  </section>
+}
+
+fn describe(task: Task) -> Text { "{task.pet.title()}: {task.line.step.label.lower_ascii()}" }
