@@ -1,6 +1,6 @@
 // What Go ahead records, so that the page can follow the visit and say what has changed.
 import json { Json }
-import ./bill { Bill }
+import ./bill { Bill, Delay }
 import ./booking { Booking }
 import ./estimate { Estimate }
 import ./menu { Step }
@@ -13,6 +13,7 @@ pub data Agreement {
   start: WallMinute,
   terms: Terms,
   bookings: List<Booking>,
+  delays: List<Delay> = [],
   changed_at: Size = 0,
   level_given_at: Size = 0,
 }

@@ -1,9 +1,23 @@
 // What one pet's steps take in time, water and money.
+import json { Json }
 import ./menu { Service, Stage, Step }
 import ./pet { Coat, Pet }
 import ./prices { PriceList }
 
-pub data Line { key step: Step, minutes: Size, liters: Size, dollars: Size }
+// `minutes` includes `extra_minutes`, by which she has said that the step is running late.
+pub data Line {
+  key step: Step,
+  minutes: Size,
+  liters: Size,
+  dollars: Size,
+  extra_minutes: Size = 0,
+}
+
+// Each of these makes one pet's step take longer, at no charge or water.
+pub data Delay { pet_id: Int, step: Step }
+pub Delay is Json
+
+pub const minutes_per_delay = 5
 
 pub type Bill { pub readonly pet: Pet, pub readonly lines: List<Line> }
   // There's a line for each step that the pet needs, and for no other.
@@ -20,16 +34,24 @@ pub type Bill { pub readonly pet: Pet, pub readonly lines: List<Line> }
     }
   }
   claim every line in @lines {
-    0 < line.minutes == step_minutes(line.step, @pet)
+    0 < line.minutes == step_minutes(line.step, @pet) + line.extra_minutes
       and line.liters == step_liters(line.step, @pet)
   }
 
-pub fn Bill.new(pet: Pet, prices: PriceList) -> Bill {
+pub fn Bill.new(pet: Pet, prices: PriceList, delays: [Delay] = []) -> Bill {
   claim result.pet == pet
   claim every line in result.lines { line.dollars == step_dollars(line.step, pet, prices) }
   claim result.dollars() == price_of(pet, prices)
+  claim every line in result.lines {
+    line.extra_minutes == 5 * delays.count(it => it.pet_id == pet.id and it.step == line.step)
+  }
 
-  Bill { pet, lines: pet.steps().map(step => line_for(step, pet, prices)) }
+  Bill { pet, lines: pet.steps().map(step => line_for(step, pet, prices).delayed(pet, delays)) }
+}
+
+fn Line.delayed(self, pet: Pet, delays: [Delay]) -> Line {
+  extra_minutes = minutes_per_delay * delays.count(it => it.pet_id == pet.id and it.step == @step)
+  Line { ..self, minutes: @minutes + extra_minutes, extra_minutes }
 }
 
 // What a pet should come to, going down the menu and counting each step that it needs once.

@@ -1,5 +1,5 @@
 // A visit's money, water and time, worked out together from the same bills.
-import ./bill { Bill, Line, price_of, stage_minutes, water_for }
+import ./bill { Bill, Delay, Line, price_of, stage_minutes, water_for }
 import ./booking { Booking, Job }
 import ./menu { Stage }
 import ./pet { Pet }
@@ -35,7 +35,7 @@ pub fn Estimate.new(pets: [Pet], prices: PriceList, limits: Limits) -> Estimate 
   // The price that the owner sees for a pet counts each of its steps once.
   claim every bill in result.bills { bill.dollars() == price_of(bill.pet, prices) }
 
-  bills = bills_for(pets, prices)
+  bills = bills_for(pets, prices, [])
   schedule = planner.plan(bills.map(job_for), limits)
   Estimate { bills, schedule, call_out: call_out_for(bills, prices) }
 }
@@ -60,8 +60,8 @@ pub fn Estimate.as_booked(
   Estimate { bills, schedule, call_out: call_out_for(bills, prices) }
 }
 
-pub fn bills_for(pets: [Pet], prices: PriceList) -> List<Bill> {
-  pets.filter(pet => pet.is_booked()).map(pet => Bill(pet, prices))
+pub fn bills_for(pets: [Pet], prices: PriceList, delays: [Delay]) -> List<Bill> {
+  pets.filter(pet => pet.is_booked()).map(pet => Bill(pet, prices, delays: delays))
 }
 
 fn call_out_for(bills: [Bill], prices: PriceList) -> Int {

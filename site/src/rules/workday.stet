@@ -1,7 +1,8 @@
 // All that the groomer enters: the pets at this house, and what she takes on to the next.
 import json { Json }
+import ./agenda
 import ./agreement { Agreement, Terms }
-import ./bill { water_for }
+import ./bill { Delay, water_for }
 import ./estimate { Estimate, bills_for, water_between }
 import ./pet { Pet }
 import ./prices { PriceList }
@@ -115,7 +116,7 @@ pub fn estimate_for(
   agreement: Agreement?,
 ) -> Estimate {
   if agreement is some(agreed) {
-    bills = bills_for(visit.pets, prices)
+    bills = bills_for(visit.pets, prices, agreed.delays)
     if Estimate.as_booked(bills, agreed.bookings, prices, limits) is some(kept) { return kept }
   }
 
@@ -136,21 +137,28 @@ pub fn Workday.go_ahead(edit self, start: WallMinute) {
 pub fn Workday.change_visit<R>(edit self, now: WallMinute, make_change: fn(edit Visit) -> R) -> R {
   var visit = copy @visit
   answer = make_change(edit visit)
-  @replan(visit.pets, now)
+  @replan(visit.pets, none, now)
   @visit = visit
   answer
 }
 
-fn Workday.replan(edit self, pets: [Pet], now: WallMinute) {
+// Lengthens her hands-on step in hand, if she has one.
+pub fn Workday.run_late(edit self, now: WallMinute) {
+  task = agenda.step_in_hand(agenda.tasks(@estimate()), @present(now)) else return
+  @replan(copy @visit.pets, Delay { pet_id: task.pet.id, step: task.line.step }, now)
+}
+
+fn Workday.replan(edit self, pets: [Pet], delay: Delay?, now: WallMinute) {
   agreed = @agreement else return
+  delays = if delay is some(another) { agreed.delays + [another] } else { copy agreed.delays }
   present = agreed.present(now)
   bookings = if present == 0 {
     Estimate(pets, @prices, @limits).schedule.bookings
   } else {
-    revision.rebook(@estimate(), bills_for(pets, @prices), present)
+    revision.rebook(@estimate(), bills_for(pets, @prices, delays), present)
   }
 
-  @agreement = Agreement { ..copy agreed, bookings, changed_at: present }
+  @agreement = Agreement { ..copy agreed, bookings, delays, changed_at: present }
 }
 
 // What can't change while a visit is under way.
@@ -168,7 +176,7 @@ pub fn Workday.change_setup(edit self, now: WallMinute, make_change: fn(edit Set
   @prices = setup.prices
   @limits = setup.limits
   @tank = @tank.resized(setup.capacity)
-  @replan(copy @visit.pets, now)
+  @replan(copy @visit.pets, none, now)
 }
 
 // The water that came off is back, since it was never taken from `tank`.

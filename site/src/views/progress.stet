@@ -1,6 +1,7 @@
 // What she's doing in a visit that's under way, until when, and what's next.
 import ../clock
 import ../rules/agenda { Task }
+import ../rules/bill { minutes_per_delay }
 import ../saved
 
 pub view Progress() {
@@ -26,6 +27,9 @@ pub view Progress() {
         <p class="muted">"{task.pet.title()} is drying until {clock.time_at(task.span.to)}"</p>
       }
     </div>
+    <button class="late" disabled={@in_hand is none} on.click={saved.run_late()}>
+      "+{minutes_per_delay} min"
+    </button>
   </section>
 }
 

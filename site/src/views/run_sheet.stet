@@ -16,6 +16,7 @@ data Row {
   stage: Stage,
   shared_by: Text,
   minutes: Int,
+  extra_minutes: Int,
   liters: Int,
   dollars: Int,
   is_over: Bool,
@@ -34,6 +35,7 @@ fn row_for(task: Task, present: Size) -> Row {
     stage: line.step.stage,
     shared_by: if services.size > 1 { services.map(it => it.label).join(" + ") } else { "" },
     minutes: line.minutes,
+    extra_minutes: line.extra_minutes,
     liters: line.liters,
     dollars: line.dollars,
     is_over: task.span.is_over(present),
@@ -74,6 +76,12 @@ pub view RunSheet() {
         match field {
           "start" => "{clock.time_at(row.start)}"
           "step" => <StepName row={row}/>
+          "minutes" => {
+            "{row.minutes}"
+            if row.extra_minutes > 0 {
+              " " <small class="warning extra">"({row.extra_minutes} extra)"</small>
+            }
+          }
           "liters" => if row.liters > 0 { "{row.liters}" }
           "dollars" => if row.dollars > 0 { {money(row.dollars)} }
           else => "{@table.cell_text(row, field)}"
