@@ -84,7 +84,8 @@ pub fn start_with_date() -> Text {
 // Returns up to four minutes of a visit at which the clock shows a round time. They stop short of
 // the visit's end, which leaves room for the last one's label.
 pub fn round_times(total: Int) -> List<Int> {
-  gap = [5, 15, 30, 60, 120, 240].first_where(it => it * 4 >= total) else 480
+  gap = [5, 15, 30, 60, 120, 240].first_where(it => it * 4 >= total)
+    else (480 * total.ceil_div(480 * 4))
   var minutes = List<Int>(), minute = (-@start).floor_mod(gap)
   while minute * 100 < total * 85 {
     minutes.push(minute)

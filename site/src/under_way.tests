@@ -2,8 +2,8 @@
 // with.
 import test_tabs { BrowserTab, css, open_tab }
 import ./helpers {
-  agree_at_nine, backs, bars, come_back_at, copied_quote, dialogs, enter, go_ahead, open_at_nine,
-  pick, shown, tap, tickets, totals,
+  agree_at_nine, backs, bars, come_back_after, come_back_at, copied_quote, dialogs, enter, go_ahead,
+  open_at_nine, pick, shown, tap, tickets, totals,
 }
 
 with test_tabs
@@ -193,4 +193,13 @@ test "the question about starting over goes when another tab moves on" {
   second.show()
   tap(second, ["Next house", "Visit done"])
   expect dialogs(first) == []
+}
+
+test "a dog that's added a year later is planned, and the wait doesn't count against overlapping" {
+  tab = agree_at_nine()
+  come_back_after(tab, 24h * 365)
+  tab.click("Add a dog")
+  expect totals(tab) == ["$344", "9:43 AM +365 days", "18 L"]
+  expect shown(tab, ".time-saved") == ["Overlapping saves 1 h 23 min"]
+  expect 1 <= shown(tab, ".tick").size <= 4
 }

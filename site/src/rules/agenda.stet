@@ -280,10 +280,6 @@ pub fn Appointment.liters_used_by(self, minute: Int) -> Int {
 // Returns the first minute at which one pet is in the tub while another is in the dryer.
 pub fn first_overlap(estimate: Estimate) -> Int? {
   bookings = estimate.schedule.bookings
-  for minute in 0..estimate.schedule.minutes {
-    is_bathing = bookings.any(it => it.is_in(:bath, minute))
-    if is_bathing and bookings.any(it => it.is_in(:dryer, minute)) { return minute }
-  }
-
-  none
+  overlaps = bookings.flat_map(a => bookings.map(b => a.span(:bath).overlap(b.span(:dryer))))
+  overlaps.filter(span => not span.is_empty()).map(span => span.from).min()
 }

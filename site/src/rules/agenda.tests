@@ -47,3 +47,9 @@ test "the picture's dryer holds the pet that a plain model does" (pets: FewPets,
     }
   }
 }
+
+test "overlapping saves what one pet at a time would add" (pets: FewPets, limits: Limits) {
+  estimate = estimate_for(pets, limits)
+  one_at_a_time = estimate.schedule.bookings.sum(booking => booking.job.minutes())
+  expect estimate.minutes_saved() == one_at_a_time - estimate.schedule.minutes
+}

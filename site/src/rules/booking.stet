@@ -32,6 +32,12 @@ pub fn Span.is_over(self, present: Int) -> Bool {
 
 pub fn Span.is_in_hand(self, present: Int) -> Bool { @has_begun(present) and not @is_over(present) }
 
+// Returns the minutes that are in both spans, which may be none.
+pub fn Span.overlap(self, other: Span) -> Span {
+  from = max(@from, other.from)
+  Span { from, to: max(from, min(@to, other.to)) }
+}
+
 fn Span.is_clear_of(self, other: Span) -> Bool {
   @is_empty() or other.is_empty() or @to <= other.from or other.to <= @from
 }

@@ -123,9 +123,12 @@ pub fn Estimate.liters(self) -> Int {
 
 pub fn Estimate.dollars_saved(self) -> Int { @bills.sum(bill => bill.dollars_saved()) }
 
-// Returns how much longer the visit would take with one pet in the van at a time.
+// Returns how much longer the visit would take with one pet in the van at a time, which is how
+// long she works while the dryer runs.
 pub fn Estimate.minutes_saved(self) -> Int {
-  @schedule.bookings.sum(booking => booking.job.minutes()) - @schedule.minutes
+  bookings = @schedule.bookings
+  work = bookings.flat_map(it => [it.span(:prep), it.span(:bath), it.span(:finish)])
+  bookings.sum(it => work.sum(span => span.overlap(it.span(:dryer)).minutes()))
 }
 
 // Returns the water of the baths that are over by `present`, and weren't at the minute `since`.

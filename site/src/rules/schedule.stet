@@ -58,11 +58,27 @@ pub fn Schedule.checked(bookings: [Booking], limits: Limits) -> Schedule? {
 
   prove can_all_share(bookings, limits)
   minutes = bookings.map(booking => booking.back_at()).max() else 0
-  for minute in 0..minutes {
-    if count_aboard(bookings, minute) > limits.room { return none }
+
+  // A pet that's added late can make a visit last for days, so this doesn't try every minute.
+  for booking in bookings {
+    if count_aboard(bookings, booking.prep_at) > limits.room { return none }
+  }
+
+  prove every minute: Int { count_aboard(bookings, minute) <= limits.room } by {
+    the_van_is_fullest_as_a_pet_comes_out(bookings, limits, minute)
   }
 
   Schedule { bookings, limits, minutes }
+}
+
+proof fn the_van_is_fullest_as_a_pet_comes_out(bookings: [Booking], limits: Limits, minute: Int) {
+  require every booking in bookings { count_aboard(bookings, booking.prep_at) <= limits.room }
+  claim count_aboard(bookings, minute) <= limits.room
+
+  if minute >= 0 and not bookings.any(booking => booking.prep_at == minute) {
+    the_van_is_fullest_as_a_pet_comes_out(bookings, limits, minute - 1)
+    prove count_aboard(bookings, minute) <= count_aboard(bookings, minute - 1)
+  }
 }
 
 pub spec fn keeps_the_rules(bookings: [Booking], limits: Limits) -> Bool {
