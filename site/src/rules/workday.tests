@@ -1,0 +1,248 @@
+// A slow model of a visit that's under way, written from the ticket's words.
+import random
+import ./bill { Bill }
+import ./booking { Span }
+import ./menu { Service, Stage }
+import ./pet { Coat, Mats, PetSize }
+
+const start: WallMinute = 1000
+
+// One stage that has steps.
+data Work { pet_id: Int, stage: Stage, span: Span, lines: List<bill.Line> }
+
+fn work_in(day: Workday) -> List<Work> {
+  estimate = day.estimate()
+  var all = List<Work>()
+  for at, it in estimate.bills {
+    for stage in Stage.all {
+      (span, lines) = (estimate.schedule.bookings[at].span(stage), it.lines_in(stage))
+      if not lines.is_empty() { all.push(Work { pet_id: it.pet.id, stage, span, lines }) }
+    }
+  }
+
+  all
+}
+
+fn same_stage(all: [Work], pet_id: Int, stage: Stage) -> Work? {
+  all.first_where(it => it.pet_id == pet_id and it.stage == stage)
+}
+
+fn is_too_late(before: [Work], wanted: Visit, delays: [Delay], minute: Int) -> Bool {
+  for begun in before.filter(it => minute > it.span.from) {
+    pet = wanted.pets.first_where(it => it.id == begun.pet_id) else return true
+    if pet.is_postponed { return true }
+    changed = Bill(pet, PriceList {}, delays: delays)
+    end = begun.span.from + changed.minutes_in(begun.stage)
+    if minute > begun.span.to {
+      if changed.lines_in(begun.stage) != begun.lines { return true }
+    } else if end < minute or (begun.stage == :bath and end < begun.span.to) {
+      return true
+    }
+
+    for earlier in Stage.all[..Int(begun.stage)] {
+      if changed.minutes_in(earlier) > 0 and same_stage(before, pet.id, earlier) is none {
+        return true
+      }
+    }
+  }
+
+  false
+}
+
+// The dryer may be taken. One tap can't do this without also shortening the bath.
+fn gains_the_dryer_mid_bath(before: [Work], wanted: Visit, minute: Int) -> Bool {
+  before.any(it => {
+    it.stage == :bath
+      and minute > it.span.from
+      and same_stage(before, it.pet_id, :dryer) is none
+      and wanted.pets.any(pet => pet.id == it.pet_id and pet.needs(:dry))
+  })
+}
+
+fn keeps_the_past(before: [Work], after: [Work], minute: Int) -> Bool {
+  begun = before.filter(it => minute > it.span.from)
+  begun.all(it => minute <= it.span.to or after.has(it))
+    and begun.all(it => same_stage(after, it.pet_id, it.stage)?.span.from == it.span.from)
+    and after.count(it => minute > it.span.from) == begun.size
+}
+
+fn can_be_done(all: [Work]) -> Bool {
+  all.all(it => {
+    at_once = all.filter(other => other.span.from <= it.span.from < other.span.to)
+    at_once.count(other => other.stage == :dryer) <= 1
+      and at_once.count(other => other.stage != :dryer) <= 1
+      and (it.stage != :dryer or same_stage(all, it.pet_id, :bath)?.span.to == it.span.from)
+  })
+}
+
+fn lengths(all: [Work]) -> List<(Int, Stage, Int)> {
+  all.map(it => (it.pet_id, it.stage, it.span.to - it.span.from))
+}
+
+// Makes a change that one tap could, or now and then two at once.
+fn changed_at_random(visit: Visit, seed: u64) -> Visit {
+  var rng = random.new(seed), changed = visit
+  for _ in 0..1 + rng.below(5) / 4 {
+    id = changed.pets.get(rng.below(changed.pets.size + 1))?.id else 0
+    choice = rng.below(360)
+    match rng.below(10) {
+      0 => if changed.pets.size < 4 {
+        _ = changed.add(if choice < 240 { :dog } else { :cat })
+      }
+      1 => _ = changed.remove(id)
+      2 => changed.change(id, it => it.is_postponed = not it.is_postponed)
+      3 => changed.change(id, it => it.is_hand_dried = not it.is_hand_dried)
+      4 => changed.change(id, it => it.size = PetSize.all[choice % 4])
+      5 => changed.change(id, it => it.coat = Coat.all[choice % 5])
+      6 => changed.change(id, it => it.mats = Mats.all[choice % 3])
+      else => {
+        service = Service.all[choice % 9]
+        changed.change(id, it => it.choose(service, not it.services.has(service)))
+      }
+    }
+  }
+
+  changed
+}
+
+// The model's tank loses each bath in the one minute after its end.
+type ModelTank { level: Int = 150, to_put_back: Int = 0, bathed: List<Int> = [] }
+
+fn ModelTank.reach(edit self, minute: Int, all: [Work]) {
+  for bath in all.filter(it => it.stage == :bath and it.span.to + 1 == minute) {
+    if @bathed.has(bath.pet_id) { panic("a bath has ended twice") }
+    @bathed.push(bath.pet_id)
+    used = min(bath.lines.sum(line => line.liters), @level)
+    @level -= used
+    @to_put_back += used
+  }
+}
+
+fn ModelTank.still_needs(self, all: [Work]) -> Int {
+  all.filter(it => not @bathed.has(it.pet_id)).sum(it => it.lines.sum(line => line.liters))
+}
+
+test "after any changes and delays, the visit and the tank are as the model has them" (
+  seed: u64,
+  limits: Limits,
+) {
+  set_time_limit(5m)
+  var rng = random.new(seed), day = Workday { ..Workday.example(), limits }
+  for i in 0..rng.below(8) { day.visit = changed_at_random(day.visit, seed +% u64(i)) }
+
+  day.go_ahead(start)
+  var minute = 0, tank = ModelTank {}
+  for _ in 0..40 {
+    before = work_in(day)
+
+    // The minutes on either side of a stage's end are the likeliest to go wrong.
+    next_end = before.map(it => it.span.to).filter(it => it > minute).min() else minute
+    until = if rng.below(4) == 0 { next_end + rng.below(2) } else { minute + rng.below(4) }
+    for passed in minute + 1..=until { tank.reach(passed, before) }
+
+    minute = until
+    now = start + minute
+    match rng.below(10) {
+      0 | 1 => {
+        day.run_late(now)
+        is_busy = before.any(it => it.stage != :dryer and it.span.from < minute <= it.span.to)
+        added = lengths(work_in(day)).sum(it => it.2) - lengths(before).sum(it => it.2)
+        expect added == if is_busy { 5 } else { 0 }
+      }
+      2 => {
+        tank = ModelTank { level: rng.below(201), bathed: tank.bathed }
+        expect day.give_level(tank.level, now)
+      }
+      3 => day.go_ahead(now)
+      else => {
+        (was, wanted) = (copy day, changed_at_random(day.visit, u64(rng.below(1_000_000))))
+        is_due_to_fail = is_too_late(before, wanted, day.agreement?.delays else [], minute)
+        day.change_visit(now, it => it = wanted) catch refusal {
+          expect day == was and is_due_to_fail == (refusal != :has_no_plan)
+          expect is_due_to_fail or gains_the_dryer_mid_bath(before, wanted, minute)
+          continue
+        }
+
+        expect day.visit == wanted and not is_due_to_fail
+      }
+    }
+
+    day = read_save(json.encode(day)) else panic("a save can be read back")
+    after = work_in(day)
+    expect keeps_the_past(before, after, minute) and can_be_done(after)
+    if lengths(after) == lengths(before) {
+      expect after.map(it => it.span) == before.map(it => it.span)
+    }
+
+    expect day.tank_at(now).remaining == tank.level
+    expect day.estimate().liters_due(minute) == tank.still_needs(after)
+  }
+
+  (now, due) = (start + minute, tank.still_needs(work_in(day)))
+  var done = copy day, cleared = copy day
+  expect done.leave_house(0, true, now) and cleared.leave_house(0, false, now)
+  expect done.tank.remaining == tank.level - if due <= tank.level { due } else { 0 }
+  day.start_over()
+  expect day.tank_at(now).remaining == tank.level + tank.to_put_back and cleared.tank == day.tank
+  expect day.estimate() == Estimate(day.visit.pets, day.prices, limits)
+}
+
+fn agreed_example() -> Workday {
+  var day = Workday.example()
+  day.go_ahead(start)
+  day
+}
+
+// Biscuit's bath is from minute 16 to 44. Mochi's prep is from 44 to 71, and 17 without her mats.
+test "a stage in hand may end at the present minute, but a bath can't get shorter at all" {
+  var day = agreed_example()
+  expect day.change_visit(
+    start + 17,
+    it => it.change(1, pet => pet.choose(:deshed, false)),
+  ) fails Refusal.shortens_bath("Biscuit")
+  expect day.change_visit(
+    start + 62,
+    it => it.change(2, pet => pet.mats = :clear),
+  ) fails Refusal.ends_in_the_past("Mochi", :prep)
+  day.change_visit(start + 61, it => it.change(2, pet => pet.mats = :clear))
+  expect same_stage(work_in(day), 2, :prep)?.span == Span { from: 44, to: 61 }
+}
+
+// The nails are done at minute 8, and the walk back begins.
+test "a bath can be added until the finish has begun" {
+  var day = Workday {}
+  _ = day.visit.add(:cat)
+  day.visit.change(1, pet => pet.services = [:nail_trim])
+  day.go_ahead(start)
+  expect day.change_visit(
+    start + 9,
+    it => it.change(1, pet => pet.choose(:flea_bath, true)),
+  ) fails Refusal.is_too_late_for("Cat 1", :bath)
+  day.change_visit(start + 8, it => it.change(1, pet => pet.choose(:flea_bath, true)))
+  expect same_stage(work_in(day), 1, :bath)?.span.from == 8
+}
+
+test "entering the price that a step already has isn't a change" {
+  var day = agreed_example()
+  day.change_setup(start + 1, it => it.prices.changed[:nails] = 12)
+  expect day.change_setup(
+    start + 1,
+    it => it.prices.changed[:nails] = 13,
+  ) fails Refusal.changes_setup
+}
+
+test "a clock that's put back doesn't take a bath off twice, or reopen it" {
+  var day = agreed_example()
+  expect day.give_level(90, start + 50) and day.give_level(80, start - 10)
+  expect day.tank_at(start + 50).remaining == 80
+  expect day.change_visit(
+    start + 20,
+    it => it.change(1, pet => pet.choose(:flea_bath, true)),
+  ) fails Refusal.is_over("Biscuit", :bath)
+}
+
+test "a saved plan that doesn't fit its pets gives way to a fresh one" {
+  var day = agreed_example()
+  day.visit.change(2, pet => pet.mats = :heavy)
+  expect day.estimate() == Estimate(day.visit.pets, day.prices, day.limits)
+}
