@@ -1,4 +1,4 @@
-.panel.progress { display: flex; grid-column: 1 / -1; align-items: center; border-color: var(--primary) }
+.panel.progress { display: flex; grid-column: 1 / -1; align-items: start; border-color: var(--primary) }
 
 .doing { flex: 1; min-width: 0; overflow-wrap: anywhere }
 .doing h2 { color: var(--primary-text); font-size: 0.85rem }

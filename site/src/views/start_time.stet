@@ -56,8 +56,7 @@ pub view StartTime() {
   if @is_asking { <StartOverQuestion at={@typed} on.close={close()}/> }
 }
 
-const what_starting_over_does =
-  "means that the work wasn't done. It keeps the pets, forgets what was agreed, and plans afresh."
+const what_starting_over_does = "means that the work wasn't done. The pets stay, the water goes back, and what was agreed is forgotten."
 
 view StartOverQuestion(at: TimeOfDay?, on.close) {
   fn start_over() {
