@@ -16,7 +16,7 @@ pub data Agreement {
   delays: List<Delay> = [],
   changed_at: Size = 0,
   level_given_at: Size = 0,
-}
+} where level_given_at <= changed_at
 
 // The figures on the quote that the owner agreed to.
 pub data Terms { promises: List<Promise>, call_out: Int, dollars: Int, minutes: Size }

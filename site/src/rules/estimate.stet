@@ -5,7 +5,7 @@ import ./menu { Stage }
 import ./pet { Pet }
 import ./planner
 import ./prices { PriceList }
-import ./schedule { Schedule }
+import ./schedule { Schedule, keeps_the_rules }
 import ./van { Limits, Tank }
 
 // This is the groomer's working copy. The owner is only shown a Quote.
@@ -48,6 +48,8 @@ pub fn Estimate.as_booked(
   prices: PriceList,
   limits: Limits,
 ) -> Estimate? {
+  claim (result is not none)
+    == (bookings.map(it => it.job) == bills.map(job_for) and keeps_the_rules(bookings, limits))
   claim if result is some(estimate) {
     estimate.bills == bills
       and estimate.schedule.bookings == bookings
@@ -69,6 +71,8 @@ fn call_out_for(bills: [Bill], prices: PriceList) -> Int {
 }
 
 pub fn Estimate.booking_of(self, pet_id: Int) -> Booking? {
+  claim never panics
+
   @schedule.bookings[try @bills.find_where(bill => bill.pet.id == pet_id)]
 }
 
@@ -151,6 +155,14 @@ pub spec fn water_between(estimate: Estimate, since: Int, until: Int) -> Int {
     is_between = bath.from < bath.to and since <= bath.to < until
     if is_between { water_for(estimate.bills[i].pet) } else { 0 }
   })
+}
+
+// However a visit's time is cut up, the parts have each bath once between them.
+pub proof fn no_bath_counts_twice(estimate: Estimate, earlier: Size, later: Size) {
+  require earlier <= later
+  claim water_between(estimate, 0, earlier) + water_between(estimate, earlier, later)
+    == water_between(estimate, 0, later)
+  claim water_between(estimate, 0, later) <= estimate.bills.sum(bill => water_for(bill.pet))
 }
 
 // Returns the water of the baths that aren't over.

@@ -47,6 +47,8 @@ pub fn replan(jobs: [Job], earlier: [Booking?], present: Size, limits: Limits) -
 }
 
 fn propose_rest(jobs: [Job], earlier: [Booking?], present: Size, limits: Limits) -> List<Booking>? {
+  claim if result is some(found) { found.map(booking => booking.job) == jobs }
+
   var begun = List<Turn>()
   for pet, job in jobs {
     if earlier[pet] is some(booking) { begun.append(turns_begun(pet, job, booking, present)) }
@@ -54,7 +56,11 @@ fn propose_rest(jobs: [Job], earlier: [Booking?], present: Size, limits: Limits)
 
   turns = begun + search(jobs, begun, present, limits)
   var bookings = List<Booking>()
-  for pet, job in jobs { bookings.push(try booking_for(pet, job, turns)) }
+  for pet, job in jobs {
+    invariant bookings.map(booking => booking.job) == jobs[..pet]
+
+    bookings.push(try booking_for(pet, job, turns))
+  }
 
   bookings
 }

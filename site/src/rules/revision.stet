@@ -1,9 +1,10 @@
 // Which changes a visit that's under way can still take, and the plan that each leads to.
-import ./bill { Bill }
-import ./booking { Booking }
+import ./bill { Bill, Line, stage_minutes }
+import ./booking { Booking, Span }
 import ./estimate { Estimate, job_for }
 import ./menu { Stage }
 import ./planner
+import ./prices { PriceList }
 
 // Why a change is refused. The text is a pet's name.
 pub type Refusal =
@@ -15,29 +16,67 @@ pub type Refusal =
   | changes_setup
   | has_no_plan
 
-// Returns a booking for each of the changed bills.
-pub fn rebook(before: Estimate, bills: [Bill], present: Size) -> List<Booking> {
-  bookings = before.schedule.bookings
-  for at, was in before.bills {
-    if not bookings[at].span(:prep).has_begun(present) { continue }
-    bill = bills.first_where(it => it.pet.id == was.pet.id)
-      else fail Refusal.has_come_out(was.pet.title())
-    for stage in Stage.all { check_stage(was, bookings[at], bill, stage, present) }
+// Returns the estimate for the changed bills.
+pub fn revise(before: Estimate, bills: [Bill], prices: PriceList, present: Size) -> Estimate {
+  claim if succeeds {
+    result.bills == bills and result.schedule.limits == before.schedule.limits
   }
 
-  jobs = bills.map(job_for)
-  is_same_work = bills.map(it => it.pet.id) == before.bills.map(it => it.pet.id)
-    and jobs == bookings.map(it => it.job)
-  if is_same_work { return bookings }
+  claim if succeeds and has_each_pet_once(before.bills) and has_each_pet_once(bills) {
+    keeps_the_past(before, result, present) and adds_nothing_to_the_past(before, result, present)
+  }
 
-  earlier = bills.map(bill => before.booking_of(bill.pet.id))
-  schedule =
-    planner.replan(jobs, earlier, present, before.schedule.limits) else fail Refusal.has_no_plan
-  schedule.bookings
+  // What's saved of it is enough to make it again.
+  claim if succeeds {
+    if Estimate.as_booked(
+      bills, result.schedule.bookings, prices, before.schedule.limits,
+    ) returns again {
+      again is some(estimate) and identical(estimate, result)
+    }
+  }
+
+  claim if succeeds and has_the_same_minutes(before, bills) {
+    result.schedule.bookings == before.schedule.bookings
+  }
+
+  (bookings, limits) = (before.schedule.bookings, before.schedule.limits)
+  for at, was in before.bills {
+    invariant every i in 0..at { can_take(before.bills[i], bookings[i], bills, present) }
+
+    check_pet(was, bookings[at], bills, present)
+  }
+
+  rebooked = if has_the_same_minutes(before, bills) {
+    bookings
+  } else {
+    earlier = bills.map(bill => before.booking_of(bill.pet.id))
+    planner.replan(bills.map(job_for), earlier, present, limits)?.bookings
+      else fail Refusal.has_no_plan
+  }
+
+  after = Estimate.as_booked(bills, rebooked, prices, limits) else fail Refusal.has_no_plan
+  proof the_checks_guard_the_past(before, after, present)
+  after
+}
+
+fn has_the_same_minutes(before: Estimate, bills: [Bill]) -> Bool {
+  bills.map(it => it.pet.id) == before.bills.map(it => it.pet.id)
+    and bills.map(job_for) == before.schedule.bookings.map(it => it.job)
+}
+
+fn check_pet(was: Bill, booking: Booking, bills: [Bill], present: Size) {
+  claim succeeds == can_take(was, booking, bills, present)
+
+  if not Stage.all.any(stage => booking.span(stage).has_begun(present)) { return }
+  bill =
+    bills.first_where(it => it.pet.id == was.pet.id) else fail Refusal.has_come_out(was.pet.title())
+  for stage in Stage.all { check_stage(was, booking, bill, stage, present) }
 }
 
 // Fails if it's too late for a pet's stage to become what `bill` has.
 fn check_stage(was: Bill, booking: Booking, bill: Bill, stage: Stage, present: Size) {
+  claim succeeds == can_become(was, booking, bill, stage, present)
+
   (name, span, minutes) = (was.pet.title(), booking.span(stage), bill.minutes_in(stage))
   if span.is_over(present) {
     if bill.lines_in(stage) != was.lines_in(stage) { fail Refusal.is_over(name, stage) }
@@ -47,5 +86,153 @@ fn check_stage(was: Bill, booking: Booking, bill: Bill, stage: Stage, present: S
   } else if minutes > 0 {
     is_passed = Stage.all.any(it => Int(it) > Int(stage) and booking.span(it).has_begun(present))
     if is_passed { fail Refusal.is_too_late_for(name, stage) }
+  }
+}
+
+// A pet that has come out stays, and each of its stages can take the change.
+spec fn can_take(was: Bill, booking: Booking, bills: [Bill], present: Int) -> Bool {
+  match bills.first_where(it => it.pet.id == was.pet.id) {
+    some(bill) if has_come_out(booking, present) => every stage: Stage {
+      can_become(was, booking, bill, stage, present)
+    }
+    else => not has_come_out(booking, present)
+  }
+}
+
+spec fn has_come_out(booking: Booking, present: Int) -> Bool {
+  any stage: Stage { began_before(booking.span(stage), present) }
+}
+
+// The owner's rules for a change to one stage.
+spec fn can_become(was: Bill, booking: Booking, bill: Bill, stage: Stage, present: Int) -> Bool {
+  span = booking.span(stage)
+  end = span.from + stage_minutes(bill.lines, stage)
+  if ended_before(span, present) {
+    steps_in(bill, stage) == steps_in(was, stage)
+  } else if began_before(span, present) {
+    end >= present and (stage != :bath or end >= span.to)
+  } else {
+    end == span.from or every later: Stage {
+      Int(later) <= Int(stage) or not began_before(booking.span(later), present)
+    }
+  }
+}
+
+spec fn began_before(span: Span, minute: Int) -> Bool { span.from < span.to and span.from < minute }
+
+spec fn ended_before(span: Span, minute: Int) -> Bool { span.from < span.to and span.to < minute }
+
+spec fn steps_in(bill: Bill, stage: Stage) -> [Line] {
+  bill.lines.filter(line => line.step.stage == stage)
+}
+
+pub spec fn has_each_pet_once(bills: [Bill]) -> Bool { bills.all_distinct(bill => bill.pet.id) }
+
+// A stage that has begun keeps its start, and one that's over keeps its times, steps and charges.
+pub spec fn keeps_the_past(before: Estimate, after: Estimate, present: Int) -> Bool {
+  every i in 0..before.bills.size {
+    every stage: Stage {
+      not began_before(before.schedule.bookings[i].span(stage), present)
+        or any j in 0..after.bills.size { is_kept(before, i, after, j, stage, present) }
+    }
+  }
+}
+
+// No other stage starts in the past, and none that's in hand comes to be over.
+pub spec fn adds_nothing_to_the_past(before: Estimate, after: Estimate, present: Int) -> Bool {
+  every j in 0..after.bills.size {
+    every stage: Stage {
+      not began_before(after.schedule.bookings[j].span(stage), present)
+        or any i in 0..before.bills.size { is_kept(before, i, after, j, stage, present) }
+    }
+  }
+}
+
+spec fn is_kept(
+  before: Estimate,
+  i: Int,
+  after: Estimate,
+  j: Int,
+  stage: Stage,
+  present: Int,
+) -> Bool {
+  was = before.schedule.bookings[i].span(stage)
+  span = after.schedule.bookings[j].span(stage)
+  before.bills[i].pet.id == after.bills[j].pet.id
+    and began_before(was, present)
+    and span.from == was.from
+    and if ended_before(was, present) {
+      span.to == was.to and steps_in(after.bills[j], stage) == steps_in(before.bills[i], stage)
+    } else {
+      span.to >= present
+    }
+}
+
+spec fn is_checked(before: Estimate, after: Estimate, present: Int) -> Bool {
+  has_each_pet_once(before.bills)
+    and has_each_pet_once(after.bills)
+    and (every i in 0..before.bills.size {
+      can_take(before.bills[i], before.schedule.bookings[i], after.bills, present)
+    })
+    and every j in 0..after.bills.size {
+      after.schedule.bookings[j].carries_on_from(before.booking_of(after.bills[j].pet.id), present)
+    }
+}
+
+proof fn the_checks_guard_the_past(before: Estimate, after: Estimate, present: Size) {
+  claim if is_checked(before, after, present) {
+    keeps_the_past(before, after, present) and adds_nothing_to_the_past(before, after, present)
+  }
+
+  if not is_checked(before, after, present) { return }
+  prove every i in 0..before.bills.size {
+    every j in 0..after.bills.size {
+      every stage: Stage { is_kept_if_begun(before, i, after, j, stage, present) }
+    }
+  } by {
+    one_stage_is_kept(before, i, after, j, stage, present)
+  }
+}
+
+spec fn is_kept_if_begun(
+  before: Estimate,
+  i: Int,
+  after: Estimate,
+  j: Int,
+  stage: Stage,
+  present: Int,
+) -> Bool {
+  has_begun = began_before(before.schedule.bookings[i].span(stage), present)
+    or began_before(after.schedule.bookings[j].span(stage), present)
+  if before.bills[i].pet.id == after.bills[j].pet.id and has_begun {
+    is_kept(before, i, after, j, stage, present)
+  } else {
+    true
+  }
+}
+
+proof fn one_stage_is_kept(
+  before: Estimate,
+  i: Size,
+  after: Estimate,
+  j: Size,
+  stage: Stage,
+  present: Size,
+) {
+  require is_checked(before, after, present) and i < before.bills.size and j < after.bills.size
+  claim is_kept_if_begun(before, i, after, j, stage, present)
+
+  spec was = before.bills[i]
+  spec bill = after.bills[j]
+  spec earlier = before.schedule.bookings[i]
+  spec booking = after.schedule.bookings[j]
+  if was.pet.id != bill.pet.id { return }
+  prove before.booking_of(bill.pet.id) == some(earlier)
+  prove after.bills.first_where(it => it.pet.id == was.pet.id) == some(bill)
+  prove booking.carries_on_from(earlier, present)
+  prove booking.span(stage).to - booking.span(stage).from == stage_minutes(bill.lines, stage)
+  prove earlier.span(stage).to - earlier.span(stage).from == stage_minutes(was.lines, stage)
+  prove if began_before(earlier.span(stage), present) {
+    can_become(was, earlier, bill, stage, present)
   }
 }

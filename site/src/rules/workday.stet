@@ -2,11 +2,11 @@
 import json { Json }
 import ./agenda
 import ./agreement { Agreement, Terms }
-import ./bill { Delay, water_for }
-import ./estimate { Estimate, bills_for, water_between }
+import ./bill { Bill, Delay, price_of, water_for }
+import ./estimate { Estimate, bills_for, no_bath_counts_twice, water_between }
 import ./pet { Pet }
 import ./prices { PriceList }
-import ./revision { Refusal }
+import ./revision { Refusal, adds_nothing_to_the_past, has_each_pet_once, keeps_the_past }
 import ./van { Capacity, Limits, Tank }
 import ./visit { Visit, has_unique_ids }
 import ./wall_clock { WallMinute }
@@ -88,10 +88,12 @@ pub fn Workday.tank_at(self, now: WallMinute) -> Tank {
 pub fn Workday.give_level(edit self, liters: Int, now: WallMinute) -> Bool {
   claim result == (0 <= liters <= old @tank.capacity)
   claim if result {
-    @tank.remaining == liters and @tank_at(now).remaining == liters and not @is_level_assumed
+    @tank.remaining == liters and not @is_level_assumed
   } else {
     identical(self, old self)
   }
+
+  claim if result and @tank_at(now) returns tank { tank.remaining == liters }
 
   if not @tank.set_remaining(liters) { return false }
   @is_level_assumed = false
@@ -115,6 +117,11 @@ pub fn estimate_for(
   limits: Limits,
   agreement: Agreement?,
 ) -> Estimate {
+  claim result.bills.map(bill => bill.pet) == visit.pets.filter(pet => pet.is_booked())
+  claim every bill in result.bills { bill.dollars() == price_of(bill.pet, prices) }
+  claim result.call_out == if visit.pets.any(pet => pet.is_booked()) { prices.call_out } else { 0 }
+  claim result.schedule.limits == limits
+
   if agreement is some(agreed) {
     bills = bills_for(visit.pets, prices, agreed.delays)
     if Estimate.as_booked(bills, agreed.bookings, prices, limits) is some(kept) { return kept }
@@ -125,6 +132,12 @@ pub fn estimate_for(
 
 // If there's an agreement already, this only gives it the new figures.
 pub fn Workday.go_ahead(edit self, start: WallMinute) {
+  claim identical(self, Workday { ..old self, agreement: @agreement })
+  claim @agreement is some(agreed) and match old @agreement {
+    some(earlier) => agreed == Agreement { ..earlier, terms: agreed.terms }
+    none => agreed.start == start
+  }
+
   estimate = @estimate()
   terms = Terms.of_estimate(estimate)
   @agreement = match @agreement {
@@ -135,36 +148,79 @@ pub fn Workday.go_ahead(edit self, start: WallMinute) {
 
 // Fails with a Refusal, and changes nothing, if it's too late for that change.
 pub fn Workday.change_visit<R>(edit self, now: WallMinute, make_change: fn(edit Visit) -> R) -> R {
+  claim if fails { identical(self, old self) } else { follows_on(old self, self, now) }
+
   var visit = copy @visit
   answer = make_change(edit visit)
-  @replan(visit.pets, none, now)
-  @visit = visit
+  @replan(visit, none, now)
   answer
 }
 
 // Lengthens her hands-on step in hand, if she has one.
 pub fn Workday.run_late(edit self, now: WallMinute) {
+  claim if fails { identical(self, old self) } else { follows_on(old self, self, now) }
+  claim @visit == old @visit
+
   task = agenda.step_in_hand(agenda.tasks(@estimate()), @present(now)) else return
-  @replan(copy @visit.pets, Delay { pet_id: task.pet.id, step: task.line.step }, now)
+  @replan(copy @visit, Delay { pet_id: task.pet.id, step: task.line.step }, now)
 }
 
-fn Workday.replan(edit self, pets: [Pet], delay: Delay?, now: WallMinute) {
-  agreed = @agreement else return
-  delays = if delay is some(another) { agreed.delays + [another] } else { copy agreed.delays }
-  present = agreed.present(now)
-  bookings = if present == 0 {
-    Estimate(pets, @prices, @limits).schedule.bookings
-  } else {
-    revision.rebook(@estimate(), bills_for(pets, @prices, delays), present)
+fn Workday.replan(edit self, take visit: Visit, delay: Delay?, now: WallMinute) {
+  claim if fails { identical(self, old self) } else { follows_on(old self, self, now) }
+  claim if succeeds { @visit == visit }
+
+  agreed = @agreement else {
+    @visit = visit
+    return
   }
 
+  delays = if delay is some(another) { agreed.delays + [another] } else { copy agreed.delays }
+  present = agreed.present(now)
+  estimate = if present == 0 {
+    Estimate(visit.pets, @prices, @limits)
+  } else {
+    (before, bills) = (@estimate(), bills_for(visit.pets, @prices, delays))
+    proof each_pet_is_billed_once(@visit, before.bills)
+    proof each_pet_is_billed_once(visit, bills)
+    revision.revise(before, bills, @prices, present)
+  }
+
+  bookings = estimate.schedule.bookings
   @agreement = Agreement { ..copy agreed, bookings, delays, changed_at: present }
+  @visit = visit
+  prove if present > 0 {
+    if @estimate() returns kept { identical(kept, estimate) }
+  }
+}
+
+proof fn each_pet_is_billed_once(visit: Visit, bills: [Bill]) {
+  require bills.map(bill => bill.pet) == visit.pets.filter(pet => pet.is_booked())
+  claim if has_unique_ids(visit) { has_each_pet_once(bills) }
+}
+
+// A change leaves alone the tank, what was agreed, and all that has happened.
+spec fn follows_on(before: Workday, after: Workday, now: WallMinute) -> Bool {
+  identical(after, Workday { ..before, visit: after.visit, agreement: after.agreement })
+    and after.present(now) == before.present(now)
+    and after.agreement?.start == before.agreement?.start
+    and after.agreement?.terms == before.agreement?.terms
+    and after.agreement?.level_given_at == before.agreement?.level_given_at
+    and if before.present(now) > 0
+        and has_unique_ids(before.visit)
+        and has_unique_ids(after.visit) {
+          if before.estimate() returns was and after.estimate() returns revised {
+            keeps_the_past(was, revised, before.present(now))
+              and adds_nothing_to_the_past(was, revised, before.present(now))
+          }
+        }
 }
 
 // What can't change while a visit is under way.
 pub data Setup { prices: PriceList, limits: Limits, capacity: Capacity }
 
 pub fn Workday.change_setup(edit self, now: WallMinute, make_change: fn(edit Setup)) {
+  claim if old @present(now) > 0 { identical(self, old self) }
+
   var setup = Setup { prices: @prices, limits: @limits, capacity: @tank.capacity }
   make_change(edit setup)
   if @present(now) > 0 {
@@ -176,7 +232,7 @@ pub fn Workday.change_setup(edit self, now: WallMinute, make_change: fn(edit Set
   @prices = setup.prices
   @limits = setup.limits
   @tank = @tank.resized(setup.capacity)
-  @replan(copy @visit.pets, none, now)
+  @replan(copy @visit, none, now)
 }
 
 // The water that came off is back, since it was never taken from `tank`.
@@ -201,10 +257,19 @@ pub fn Workday.leave_house(edit self, house_number: Int, was_done: Bool, now: Wa
   spec level = if result and was_done { old @tank_at(now).remaining } else { old @tank.remaining }
   claim @tank.remaining == level - if result and was_done and needed <= level { needed } else { 0 }
 
+  // From the last level that she gave, it never loses more than the baths that weren't over then.
+  spec given_at = old @agreement?.level_given_at else 0
+  claim if result and was_done {
+    old @tank.remaining - @tank.remaining <= whole - water_between(old @estimate(), 0, given_at)
+  }
+
   if house_number != @house_number { return false }
   if was_done {
-    tank = @tank_at(now)
-    @tank = @estimate().quote(tank, @present(now))?.tank_afterward() else tank
+    (estimate, tank, present) = (@estimate(), @tank_at(now), @present(now))
+    proof no_bath_counts_twice(estimate, given_at, present)
+    prove estimate.bills.map(bill => bill.pet).sum(pet => water_for(pet)) == whole
+    prove estimate.bills.sum(bill => water_for(bill.pet)) == whole
+    @tank = estimate.quote(tank, present)?.tank_afterward() else tank
   }
 
   @visit = Visit()

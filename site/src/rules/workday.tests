@@ -59,7 +59,7 @@ fn gains_the_dryer_mid_bath(before: [Work], wanted: Visit, minute: Int) -> Bool 
   })
 }
 
-fn keeps_the_past(before: [Work], after: [Work], minute: Int) -> Bool {
+fn has_the_same_past(before: [Work], after: [Work], minute: Int) -> Bool {
   begun = before.filter(it => minute > it.span.from)
   begun.all(it => minute <= it.span.to or after.has(it))
     and begun.all(it => same_stage(after, it.pet_id, it.stage)?.span.from == it.span.from)
@@ -169,7 +169,7 @@ test "after any changes and delays, the visit and the tank are as the model has 
 
     day = read_save(json.encode(day)) else panic("a save can be read back")
     after = work_in(day)
-    expect keeps_the_past(before, after, minute) and can_be_done(after)
+    expect has_the_same_past(before, after, minute) and can_be_done(after)
     if lengths(after) == lengths(before) {
       expect after.map(it => it.span) == before.map(it => it.span)
     }
