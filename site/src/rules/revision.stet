@@ -229,7 +229,6 @@ proof fn one_stage_is_kept(
   if was.pet.id != bill.pet.id { return }
   prove before.booking_of(bill.pet.id) == some(earlier)
   prove after.bills.first_where(it => it.pet.id == was.pet.id) == some(bill)
-  prove booking.carries_on_from(earlier, present)
   prove booking.span(stage).to - booking.span(stage).from == stage_minutes(bill.lines, stage)
   prove earlier.span(stage).to - earlier.span(stage).from == stage_minutes(was.lines, stage)
   prove if began_before(earlier.span(stage), present) {

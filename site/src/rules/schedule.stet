@@ -77,6 +77,8 @@ proof fn the_van_is_fullest_as_a_pet_comes_out(bookings: [Booking], limits: Limi
 
   if minute >= 0 and not bookings.any(booking => booking.prep_at == minute) {
     the_van_is_fullest_as_a_pet_comes_out(bookings, limits, minute - 1)
+
+    // Nobody comes out at this minute, so the van is no fuller than at the one before.
     prove count_aboard(bookings, minute) <= count_aboard(bookings, minute - 1)
   }
 }

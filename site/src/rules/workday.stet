@@ -188,6 +188,8 @@ fn Workday.replan(edit self, take visit: Visit, delay: Delay?, now: WallMinute) 
   bookings = estimate.schedule.bookings
   @agreement = Agreement { ..copy agreed, bookings, delays, changed_at: present }
   @visit = visit
+
+  // From now on, the page works from the estimate that was just checked.
   prove if present > 0 {
     if @estimate() returns kept { identical(kept, estimate) }
   }
