@@ -95,6 +95,12 @@ pub fn Workday.give_level(edit self, liters: Int, now: WallMinute) -> Bool {
 
   claim if result and @tank_at(now) returns tank { tank.remaining == liters }
 
+  // The visit and its plan are as they were.
+  claim @visit == old @visit and @limits == old @limits and identical(@prices, old @prices)
+  claim @agreement?.bookings == old @agreement?.bookings
+    and @agreement?.delays == old @agreement?.delays
+  claim @agreement?.start == old @agreement?.start and @present(now) == old @present(now)
+
   if not @tank.set_remaining(liters) { return false }
   @is_level_assumed = false
   if edit @agreement is some(agreed) {
