@@ -85,7 +85,10 @@ agreement. A typed start alone never puts it under way, and nor does a save from
    every step.
 4. **Show quote** gives the owner a price for each pet and the time that it's back inside, to read,
    copy or print. The start follows the clock until you press **Go ahead** or enter one.
-5. **Next house** clears the pets, and takes the water off the tank if the visit was done.
+5. Once the visit is under way, the top of the page says what you're doing and what's next. Tap
+   **+5 min** if you're running late, and enter any surprise as you find it. **Show quote** then
+   says what has changed.
+6. **Next house** clears the pets, and takes the rest of the water off if the visit was done.
 
 Your own prices and the size of your tank go in **Settings**.
 
@@ -96,16 +99,24 @@ These are **proved**, for any pets, prices and van. The claims are in site/src/r
 - **At no minute is the groomer booked with two pets, and at no minute are two in the dryer.** Nor
   are more pets aboard than there's room for, and no bath overlaps the dryer in a van without the
   power. Each stage is booked for just the minutes of its own steps, so hands-on work never counts
-  as drying.
+  as drying. This holds after any changes and delays too.
+- **Through any change or delay, a stage that's over keeps its times, steps and charges, and one
+  that has begun keeps its start.** No other starts before the present minute. A refused change
+  changes nothing, and one that alters no minutes moves nothing. Nor does giving a level, or going
+  ahead again. Under way, the prices and the van can't change, and extra minutes add no charge or
+  water.
+- **No bath's water comes off the tank twice.** The level is the one that she last gave or arrived
+  with, less each bath that has ended since, and never below 0. With **Visit done**, it loses no
+  more in all than the baths that weren't over then.
 - **The dryer holds one pet, running or not, and no pet leaves it while the groomer keeps hold of
   another.** A dry pet stays there no longer than that.
 - **A step that two chosen services include is done and charged once.** A pet gets every step that
   was asked for, and no other. Its price is those steps' prices, each scaled, rounded and counted
   once, and the total is the pets' prices and the call-out. Adding a service whose steps were all
   included already costs nothing.
-- **A visit is found short, and can't be quoted, exactly when its steps need more water than
-  remains.** Leaving a house takes just that much off if the visit was done and the tank had it, and
-  never acts on a later house. Changing the tank's size never adds water.
+- **A visit is found short, and can't be quoted, exactly when the baths that aren't over need more
+  water than remains.** Leaving a house takes just that much off if the visit was done and the tank
+  had it, and never acts on a later house. Changing the tank's size never adds water.
 - **Apart from the unchanged example, no visit that needs water is offered to the owner while the
   level is assumed.** Any other with a pet and enough water is. The example's level is assumed, and
   neither a refused level nor leaving a house changes that.
@@ -117,8 +128,9 @@ These are **proved**, for any pets, prices and van. The claims are in site/src/r
 - The run sheet has every billed step and no more. Each gets all its minutes, inside its own pet's
   stage. Two steps overlap only if one is the dryer's and the other is the groomer's. The chart's
   bars are the booked stages.
-- A plan from the search is turned down only if it really breaks one of the van's rules. Otherwise
-  the visit takes no longer than that plan. Overlapping never makes a visit longer.
+- Before a visit is under way, a plan from the search is turned down only if it really breaks one of
+  the van's rules. Otherwise the visit takes no longer than that plan, and overlapping never makes
+  it longer.
 - A pet that gets wet is dried once, after its last wetting, with no wait between the tub and the
   dryer. One that won't go in the dryer is never given that step. The walks come first and last.
 - Adding, changing, removing or restoring a pet leaves the others as they were, and never gives two
@@ -127,7 +139,9 @@ These are **proved**, for any pets, prices and van. The claims are in site/src/r
 This is **where the proofs stop**.
 
 - The search isn't proved. Its answer is **checked on every call**, and one that failed would give
-  way, with no warning, to a one-pet-at-a-time plan, which is proved to keep the rules.
+  way, with no warning, to a one-pet-at-a-time plan, which is proved to keep the rules. Under way,
+  its answer is also checked against the stages that have begun, and one that failed would refuse
+  the change with a notice.
 - They end at the figures that the views are given, with a visit's times in minutes from its start.
 - They take the menu as given: each service's steps, each step's figures, and the percentages for
   sizes and coats.
@@ -137,7 +151,10 @@ These are **only tested**.
 
 - That the search's answer passes its check, and is the quickest. It's compared with trying every
   order, for generated visits of up to six pets. One example checks that ties favor less time in
-  the van.
+  the van. Planning the rest of a visit is compared in the same way, for up to five pets.
+- That a change is refused only for the owner's reasons, that **+5 min** lengthens the right step,
+  and what starting over puts back. Random visits are compared with a slow model of those rules.
+- What a revised quote says each figure was, and which pets it calls new or dropped.
 - The menu, and the percentages for sizes and coats. The tests repeat them or their results, so a
   change to one means changing its test too.
 - Reading the clock, keeping and showing the start's date, and where each question's answers lead.
@@ -164,7 +181,19 @@ These are **only tested**.
 - Starting from now does what **Now** does. Keeping an old start answers for that one quote.
 - She's asked for the water even if the assumed level is too low, since she may have more.
 - The example's dogs are unchanged whatever the prices and the van, and once a change is taken back.
-- Only **Visit done** lowers the level, so pets that are replaced by hand use no water.
+- Without **Go ahead**, only **Visit done** lowers the level, so pets that are replaced by hand use
+  no water.
+- Going ahead with a start that has passed puts the visit under way at once, and the baths that are
+  over come off the level. Going ahead again doesn't change what starting over would put back.
+- A step's extra minutes go if the step does, as when a few mats become heavy ones, and come back
+  with it. A stage in hand keeps its steps in the menu's order, so a new one may show as done.
+- Under way, the totals show the water that's still needed.
+- A revised quote also says what each step's price and the call-out were. Its copied text has a line
+  for the end only if that has moved. A dropped pet goes by the name that it had when agreed.
+- If the clock is put back, the visit waits at the minute of her last change or level.
+- A saved plan that no longer fits its pets, as after a change to the menu, gives way to a fresh one
+  from the same start, with no warning.
+- A start that's typed on a keyboard is asked about once she presses Enter or leaves the field.
 - A notice from Settings stays until she dismisses it, or that field accepts another entry.
 - The chart's dryer bars show only when it's running.
 - A new cat starts out small and dried by hand. Otherwise, species and color only change the drawing.
