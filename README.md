@@ -53,27 +53,35 @@ agreement. A typed start alone never puts it under way, and nor does a save from
 - **The page knows only the clock and what she tells it.** It assumes that she follows the plan.
 - A stage or a step has *begun* from the minute after its start, is *over* from the minute after its
   end, and is *in hand* between. The page shows what she's doing, until when, and what's next, and
-  the run sheet marks the steps that are over.
+  the run sheet marks the steps that are over. Until the visit ends, the chart marks the present
+  minute, distinct from **Play**'s line.
 - She can still edit, add and remove pets. Stages that have begun keep their starts. The rest are
   planned again to end soonest, with none starting before the present minute. Passing time, a
   reload, or a change that alters no minutes moves nothing.
-- A change is refused whole, with a notice that says why, if it would:
+- A change to the pets or the setup is refused whole, with a notice that says why, if it would:
   - alter a stage that's over, or add one before a stage of that pet's that has begun
   - shorten a bath in hand, or make any stage in hand end before the present minute
   - remove or skip a pet that has come out
   - change the prices, the tank's size, or the van's room or power.
 - **+5 min** lengthens her hands-on step in hand, at no charge or water, and plans the rest again. A
-  running dryer keeps its time, and the run sheet shows the extra minutes.
+  running dryer keeps its time.
+- **−5 min** shortens that step by five minutes, or by as many of them as it can, and plans the rest
+  in the same way. It never puts the step's end before the present minute, changes no price and no
+  step's liters, and never makes the visit end later. It's disabled while she has no such step, or
+  the step can't lose a minute.
+- Taps on the two add up, and the run sheet shows one figure for a step: "(5 extra)", "(5 fewer)",
+  or none if they cancel out. Minutes taken off stay with their step as extra minutes do. Whatever
+  she changes later, a step takes at least one minute.
 - **Liters left** is what's in the tank now, and an entry or a fill sets that. A bath's water comes
   off when the bath is over, never taking it below 0. Only the baths that aren't over count against
   it, each in full. **Visit done** takes off only what hasn't come off yet.
 - The quote, its copied text and its printout say what each changed price, time and total was. They
-  mark new pets and name dropped ones. **Go ahead** agrees the new figures, and moves nothing. The
-  question about an old start goes by the revised end.
+  mark new pets and name dropped ones. **Go ahead** names no time, agrees the new figures, and moves
+  nothing. The question about an old start goes by the revised end.
 - **Now** or a typed start first asks whether to start over. Doing so, or answering **Start from
-  now**, means that the work wasn't done. It keeps the pets, forgets the agreement and the extra
-  minutes, and plans afresh. It puts back the water that came off since she last gave a level at
-  this house, or else since **Go ahead**, and so does **Just clear the pets**.
+  now**, means that the work wasn't done. It keeps the pets, forgets the agreement and the minutes
+  added or taken off, and plans afresh. It puts back the water that came off since she last gave a
+  level at this house, or else since **Go ahead**, and so does **Just clear the pets**.
 
 ## Using it
 
@@ -187,6 +195,10 @@ These are **only tested**.
   over come off the level. Going ahead again doesn't change what starting over would put back.
 - A step's extra minutes go if the step does, as when a few mats become heavy ones, and come back
   with it. A stage in hand keeps its steps in the menu's order, so a new one may show as done.
+- A wet pet never waits, so **−5 min** can't end a bath before the dryer that it needs is free. It
+  takes off the minutes that it can, and is then disabled for all of that bath's steps.
+- A step that's held at one minute keeps all that was taken off it, in case it grows again. But
+  **+5 min** counts from what the run sheet shows, so "(7 fewer)" always becomes "(2 fewer)".
 - Under way, the totals show the water that's still needed.
 - A revised quote also says what each step's price and the call-out were. Its copied text has a line
   for the end only if that has moved. A dropped pet goes by the name that it had when agreed.
