@@ -1,5 +1,7 @@
 import test_tabs
-import ./helpers { dialogs, enter, open_at_nine, tap, totals, water_question }
+import ./helpers {
+  backs, come_back_at, dialogs, enter, open_at_nine, shown, tap, totals, water_question,
+}
 
 with test_tabs
 
@@ -112,4 +114,21 @@ test "an earlier save that takes a lost one's place isn't quoted from, even as i
   tab.reload()
   tab.click("Show quote")
   expect dialogs(tab) == [water_question] and tab.value("Liters in the tank") == "60"
+}
+
+// Pickle went ahead at 9:00 on the day that a test begins, and +5 min was tapped twice at 9:20.
+const save_with_extra_minutes = earlier_save.first_bytes(earlier_save.size - 1)
+  + `,"agreement":{"start":30064860,"terms":{"promises":[{"pet_id":3,"name":"Pickle","dollars":55,`
+  + `"step_dollars":[["fetch",0],["nails",20],["ears",5],["brush",5],["shampoo",18],["dry",7],`
+  + `["hand_back",0]],"back_at":41}],"call_out":15,"dollars":70,"minutes":41},"bookings":[{"job":`
+  + `{"prep":15,"bath":18,"dryer":16,"finish":2},"prep_at":0,"bath_at":15,"finish_at":49}],`
+  + `"delays":[{"pet_id":3,"step":"shampoo"},{"pet_id":3,"step":"shampoo"}],"changed_at":20,`
+  + `"level_given_at":0}}`
+
+test "a save from before delays had minutes opens with its extra ones" {
+  tab = test_tabs.open_tab("/")
+  come_back_at(tab, 9, 25)
+  tab.store(:unsent, "curbside", save_with_extra_minutes)
+  tab.reload()
+  expect shown(tab, ".run-sheet td:has(.extra)") == ["18 (10 extra)"] and backs(tab) == ["9:51 AM"]
 }

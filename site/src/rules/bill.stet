@@ -4,20 +4,16 @@ import ./menu { Service, Stage, Step }
 import ./pet { Coat, Pet }
 import ./prices { PriceList }
 
-// `minutes` includes `extra_minutes`, by which she has said that the step is running late.
-pub data Line {
-  key step: Step,
-  minutes: Size,
-  liters: Size,
-  dollars: Size,
-  extra_minutes: Size = 0,
-}
+// `minutes` includes `extra_minutes`, by which she has said that the step is running late. They're
+// negative if it's ahead.
+pub data Line { key step: Step, minutes: Size, liters: Size, dollars: Size, extra_minutes: Int = 0 }
 
-// Each of these makes one pet's step take longer, at no charge or water.
-pub data Delay { pet_id: Int, step: Step }
+// Each of these makes one pet's step take longer, or less time if it's negative, and changes no
+// charge or water. Earlier versions saved no minutes, since they were always five.
+pub data Delay { pet_id: Int, step: Step, minutes: i32 = 5 }
 pub Delay is Json
 
-pub const minutes_per_delay = 5
+pub const minutes_per_tap = 5
 
 pub type Bill { pub readonly pet: Pet, pub readonly lines: List<Line> }
   // There's a line for each step that the pet needs, and for no other.
@@ -42,16 +38,29 @@ pub fn Bill.new(pet: Pet, prices: PriceList, delays: [Delay] = []) -> Bill {
   claim result.pet == pet
   claim every line in result.lines { line.dollars == step_dollars(line.step, pet, prices) }
   claim result.dollars() == price_of(pet, prices)
+
+  // A step's delays add up, and it takes at least a minute.
   claim every line in result.lines {
-    line.extra_minutes == 5 * delays.count(it => it.pet_id == pet.id and it.step == line.step)
+    line.minutes == max(step_minutes(line.step, pet) + delay_of(delays, pet.id, line.step), 1)
   }
 
   Bill { pet, lines: pet.steps().map(step => line_for(step, pet, prices).delayed(pet, delays)) }
 }
 
 fn Line.delayed(self, pet: Pet, delays: [Delay]) -> Line {
-  extra_minutes = minutes_per_delay * delays.count(it => it.pet_id == pet.id and it.step == @step)
-  Line { ..self, minutes: @minutes + extra_minutes, extra_minutes }
+  minutes = max(@minutes + delay_of(delays, pet.id, @step), 1)
+  Line { ..self, minutes, extra_minutes: minutes - @minutes }
+}
+
+fn delay_of(delays: [Delay], pet_id: Int, step: Step) -> Int {
+  delays.sum(it => if it.pet_id == pet_id and it.step == step { Int(it.minutes) } else { 0 })
+}
+
+// Returns the delays with one more, which adds just `minutes` to a line. If the step is held at one
+// minute, that includes making up for what couldn't be taken off.
+pub fn with_delay(delays: [Delay], pet_id: Int, line: Line, minutes: Int) -> List<Delay> {
+  held_back = line.extra_minutes - delay_of(delays, pet_id, line.step)
+  delays + [Delay { pet_id, step: line.step, minutes: i32(held_back + minutes) }]
 }
 
 // What a pet should come to, going down the menu and counting each step that it needs once.

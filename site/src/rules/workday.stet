@@ -1,8 +1,8 @@
 // All that the groomer enters: the pets at this house, and what she takes on to the next.
 import json { Json }
-import ./agenda
+import ./agenda { Task }
 import ./agreement { Agreement, Terms }
-import ./bill { Bill, Delay, price_of, water_for }
+import ./bill { Bill, minutes_per_tap, price_of, water_for, with_delay }
 import ./estimate { Estimate, bills_for, no_bath_counts_twice, water_between }
 import ./pet { Pet }
 import ./prices { PriceList }
@@ -162,16 +162,19 @@ pub fn Workday.change_visit<R>(edit self, now: WallMinute, make_change: fn(edit 
   answer
 }
 
+// A tap on +5 min or −5 min, with the minutes that it adds to her step in hand.
+data Tap { task: Task, minutes: Int }
+
 // Lengthens her hands-on step in hand, if she has one.
 pub fn Workday.run_late(edit self, now: WallMinute) {
   claim if fails { identical(self, old self) } else { follows_on(old self, self, now) }
   claim @visit == old @visit
 
   task = agenda.step_in_hand(agenda.tasks(@estimate()), @present(now)) else return
-  @replan(copy @visit, Delay { pet_id: task.pet.id, step: task.line.step }, now)
+  @replan(copy @visit, Tap { task, minutes: minutes_per_tap }, now)
 }
 
-fn Workday.replan(edit self, take visit: Visit, delay: Delay?, now: WallMinute) {
+fn Workday.replan(edit self, take visit: Visit, tap: Tap?, now: WallMinute) {
   claim if fails { identical(self, old self) } else { follows_on(old self, self, now) }
   claim if succeeds { @visit == visit }
 
@@ -180,7 +183,11 @@ fn Workday.replan(edit self, take visit: Visit, delay: Delay?, now: WallMinute) 
     return
   }
 
-  delays = if delay is some(another) { agreed.delays + [another] } else { copy agreed.delays }
+  delays = match tap {
+    some(Tap { task, minutes }) => with_delay(agreed.delays, task.pet.id, task.line, minutes)
+    none => copy agreed.delays
+  }
+
   present = agreed.present(now)
   estimate = if present == 0 {
     Estimate(visit.pets, @prices, @limits)

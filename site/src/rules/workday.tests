@@ -1,6 +1,6 @@
 // A slow model of a visit that's under way, written from the ticket's words.
 import random
-import ./bill { Bill }
+import ./bill { Bill, Delay }
 import ./booking { Span }
 import ./menu { Service, Stage }
 import ./pet { Coat, Mats, PetSize }

@@ -1,7 +1,7 @@
 // What she's doing in a visit that's under way, until when, and what's next.
 import ../clock
 import ../rules/agenda { Task }
-import ../rules/bill { minutes_per_delay }
+import ../rules/bill { minutes_per_tap }
 import ../saved
 
 pub view Progress() {
@@ -28,7 +28,7 @@ pub view Progress() {
       }
     </div>
     <button class="late" disabled={@in_hand is none} on.click={saved.run_late()}>
-      "+{minutes_per_delay} min"
+      "+{minutes_per_tap} min"
     </button>
   </section>
 }
