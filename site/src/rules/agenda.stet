@@ -1,5 +1,5 @@
 // An estimate, arranged by time.
-import ./bill { Bill, Line }
+import ./bill { Bill, Line, minutes_per_tap }
 import ./booking { Booking, Span, can_share }
 import ./estimate { Estimate, is_booked_for }
 import ./menu { Stage }
@@ -244,6 +244,23 @@ pub fn step_in_hand(sheet: [Task], present: Size) -> Task? {
   }
 
   sheet.first_where(task => task.line.step.stage.needs_groomer and task.span.is_in_hand(present))
+}
+
+// Returns the drying that's running at the present minute.
+pub fn drying_in_hand(sheet: [Task], present: Size) -> Task? {
+  sheet.first_where(task => task.line.step == :dry and task.span.is_in_hand(present))
+}
+
+// Returns how many minutes a tap on −5 min would take off her step in hand, or 0 if she has none.
+pub fn minutes_to_spare(sheet: [Task], present: Size) -> Int {
+  task = step_in_hand(sheet, present) else return 0
+  spare = min(task.span.to - present, minutes_per_tap)
+  if task.line.step.stage != :bath { return spare }
+
+  // A wet pet never waits, so its bath can't end before the dryer is free.
+  own = sheet.first_where(it => it.pet.id == task.pet.id and it.line.step == :dry) else return spare
+  running = drying_in_hand(sheet, present) else return spare
+  min(spare, own.span.from - running.span.to)
 }
 
 // Returns the first of her steps that hasn't begun.

@@ -16,8 +16,9 @@ pub type Refusal =
   | changes_setup
   | has_no_plan
 
-// Returns the estimate for the changed bills.
-pub fn revise(before: Estimate, bills: [Bill], prices: PriceList, present: Size) -> Estimate {
+// Returns the estimate for the changed bills. `is_ahead` means that she has said so herself, which
+// is the one way to shorten a bath in hand.
+pub fn revise(before: Estimate, bills: [Bill], prices: PriceList, present: Size, is_ahead: Bool) -> Estimate {
   claim if succeeds {
     result.bills == bills and result.schedule.limits == before.schedule.limits
   }
@@ -41,9 +42,9 @@ pub fn revise(before: Estimate, bills: [Bill], prices: PriceList, present: Size)
 
   (bookings, limits) = (before.schedule.bookings, before.schedule.limits)
   for at, was in before.bills {
-    invariant every i in 0..at { can_take(before.bills[i], bookings[i], bills, present) }
+    invariant every i in 0..at { can_take(before.bills[i], bookings[i], bills, present, is_ahead) }
 
-    check_pet(was, bookings[at], bills, present)
+    check_pet(was, bookings[at], bills, present, is_ahead)
   }
 
   rebooked = if has_the_same_minutes(before, bills) {
@@ -55,6 +56,7 @@ pub fn revise(before: Estimate, bills: [Bill], prices: PriceList, present: Size)
   }
 
   after = Estimate.as_booked(bills, rebooked, prices, limits) else fail Refusal.has_no_plan
+  if is_ahead and after.schedule.minutes > before.schedule.minutes { fail Refusal.has_no_plan }
   proof the_checks_guard_the_past(before, after, present)
   after
 }
@@ -64,24 +66,24 @@ fn has_the_same_minutes(before: Estimate, bills: [Bill]) -> Bool {
     and bills.map(job_for) == before.schedule.bookings.map(it => it.job)
 }
 
-fn check_pet(was: Bill, booking: Booking, bills: [Bill], present: Size) {
-  claim succeeds == can_take(was, booking, bills, present)
+fn check_pet(was: Bill, booking: Booking, bills: [Bill], present: Size, is_ahead: Bool) {
+  claim succeeds == can_take(was, booking, bills, present, is_ahead)
 
   if not Stage.all.any(stage => booking.span(stage).has_begun(present)) { return }
   bill =
     bills.first_where(it => it.pet.id == was.pet.id) else fail Refusal.has_come_out(was.pet.title())
-  for stage in Stage.all { check_stage(was, booking, bill, stage, present) }
+  for stage in Stage.all { check_stage(was, booking, bill, stage, present, is_ahead) }
 }
 
 // Fails if it's too late for a pet's stage to become what `bill` has.
-fn check_stage(was: Bill, booking: Booking, bill: Bill, stage: Stage, present: Size) {
-  claim succeeds == can_become(was, booking, bill, stage, present)
+fn check_stage(was: Bill, booking: Booking, bill: Bill, stage: Stage, present: Size, is_ahead: Bool) {
+  claim succeeds == can_become(was, booking, bill, stage, present, is_ahead)
 
   (name, span, minutes) = (was.pet.title(), booking.span(stage), bill.minutes_in(stage))
   if span.is_over(present) {
     if bill.lines_in(stage) != was.lines_in(stage) { fail Refusal.is_over(name, stage) }
   } else if span.has_begun(present) {
-    if stage == :bath and minutes < span.minutes() { fail Refusal.shortens_bath(name) }
+    if stage == :bath and minutes < span.minutes() and not is_ahead { fail Refusal.shortens_bath(name) }
     if span.from + minutes < present { fail Refusal.ends_in_the_past(name, stage) }
   } else if minutes > 0 {
     is_passed = Stage.all.any(it => Int(it) > Int(stage) and booking.span(it).has_begun(present))
@@ -90,10 +92,10 @@ fn check_stage(was: Bill, booking: Booking, bill: Bill, stage: Stage, present: S
 }
 
 // A pet that has come out stays, and each of its stages can take the change.
-spec fn can_take(was: Bill, booking: Booking, bills: [Bill], present: Int) -> Bool {
+spec fn can_take(was: Bill, booking: Booking, bills: [Bill], present: Int, is_ahead: Bool) -> Bool {
   match bills.first_where(it => it.pet.id == was.pet.id) {
     some(bill) if has_come_out(booking, present) => every stage: Stage {
-      can_become(was, booking, bill, stage, present)
+      can_become(was, booking, bill, stage, present, is_ahead)
     }
     else => not has_come_out(booking, present)
   }
@@ -104,13 +106,13 @@ spec fn has_come_out(booking: Booking, present: Int) -> Bool {
 }
 
 // The owner's rules for a change to one stage.
-spec fn can_become(was: Bill, booking: Booking, bill: Bill, stage: Stage, present: Int) -> Bool {
+spec fn can_become(was: Bill, booking: Booking, bill: Bill, stage: Stage, present: Int, is_ahead: Bool) -> Bool {
   span = booking.span(stage)
   end = span.from + stage_minutes(bill.lines, stage)
   if ended_before(span, present) {
     steps_in(bill, stage) == steps_in(was, stage)
   } else if began_before(span, present) {
-    end >= present and (stage != :bath or end >= span.to)
+    end >= present and (stage != :bath or end >= span.to or is_ahead)
   } else {
     end == span.from or every later: Stage {
       Int(later) <= Int(stage) or not began_before(booking.span(later), present)
@@ -168,11 +170,12 @@ spec fn is_kept(
     }
 }
 
+// This takes her to be ahead, since that lets the most through.
 spec fn is_checked(before: Estimate, after: Estimate, present: Int) -> Bool {
   has_each_pet_once(before.bills)
     and has_each_pet_once(after.bills)
     and (every i in 0..before.bills.size {
-      can_take(before.bills[i], before.schedule.bookings[i], after.bills, present)
+      can_take(before.bills[i], before.schedule.bookings[i], after.bills, present, true)
     })
     and every j in 0..after.bills.size {
       after.schedule.bookings[j].carries_on_from(before.booking_of(after.bills[j].pet.id), present)
@@ -232,6 +235,6 @@ proof fn one_stage_is_kept(
   prove booking.span(stage).to - booking.span(stage).from == stage_minutes(bill.lines, stage)
   prove earlier.span(stage).to - earlier.span(stage).from == stage_minutes(was.lines, stage)
   prove if began_before(earlier.span(stage), present) {
-    can_become(was, earlier, bill, stage, present)
+    can_become(was, earlier, bill, stage, present, true)
   }
 }

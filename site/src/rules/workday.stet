@@ -174,6 +174,17 @@ pub fn Workday.run_late(edit self, now: WallMinute) {
   @replan(copy @visit, Tap { task, minutes: minutes_per_tap }, now)
 }
 
+// Shortens her hands-on step in hand, if it has any minutes to spare.
+pub fn Workday.run_ahead(edit self, now: WallMinute) {
+  claim if fails { identical(self, old self) } else { follows_on(old self, self, now) }
+  claim @visit == old @visit
+
+  (sheet, present) = (agenda.tasks(@estimate()), @present(now))
+  task = agenda.step_in_hand(sheet, present) else return
+  spare = agenda.minutes_to_spare(sheet, present)
+  if spare > 0 { @replan(copy @visit, Tap { task, minutes: -spare }, now) }
+}
+
 fn Workday.replan(edit self, take visit: Visit, tap: Tap?, now: WallMinute) {
   claim if fails { identical(self, old self) } else { follows_on(old self, self, now) }
   claim if succeeds { @visit == visit }
@@ -195,7 +206,7 @@ fn Workday.replan(edit self, take visit: Visit, tap: Tap?, now: WallMinute) {
     (before, bills) = (@estimate(), bills_for(visit.pets, @prices, delays))
     proof each_pet_is_billed_once(@visit, before.bills)
     proof each_pet_is_billed_once(visit, bills)
-    revision.revise(before, bills, @prices, present)
+    revision.revise(before, bills, @prices, present, tap is some(it) and it.minutes < 0)
   }
 
   bookings = estimate.schedule.bookings

@@ -79,6 +79,38 @@ fn lengths(all: [Work]) -> List<(Int, Stage, Int)> {
   all.map(it => (it.pet_id, it.stage, it.span.to - it.span.from))
 }
 
+// Returns each pet's steps as they are after a tap on +5 min or −5 min. The second takes off one
+// minute at a time, for as long as the step doesn't end in the past and the work can still be done.
+fn lines_after_tap(before: [Work], minute: Int, is_ahead: Bool) -> List<bill.Line> {
+  var all: List<Work> = copy before
+  for at, work in before {
+    var end = work.span.from
+    for i, line in work.lines {
+      end += line.minutes
+      if work.stage == :dryer or not (end - line.minutes < minute <= end) { continue }
+      var added = if is_ahead { 0 } else { 5 }
+      while is_ahead and added > -5 and end + added > minute and can_lose(before, work, 1 - added) {
+        added -= 1
+      }
+
+      all[at].lines[i].minutes += added
+      all[at].lines[i].extra_minutes += added
+    }
+  }
+
+  all.flat_map(it => it.lines)
+}
+
+// Nothing else moves, except that drying follows straight on from its bath.
+fn can_lose(all: [Work], work: Work, minutes: Int) -> Bool {
+  can_be_done(all.map(it => {
+    is_its_drying = it.pet_id == work.pet_id and it.stage == :dryer and work.stage == :bath
+    from = it.span.from - if is_its_drying { minutes } else { 0 }
+    to = it.span.to - if is_its_drying or it == work { minutes } else { 0 }
+    Work { ..it, span: Span { from, to } }
+  }))
+}
+
 // Makes a change that one tap could, or now and then two at once.
 fn changed_at_random(visit: Visit, seed: u64) -> Visit {
   var rng = random.new(seed), changed = visit
@@ -142,9 +174,10 @@ test "after any changes and delays, the visit and the tank are as the model has 
 
     minute = until
     now = start + minute
-    match rng.below(10) {
+    match rng.below(13) {
       0 | 1 => {
         day.run_late(now)
+        expect work_in(day).flat_map(it => it.lines) == lines_after_tap(before, minute, false)
         is_busy = before.any(it => it.stage != :dryer and it.span.from < minute <= it.span.to)
         added = lengths(work_in(day)).sum(it => it.2) - lengths(before).sum(it => it.2)
         expect added == if is_busy { 5 } else { 0 }
@@ -154,6 +187,14 @@ test "after any changes and delays, the visit and the tank are as the model has 
         expect day.give_level(tank.level, now)
       }
       3 => day.go_ahead(now)
+      4..=6 => {
+        was = day.estimate()
+        day.run_ahead(now)
+        expect work_in(day).flat_map(it => it.lines) == lines_after_tap(before, minute, true)
+        expect day.estimate().schedule.minutes <= was.schedule.minutes
+        is_enabled = agenda.minutes_to_spare(agenda.tasks(was), minute) > 0
+        expect is_enabled == (day.estimate() != was)
+      }
       else => {
         (was, wanted) = (copy day, changed_at_random(day.visit, u64(rng.below(1_000_000))))
         is_due_to_fail = is_too_late(before, wanted, day.agreement?.delays else [], minute)
@@ -245,4 +286,40 @@ test "a saved plan that doesn't fit its pets gives way to a fresh one" {
   var day = agreed_example()
   day.visit.change(2, pet => pet.mats = :heavy)
   expect day.estimate() == Estimate(day.visit.pets, day.prices, day.limits)
+}
+
+// Mochi's shampoo is from minute 71 to 85, and Biscuit is in the dryer until 83.
+test "a bath loses only the minutes that leave the dryer free for it" {
+  var day = agreed_example()
+  for _ in 0..2 {
+    day.run_ahead(start + 75)
+    expect same_stage(work_in(day), 2, :bath)?.span == Span { from: 71, to: 83 }
+    expect same_stage(work_in(day), 1, :dryer)?.span == Span { from: 44, to: 83 }
+  }
+}
+
+test "a bath that's followed by hand drying doesn't wait for the dryer" {
+  var day = agreed_example()
+  day.change_visit(start + 60, it => it.change(2, pet => pet.is_hand_dried = true))
+  day.run_ahead(start + 72)
+  expect same_stage(work_in(day), 2, :bath)?.lines.map(it => it.extra_minutes) == [-5, 0]
+}
+
+test "being ahead in a bath doesn't let a change to the pet shorten it" {
+  var day = agreed_example()
+  day.run_ahead(start + 20)
+  expect day.change_visit(
+    start + 20,
+    it => it.change(1, pet => pet.choose(:deshed, false)),
+  ) fails Refusal.shortens_bath("Biscuit")
+}
+
+// The fresh plan leaves out Pickle's saved delay, which a new one would count again.
+test "being ahead doesn't end a visit later, even if its saved plan doesn't fit" {
+  var day = agreed_example()
+  if edit day.agreement is some(agreed) {
+    agreed.delays.push(Delay { pet_id: 3, step: :nails, minutes: 10 })
+  }
+
+  expect day.run_ahead(start + 90) fails Refusal.has_no_plan
 }

@@ -8,7 +8,7 @@ pub view Progress() {
   live tasks = agenda.tasks(saved.estimate)
   live in_hand = agenda.step_in_hand(@tasks, saved.present)
   live next = agenda.next_step(@tasks, saved.present)
-  live drying = @tasks.first_where(it => it.line.step == :dry and it.span.is_in_hand(saved.present))
+  live drying = agenda.drying_in_hand(@tasks, saved.present)
 
   <section class="panel progress" aria-label="Under way">
     <div class="doing" role="status">
