@@ -107,6 +107,10 @@ pub fn run_late() {
   change((it, now) => it.run_late(now)) catch refusal { explain(refusal) }
 }
 
+pub fn run_ahead() {
+  change((it, now) => it.run_ahead(now)) catch refusal { explain(refusal) }
+}
+
 pub fn change_limits(make_change: pure fn(edit Limits)) {
   change_setup(it => make_change(edit it.limits)) catch refusal { explain(refusal) }
 }

@@ -211,7 +211,7 @@ test "a visit that's under way fits a small phone, where a refused tile goes bac
   pick(tab, "Mochi")
   tab.type("Name", "W".repeat(24))
   come_back_at(tab, 10, 12)
-  tap(tab, ["+5 min", "Add a cat"])
+  tap(tab, ["+5 min", "−5 min", "+5 min", "Add a cat"])
   expect not tab.overflows_horizontally(css("html"))
   tab.click("Show quote")
   expect not tab.overflows_horizontally(css(".quote"))
@@ -238,4 +238,8 @@ test "the largest visit is planned again from its first minute, in the roomiest 
 
   tap(tab, ["+5 min", "Show quote"])
   expect totals(tab) == ["$454", "1:05 PM", "170 L"] and tickets(tab).size == 6
+
+  // Biscuit's walk now ends at 9:08, so it has seven minutes to spare.
+  tap(tab, ["Close", "−5 min", "−5 min"])
+  expect totals(tab) == ["$454", "12:58 PM", "170 L"]
 }

@@ -7,6 +7,7 @@ import ../saved
 pub view Progress() {
   live tasks = agenda.tasks(saved.estimate)
   live in_hand = agenda.step_in_hand(@tasks, saved.present)
+  live spare = agenda.minutes_to_spare(@tasks, saved.present)
   live next = agenda.next_step(@tasks, saved.present)
   live drying = agenda.drying_in_hand(@tasks, saved.present)
 
@@ -27,9 +28,12 @@ pub view Progress() {
         <p class="muted">"{task.pet.title()} is drying until {clock.time_at(task.span.to)}"</p>
       }
     </div>
-    <button class="late" disabled={@in_hand is none} on.click={saved.run_late()}>
-      "+{minutes_per_tap} min"
-    </button>
+    <div class="pace">
+      <button disabled={@spare == 0} on.click={saved.run_ahead()}>"−{minutes_per_tap} min"</button>
+      <button disabled={@in_hand is none} on.click={saved.run_late()}>
+        "+{minutes_per_tap} min"
+      </button>
+    </div>
   </section>
 }
 

@@ -38,7 +38,7 @@ test "she's told when her hands are free, and when she's done" {
     "Next, Mochi: clip and style at 10:53 AM",
     "Mochi is drying until 10:53 AM",
   ]
-  expect tab.is_disabled("+5 min")
+  expect tab.is_disabled("+5 min") and tab.is_disabled("−5 min")
   come_back_at(tab, 11, 24)
   expect tab.is_enabled("+5 min")
   expect shown(tab, ".progress p") == ["Mochi: walk back inside until 11:24 AM"]

@@ -80,6 +80,8 @@ pub view RunSheet() {
             "{row.minutes}"
             if row.extra_minutes > 0 {
               " " <small class="warning extra">"({row.extra_minutes} extra)"</small>
+            } else if row.extra_minutes < 0 {
+              " " <small class="success extra">"({-row.extra_minutes} fewer)"</small>
             }
           }
           "liters" => if row.liters > 0 { "{row.liters}" }

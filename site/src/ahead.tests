@@ -1,0 +1,115 @@
+// The whole page, when she says that she's ahead. helpers.tests has the plan that each test begins
+// with.
+import test_tabs { BrowserTab, open_tab }
+import ./helpers { agree_at_nine, backs, bars, come_back_at, pick, shown, tap, tickets, totals }
+
+with test_tabs
+
+const ahead = "−5 min"
+const late = "+5 min"
+
+fn agreed_until(hour: Int, minute: Int) -> BrowserTab {
+  tab = agree_at_nine()
+  come_back_at(tab, hour, minute)
+  tab
+}
+
+// Returns the minutes of each step that the run sheet marks.
+fn marked(tab: BrowserTab) -> List<Text> { shown(tab, ".run-sheet td:has(.extra)") }
+
+test "a tap takes five minutes off the step in hand, in every tab and after a reload" {
+  set_time_limit(120s)
+  tab = agreed_until(10, 30)
+  second = open_tab("/")
+  tab.click(ahead)
+  tab.reload()
+  for each_tab in [second, tab] {
+    expect shown(each_tab, ".current") == ["Biscuit: rake out undercoat until 10:37 AM"]
+    expect shown(each_tab, ".run-sheet tr:has(.extra) > *")
+      == ["10:25 AM", "Biscuit", "Rake out undercoat", "12 (5 fewer)", "", "$24"]
+    each_tab.click("Show quote")
+    expect shown(each_tab, ".total") == ["Total $301"]
+    expect tickets(each_tab) == [
+      "Biscuit | $115 | Back inside at 10:39 AM (was 10:44 AM)",
+      "Mochi | $124 | Back inside at 11:33 AM (was 11:38 AM)",
+      "Pickle | $47 | Back inside at 11:35 AM (was 11:40 AM)",
+    ]
+  }
+}
+
+test "a step never comes to end before the present minute" {
+  tab = agreed_until(10, 40)
+  tab.click(ahead)
+  expect shown(tab, ".current") == ["Biscuit: rake out undercoat until 10:40 AM"]
+  expect marked(tab) == ["15 (2 fewer)"] and backs(tab) == ["10:42 AM", "11:36 AM", "11:38 AM"]
+  expect tab.is_disabled(ahead) and tab.is_enabled(late)
+}
+
+test "taps on the two buttons add up, from either tab, and leave no mark if they cancel out" {
+  set_time_limit(120s)
+  tab = agreed_until(10, 30)
+  second = open_tab("/")
+  tap(tab, [late, late])
+  second.click(ahead)
+  expect marked(tab) == ["22 (5 extra)"] and backs(tab) == ["10:49 AM", "11:43 AM", "11:45 AM"]
+  tap(tab, [ahead, "Show quote"])
+  expect marked(tab) == [] and shown(tab, ".was") == [] and tickets(tab).size == 3
+}
+
+test "a shorter bath goes to the dryer sooner, and its water comes off sooner" {
+  tab = agreed_until(9, 20)
+  tab.click(ahead)
+  expect shown(tab, ".progress p")
+    == ["Biscuit: shampoo and rinse until 9:31 AM", "Next, Biscuit: condition at 9:31 AM"]
+  expect bars(tab)[1..3]
+    == ["Biscuit: bath, 9:16 AM to 9:39 AM", "Biscuit: dryer, 9:39 AM to 10:18 AM"]
+  expect backs(tab) == ["10:39 AM", "11:33 AM", "11:35 AM"] and totals(tab)[2] == "95 L"
+  for (minute, liters) in [(39, "150"), (40, "93")] {
+    come_back_at(tab, 9, minute)
+    expect tab.value("Liters left") == liters
+  }
+}
+
+test "a bath can't end while another pet is still in the dryer" {
+  tab = agreed_until(10, 15)
+  tab.click(ahead)
+  expect marked(tab) == ["12 (2 fewer)"] and tab.is_disabled(ahead)
+  expect shown(tab, ".current") == ["Mochi: shampoo and rinse until 10:23 AM"]
+  expect bars(tab).has("Biscuit: dryer, 9:44 AM to 10:23 AM")
+}
+
+test "a running dryer keeps its time, and both buttons are disabled after the end" {
+  tab = agreed_until(11, 10)
+  tap(tab, [ahead, ahead])
+  expect shown(tab, ".current") == ["Mochi: clip and style until 11:18 AM"]
+  expect bars(tab).has("Pickle: dryer, 11:07 AM to 11:23 AM")
+  expect backs(tab) == ["10:44 AM", "11:28 AM", "11:30 AM"]
+  come_back_at(tab, 11, 31)
+  expect tab.is_disabled(ahead) and tab.is_disabled(late)
+}
+
+test "minutes that are taken off stay with their step, which takes at least one" {
+  set_time_limit(120s)
+  tab = agreed_until(9, 55)
+  tap(tab, [ahead, ahead])
+  expect marked(tab) == ["1 (9 fewer)"]
+  pick(tab, "Mochi")
+  tab.click("Small")
+  expect marked(tab) == ["1 (7 fewer)"] and bars(tab).has("Mochi: prep, 9:44 AM to 9:59 AM")
+  tab.click("Heavy")
+  expect marked(tab) == []
+  tap(tab, ["A few", "Medium"])
+  expect marked(tab) == ["1 (9 fewer)"]
+
+  // Her teeth come before her mats, which are then in hand at 9:58.
+  tap(tab, ["Small", "Teeth"])
+  come_back_at(tab, 9, 58)
+  tab.click(late)
+  expect marked(tab) == ["6 (2 fewer)"]
+}
+
+test "starting over forgets the minutes that were taken off" {
+  tab = agreed_until(10, 30)
+  tap(tab, [ahead, "Now", "Start over", "Show quote"])
+  expect shown(tab, ".hours") == ["From 10:30 AM, and all done by 1:10 PM"] and marked(tab) == []
+}
