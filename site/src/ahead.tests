@@ -29,6 +29,7 @@ test "a tap takes five minutes off the step in hand, in every tab and after a re
       == ["10:25 AM", "Biscuit", "Rake out undercoat", "12 (5 fewer)", "", "$24"]
     each_tab.click("Show quote")
     expect shown(each_tab, ".total") == ["Total $301"]
+    expect shown(each_tab, ".quote .primary") == ["Go ahead"]
     expect tickets(each_tab) == [
       "Biscuit | $115 | Back inside at 10:39 AM (was 10:44 AM)",
       "Mochi | $124 | Back inside at 11:33 AM (was 11:38 AM)",
@@ -112,4 +113,5 @@ test "starting over forgets the minutes that were taken off" {
   tab = agreed_until(10, 30)
   tap(tab, [ahead, "Now", "Start over", "Show quote"])
   expect shown(tab, ".hours") == ["From 10:30 AM, and all done by 1:10 PM"] and marked(tab) == []
+  expect shown(tab, ".quote .primary") == ["Go ahead at 10:30 AM"]
 }

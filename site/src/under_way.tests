@@ -135,6 +135,16 @@ test "a dog that's added after the end comes out now, and the quote goes by the 
   expect shown(tab, ".total") == ["Total $344 (was $301)"]
 }
 
+test "the quote's button names the start until the visit is under way" {
+  is_agreed = each(true, false)
+  tab = if is_agreed { agree_at_nine() } else { open_at_nine() }
+  tab.click("Show quote")
+  expect shown(tab, ".quote .primary") == ["Go ahead at 9:00 AM"]
+  come_back_at(tab, 9, 1)
+  expect shown(tab, ".quote .primary")
+    == [if is_agreed { "Go ahead" } else { "Go ahead at 9:00 AM" }]
+}
+
 test "a typed start alone never puts the visit under way" {
   tab = open_at_nine()
   come_back_at(tab, 10, 30)

@@ -51,7 +51,9 @@ pub view OwnerQuote(offer: Offer, agreed: Terms?, on.close) {
       <button class="wide-only" on.click={Window.print()}>
         <Icon name={icons.printer}/>"Print"
       </button>
-      <button class="primary" on.click={go_ahead()}>"Go ahead at {clock.time_at(0)}"</button>
+      <button class="primary" on.click={go_ahead()}>
+        if saved.is_under_way { "Go ahead" } else { "Go ahead at {clock.time_at(0)}" }
+      </button>
     </div>
   </dialog.Dialog>
 }
