@@ -27,6 +27,7 @@ test "a tap takes five minutes off the step in hand, in every tab and after a re
     expect shown(each_tab, ".current") == ["Biscuit: rake out undercoat until 10:37 AM"]
     expect shown(each_tab, ".run-sheet tr:has(.extra) > *")
       == ["10:25 AM", "Biscuit", "Rake out undercoat", "12 (5 fewer)", "", "$24"]
+    expect shown(each_tab, ".present") == ["Now 10:30 AM"]
     each_tab.click("Show quote")
     expect shown(each_tab, ".total") == ["Total $301"]
     expect shown(each_tab, ".quote .primary") == ["Go ahead"]
@@ -85,8 +86,10 @@ test "a running dryer keeps its time, and both buttons are disabled after the en
   expect shown(tab, ".current") == ["Mochi: clip and style until 11:18 AM"]
   expect bars(tab).has("Pickle: dryer, 11:07 AM to 11:23 AM")
   expect backs(tab) == ["10:44 AM", "11:28 AM", "11:30 AM"]
+  come_back_at(tab, 11, 30)
+  expect shown(tab, ".present") == ["Now 11:30 AM"]
   come_back_at(tab, 11, 31)
-  expect tab.is_disabled(ahead) and tab.is_disabled(late)
+  expect tab.is_disabled(ahead) and tab.is_disabled(late) and shown(tab, ".present") == []
 }
 
 test "minutes that are taken off stay with their step, which takes at least one" {

@@ -20,7 +20,7 @@ pub view Plan() {
     if saved.estimate.bills.is_empty() {
       <p class="muted">"Choose a service for a pet, and the plan will appear here."</p>
     } else {
-      <Timeline estimate={saved.estimate}/>
+      <Timeline estimate={saved.estimate} present={saved.present}/>
     }
   </section>
 }

@@ -6,6 +6,11 @@
 /* The slider overhangs by half of its thumb, so that the thumb's middle is over the needle. */
 .playhead input { display: block; width: calc(100% + 1rem); max-width: none; height: 1.4rem; margin: 0 -0.5rem; pointer-events: auto }
 
+.timeline:has(.present) { padding-bottom: 1.5rem }
+.present { --mark: light-dark(#b3261e, #ff8f85); position: absolute; inset: 2.8rem var(--end-width) 0 var(--name-width); pointer-events: none }
+.present-line { position: absolute; top: 0; bottom: 0.5rem; z-index: 1; margin-left: -1px; border-left: 2px dashed var(--mark) }
+.present-label { position: absolute; bottom: 0; z-index: 1; padding-inline: 0.4rem; border-radius: 0.25rem; background: var(--mark); color: var(--card); font-size: 0.75rem; font-weight: 700; white-space: nowrap }
+
 .lane { display: grid; grid-template-columns: var(--name-width) 1fr var(--end-width); align-items: center; min-height: 2.2rem }
 .lane-name { --portrait-size: 2rem; display: flex; align-items: center; gap: 0.2rem; min-width: 0; font-weight: 600 }
 .lane-name span, .bar span { overflow: hidden; text-overflow: ellipsis; white-space: nowrap }

@@ -6,8 +6,8 @@ import ../rules/estimate { Estimate }
 import ../rules/menu { Stage }
 import ./portrait { Portrait }
 
-// The estimate has to have at least one pet.
-pub view Timeline(estimate: Estimate) {
+// The estimate has to have at least one pet. `present` is 0 unless the visit is under way.
+pub view Timeline(estimate: Estimate, present: Size) {
   total = estimate.schedule.minutes
   blocks = agenda.blocks(estimate)
 
@@ -31,6 +31,7 @@ pub view Timeline(estimate: Estimate) {
         total={total}
       />
     </div>
+    if 0 < present <= total { <PresentMark minute={present} total={total}/> }
   </div>
   <ul class="legend" aria-hidden="true">
     for stage in Stage.all {
@@ -56,6 +57,18 @@ view Playhead(total: Int) {
       on.input={playback.seek(value)}
     />
     <span class="needle" style.left="{percent(playback.minute, total)}%"></span>
+  </div>
+}
+
+// The label slides along its line as the visit goes on, so that it never overhangs the chart.
+view PresentMark(minute: Int, total: Int) {
+  along = percent(minute, total)
+
+  <div class="present">
+    <span class="present-line" style.left="{along}%"></span>
+    <span class="present-label" style.left="{along}%" style.translate="{-along}%">
+      "Now {clock.time_at(minute)}"
+    </span>
   </div>
 }
 

@@ -1,5 +1,5 @@
 import test_tabs { css }
-import ../helpers { enter, open_at_nine, shown, totals }
+import ../helpers { agree_at_nine, come_back_at, enter, go_ahead, open_at_nine, shown, tap, totals }
 
 with test_tabs
 
@@ -35,6 +35,36 @@ test "the bars and the ticks are drawn at their minutes" {
   expect drawn_minutes(tab, ".stay") == [(0, 100), (46, 102)]
   expect shown(tab, ".tick") == ["9:30 AM", "10:00 AM", "10:30 AM"]
   expect drawn_minutes(tab, ".tick").map(tick => tick.0) == [20, 50, 80]
+}
+
+test "the present minute is marked only while a visit is under way, up to its end" {
+  is_agreed = each(true, false)
+  tab = if is_agreed { agree_at_nine() } else { open_at_nine() }
+  expect shown(tab, ".present") == []
+  for (hour, minute, label) in [(9, 1, "Now 9:01 AM"), (11, 40, "Now 11:40 AM")] {
+    come_back_at(tab, hour, minute)
+    expect shown(tab, ".present").first() == if is_agreed { some(Text(label)) } else { none }
+  }
+
+  come_back_at(tab, 11, 41)
+  expect shown(tab, ".present") == []
+}
+
+test "the mark is drawn at its minute, apart from Play's line, and its label stays on the chart" {
+  set_time_limit(120s)
+  tab = open_at_nine()
+  tab.resize(each(340, 1280), 800)
+  enter(tab, "Liters left", "150")
+  tap(tab, ["Remove Biscuit", "Show quote", go_ahead])
+  tab.type("Time in the picture", "20")
+  for minute in [1, 60, 102] {
+    come_back_at(tab, 9, minute)
+    (track, label) =
+      (tab.bounding_box(css(".dryer-lane .track")), tab.bounding_box(css(".present-label")))
+    middles = tab.bounding_boxes(css(".needle, .present-line")).map(it => it.x + it.width / 2.0)
+    expect middles.map(x => minute_at(x, track)) == [20, minute]
+    expect track.x.floor() <= label.x and label.x + label.width <= (track.x + track.width).ceil()
+  }
 }
 
 test "a van with room for one overlaps nothing" {
