@@ -189,6 +189,7 @@ pub fn tasks(estimate: Estimate) -> List<Task> {
   claim result.size == estimate.bills.sum(bill => bill.lines.size)
   claim every i in 1..result.size { result[i - 1].span.from <= result[i].span.from }
   claim never_compete(result)
+  claim every task in result { task.span.from >= 0 }
 
   listed = appointments(estimate)
   var all = List<Task>()
@@ -253,6 +254,17 @@ pub fn drying_in_hand(sheet: [Task], present: Size) -> Task? {
 
 // Returns how many minutes a tap on −5 min would take off her step in hand, or 0 if she has none.
 pub fn minutes_to_spare(sheet: [Task], present: Size) -> Int {
+  // The step keeps a minute, and doesn't end before the present one.
+  claim match step_in_hand(sheet, present) {
+    some(task) => result <= 5 and task.span.from < present <= task.span.to - result
+    none => result == 0
+  }
+
+  // Away from the tub, nothing else holds it back.
+  claim if step_in_hand(sheet, present) is some(task) and task.line.step.stage != :bath {
+    result == 5 or task.span.to - result == present
+  }
+
   task = step_in_hand(sheet, present) else return 0
   spare = min(task.span.to - present, minutes_per_tap)
   if task.line.step.stage != :bath { return spare }

@@ -36,15 +36,23 @@ pub type Bill { pub readonly pet: Pet, pub readonly lines: List<Line> }
 
 pub fn Bill.new(pet: Pet, prices: PriceList, delays: [Delay] = []) -> Bill {
   claim result.pet == pet
-  claim every line in result.lines { line.dollars == step_dollars(line.step, pet, prices) }
+  claim is_priced_by(result, prices)
   claim result.dollars() == price_of(pet, prices)
+
+  claim if delays.is_empty() {
+    every line in result.lines { line.extra_minutes == 0 }
+  }
 
   // A step's delays add up, and it takes at least a minute.
   claim every line in result.lines {
-    line.minutes == max(step_minutes(line.step, pet) + delay_of(delays, pet.id, line.step), 1)
+    line.minutes == max(step_minutes(line.step, pet) + all_added(delays, pet.id, line.step), 1)
   }
 
   Bill { pet, lines: pet.steps().map(step => line_for(step, pet, prices).delayed(pet, delays)) }
+}
+
+pub spec fn is_priced_by(bill: Bill, prices: PriceList) -> Bool {
+  every line in bill.lines { line.dollars == step_dollars(line.step, bill.pet, prices) }
 }
 
 fn Line.delayed(self, pet: Pet, delays: [Delay]) -> Line {
@@ -53,12 +61,26 @@ fn Line.delayed(self, pet: Pet, delays: [Delay]) -> Line {
 }
 
 fn delay_of(delays: [Delay], pet_id: Int, step: Step) -> Int {
+  claim result == all_added(delays, pet_id, step)
+
   delays.sum(it => if it.pet_id == pet_id and it.step == step { Int(it.minutes) } else { 0 })
+}
+
+spec fn all_added(delays: [Delay], pet_id: Int, step: Step) -> Int {
+  delays.filter(it => it.pet_id == pet_id and it.step == step).sum(it => Int(it.minutes))
 }
 
 // Returns the delays with one more, which adds just `minutes` to a line. If the step is held at one
 // minute, that includes making up for what couldn't be taken off.
 pub fn with_delay(delays: [Delay], pet_id: Int, line: Line, minutes: Int) -> List<Delay> {
+  claim all_added(result, pet_id, line.step) == line.extra_minutes + minutes
+  claim every id: Int {
+    every step: Step {
+      (id == pet_id and step == line.step)
+        or all_added(result, id, step) == all_added(delays, id, step)
+    }
+  }
+
   held_back = line.extra_minutes - delay_of(delays, pet_id, line.step)
   delays + [Delay { pet_id, step: line.step, minutes: i32(held_back + minutes) }]
 }
@@ -155,11 +177,28 @@ spec fn in_ten_thousandths(figure: Int, step: Step, size_percent: Int, coat: Coa
 }
 
 // A step's time, water and price don't depend on which services asked for it, or on how many did.
-pub proof fn sharing_a_step_adds_nothing(a: Pet, b: Pet, prices: PriceList) {
-  require a.size == b.size and a.coat == b.coat
-  claim every one in Bill(a, prices).lines {
-    every other in Bill(b, prices).lines {
-      if one.step == other.step { one == other }
+pub proof fn sharing_a_step_adds_nothing(a: Bill, b: Bill, prices: PriceList) {
+  require a.pet.size == b.pet.size and a.pet.coat == b.pet.coat
+  require is_priced_by(a, prices) and is_priced_by(b, prices)
+  claim every one in a.lines {
+    every other in b.lines {
+      if one.step == other.step and one.extra_minutes == other.extra_minutes { one == other }
+    }
+  }
+}
+
+// Two bills have the same steps, each with the same price and water.
+pub spec fn charges_the_same(a: Bill, b: Bill) -> Bool {
+  a.lines.map(it => (it.step, it.dollars, it.liters))
+    == b.lines.map(it => (it.step, it.dollars, it.liters))
+}
+
+pub proof fn delays_change_no_charge(prices: PriceList) {
+  claim every a: Bill {
+    every b: Bill {
+      if a.pet == b.pet and is_priced_by(a, prices) and is_priced_by(b, prices) {
+        charges_the_same(a, b)
+      }
     }
   }
 }

@@ -18,7 +18,13 @@ pub type Refusal =
 
 // Returns the estimate for the changed bills. `is_ahead` means that she has said so herself, which
 // is the one way to shorten a bath in hand.
-pub fn revise(before: Estimate, bills: [Bill], prices: PriceList, present: Size, is_ahead: Bool) -> Estimate {
+pub fn revise(
+  before: Estimate,
+  bills: [Bill],
+  prices: PriceList,
+  present: Size,
+  is_ahead: Bool,
+) -> Estimate {
   claim if succeeds {
     result.bills == bills and result.schedule.limits == before.schedule.limits
   }
@@ -40,9 +46,13 @@ pub fn revise(before: Estimate, bills: [Bill], prices: PriceList, present: Size,
     result.schedule.bookings == before.schedule.bookings
   }
 
+  claim if succeeds and is_ahead { result.schedule.minutes <= before.schedule.minutes }
+
   (bookings, limits) = (before.schedule.bookings, before.schedule.limits)
   for at, was in before.bills {
-    invariant every i in 0..at { can_take(before.bills[i], bookings[i], bills, present, is_ahead) }
+    invariant every i in 0..at {
+      can_take(before.bills[i], bookings[i], bills, present, is_ahead)
+    }
 
     check_pet(was, bookings[at], bills, present, is_ahead)
   }
@@ -76,14 +86,24 @@ fn check_pet(was: Bill, booking: Booking, bills: [Bill], present: Size, is_ahead
 }
 
 // Fails if it's too late for a pet's stage to become what `bill` has.
-fn check_stage(was: Bill, booking: Booking, bill: Bill, stage: Stage, present: Size, is_ahead: Bool) {
+fn check_stage(
+  was: Bill,
+  booking: Booking,
+  bill: Bill,
+  stage: Stage,
+  present: Size,
+  is_ahead: Bool,
+) {
   claim succeeds == can_become(was, booking, bill, stage, present, is_ahead)
 
   (name, span, minutes) = (was.pet.title(), booking.span(stage), bill.minutes_in(stage))
   if span.is_over(present) {
     if bill.lines_in(stage) != was.lines_in(stage) { fail Refusal.is_over(name, stage) }
   } else if span.has_begun(present) {
-    if stage == :bath and minutes < span.minutes() and not is_ahead { fail Refusal.shortens_bath(name) }
+    if stage == :bath and minutes < span.minutes() and not is_ahead {
+      fail Refusal.shortens_bath(name)
+    }
+
     if span.from + minutes < present { fail Refusal.ends_in_the_past(name, stage) }
   } else if minutes > 0 {
     is_passed = Stage.all.any(it => Int(it) > Int(stage) and booking.span(it).has_begun(present))
@@ -106,7 +126,14 @@ spec fn has_come_out(booking: Booking, present: Int) -> Bool {
 }
 
 // The owner's rules for a change to one stage.
-spec fn can_become(was: Bill, booking: Booking, bill: Bill, stage: Stage, present: Int, is_ahead: Bool) -> Bool {
+spec fn can_become(
+  was: Bill,
+  booking: Booking,
+  bill: Bill,
+  stage: Stage,
+  present: Int,
+  is_ahead: Bool,
+) -> Bool {
   span = booking.span(stage)
   end = span.from + stage_minutes(bill.lines, stage)
   if ended_before(span, present) {

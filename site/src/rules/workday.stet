@@ -2,7 +2,10 @@
 import json { Json }
 import ./agenda { Task }
 import ./agreement { Agreement, Terms }
-import ./bill { Bill, minutes_per_tap, price_of, water_for, with_delay }
+import ./bill {
+  Bill, charges_the_same, delays_change_no_charge, is_priced_by, minutes_per_tap, price_of,
+  water_for, with_delay,
+}
 import ./estimate { Estimate, bills_for, no_bath_counts_twice, water_between }
 import ./pet { Pet }
 import ./prices { PriceList }
@@ -125,6 +128,7 @@ pub fn estimate_for(
 ) -> Estimate {
   claim result.bills.map(bill => bill.pet) == visit.pets.filter(pet => pet.is_booked())
   claim every bill in result.bills { bill.dollars() == price_of(bill.pet, prices) }
+  claim every bill in result.bills { is_priced_by(bill, prices) }
   claim result.call_out == if visit.pets.any(pet => pet.is_booked()) { prices.call_out } else { 0 }
   claim result.schedule.limits == limits
 
@@ -179,15 +183,38 @@ pub fn Workday.run_ahead(edit self, now: WallMinute) {
   claim if fails { identical(self, old self) } else { follows_on(old self, self, now) }
   claim @visit == old @visit
 
-  (sheet, present) = (agenda.tasks(@estimate()), @present(now))
+  // The visit ends no later, and each step has the same price and water.
+  claim if (old self).estimate() returns was and @estimate() returns revised {
+    revised.schedule.minutes <= was.schedule.minutes
+  }
+
+  claim if (old self).estimate() returns was and @estimate() returns revised {
+    bills_the_same(was, revised)
+  }
+
+  (before, present) = (@estimate(), @present(now))
+  sheet = agenda.tasks(before)
   task = agenda.step_in_hand(sheet, present) else return
   spare = agenda.minutes_to_spare(sheet, present)
-  if spare > 0 { @replan(copy @visit, Tap { task, minutes: -spare }, now) }
+  if spare <= 0 { return }
+  @replan(copy @visit, Tap { task, minutes: -spare }, now)
+  proof delays_change_no_charge(@prices)
+}
+
+spec fn bills_the_same(a: Estimate, b: Estimate) -> Bool {
+  a.call_out == b.call_out and a.bills.size == b.bills.size and every i in 0..a.bills.size {
+    a.bills[i].pet == b.bills[i].pet and charges_the_same(a.bills[i], b.bills[i])
+  }
 }
 
 fn Workday.replan(edit self, take visit: Visit, tap: Tap?, now: WallMinute) {
   claim if fails { identical(self, old self) } else { follows_on(old self, self, now) }
   claim if succeeds { @visit == visit }
+  claim if tap is some(it) and it.minutes < 0 and old @present(now) > 0 {
+    if (old self).estimate() returns was and @estimate() returns revised {
+      revised.schedule.minutes <= was.schedule.minutes
+    }
+  }
 
   agreed = @agreement else {
     @visit = visit
