@@ -94,8 +94,8 @@ agreement. A typed start alone never puts it under way, and nor does a save from
 4. **Show quote** gives the owner a price for each pet and the time that it's back inside, to read,
    copy or print. The start follows the clock until you press **Go ahead** or enter one.
 5. Once the visit is under way, the top of the page says what you're doing and what's next. Tap
-   **+5 min** if you're running late, and enter any surprise as you find it. **Show quote** then
-   says what has changed.
+   **+5 min** if you're running late or **−5 min** if you're ahead, and enter any surprise as you
+   find it. **Show quote** then says what has changed.
 6. **Next house** clears the pets, and takes the rest of the water off if the visit was done.
 
 Your own prices and the size of your tank go in **Settings**.
@@ -113,6 +113,9 @@ These are **proved**, for any pets, prices and van. The claims are in site/src/r
   changes nothing, and one that alters no minutes moves nothing. Nor does giving a level, or going
   ahead again. Under way, the prices and the van can't change, and extra minutes add no charge or
   water.
+- **A tap on −5 min changes no price and no step's liters.** It keeps the two rules above, as any
+  delay does. The minutes that it finds to spare are at most five, and don't reach back before the
+  present minute. A step's added and lost minutes add up, and it always takes at least one.
 - **No bath's water comes off the tank twice.** The level is the one that she last gave or arrived
   with, less each bath that has ended since, and never below 0. With **Visit done**, it loses no
   more in all than the baths that weren't over then.
@@ -150,6 +153,8 @@ This is **where the proofs stop**.
   way, with no warning, to a one-pet-at-a-time plan, which is proved to keep the rules. Under way,
   its answer is also checked against the stages that have begun, and one that failed would refuse
   the change with a notice.
+- That **−5 min never makes the visit end later** is also **checked on every call**. It's proved
+  that a later plan is never taken, as the tap would be refused with a notice.
 - They end at the figures that the views are given, with a visit's times in minutes from its start.
 - They take the menu as given: each service's steps, each step's figures, and the percentages for
   sizes and coats.
@@ -160,8 +165,10 @@ These are **only tested**.
 - That the search's answer passes its check, and is the quickest. It's compared with trying every
   order, for generated visits of up to six pets. One example checks that ties favor less time in
   the van. Planning the rest of a visit is compared in the same way, for up to five pets.
-- That a change is refused only for the owner's reasons, that **+5 min** lengthens the right step,
-  and what starting over puts back. Random visits are compared with a slow model of those rules.
+- That a change is refused only for the owner's reasons, and what starting over puts back. That
+  **+5 min** and **−5 min** aren't refused, and change the right step by the right minutes, and how
+  many a bath can lose while the dryer runs. Random visits are compared with a slow model of those
+  rules.
 - What a revised quote says each figure was, and which pets it calls new or dropped.
 - The menu, and the percentages for sizes and coats. The tests repeat them or their results, so a
   change to one means changing its test too.
@@ -196,7 +203,7 @@ These are **only tested**.
 - A step's extra minutes go if the step does, as when a few mats become heavy ones, and come back
   with it. A stage in hand keeps its steps in the menu's order, so a new one may show as done.
 - A wet pet never waits, so **−5 min** can't end a bath before the dryer that it needs is free. It
-  takes off the minutes that it can, and is then disabled for all of that bath's steps.
+  takes off the minutes that it can, and is then disabled.
 - A step that's held at one minute keeps all that was taken off it, in case it grows again. But
   **+5 min** counts from what the run sheet shows, so "(7 fewer)" always becomes "(2 fewer)".
 - Under way, the totals show the water that's still needed.
@@ -204,7 +211,10 @@ These are **only tested**.
   for the end only if that has moved. A dropped pet goes by the name that it had when agreed.
 - If the clock is put back, the visit waits at the minute of her last change or level.
 - A saved plan that no longer fits its pets, as after a change to the menu, gives way to a fresh one
-  from the same start, with no warning.
+  from the same start, with no warning. Earlier taps count again at her next change or tap, which
+  may be refused for them until she starts over.
+- The chart's mark is a dashed line with the time, and still shows in the minute that the visit
+  ends. On a phone, **−5 min** and **+5 min** are above the words, so that they don't move.
 - A start that's typed on a keyboard is asked about once she presses Enter or leaves the field.
 - A notice from Settings stays until she dismisses it, or that field accepts another entry.
 - The chart's dryer bars show only when it's running.
