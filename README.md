@@ -104,57 +104,71 @@ Your own prices and the size of your tank go in **Settings**.
 
 These are **proved**, for any pets, prices and van. The claims are in site/src/rules.
 
-- **At no minute is the groomer booked with two pets, and at no minute are two in the dryer.** Nor
-  are more pets aboard than there's room for, and no bath overlaps the dryer in a van without the
-  power. Each stage is booked for just the minutes of its own steps, so hands-on work never counts
-  as drying. This holds after any changes and delays too.
-- **Through any change or delay, a stage that's over keeps its times, steps and charges, and one
-  that has begun keeps its start.** No other starts before the present minute. A refused change
-  changes nothing, and one that alters no minutes moves nothing. Nor does giving a level, or going
-  ahead again. Under way, the prices and the van can't change, and extra minutes add no charge or
-  water.
-- **A tap on −5 min changes no price and no step's liters.** It keeps the two rules above, as any
-  delay does. The minutes that it finds to spare are at most five, and don't reach back before the
-  present minute. A step's added and lost minutes add up, and it always takes at least one.
+- **The groomer never has two pets at once, and the dryer holds only one.** No more pets are aboard
+  than there's room for, and no bath overlaps the dryer in a van without the power. Each stage is
+  booked for just the minutes of its own steps, so hands-on work never counts as drying. This holds
+  after any changes and delays too.
+- **No change or delay rewrites what has happened.** A stage that's over keeps its times, steps and
+  charges, one that has begun keeps its start, and no other starts before the present minute. A
+  refused change changes nothing. Giving a level or going ahead again moves no time. Under way, the
+  prices and the van can't change, and extra minutes add no charge or water.
+- **A tap on −5 min changes no price and no step's liters.** Minutes that are added to a step and
+  taken off it add up, and it always takes at least one.
 - **No bath's water comes off the tank twice.** The level is the one that she last gave or arrived
-  with, less each bath that has ended since, and never below 0. With **Visit done**, it loses no
-  more in all than the baths that weren't over then.
-- **The dryer holds one pet, running or not, and no pet leaves it while the groomer keeps hold of
-  another.** A dry pet stays there no longer than that.
+  with, less each bath that has ended since, and never below 0. **Visit done** takes off only the
+  baths that aren't over. There's one exception: going ahead with a start that has passed takes off
+  every bath that's over, even if she measured the tank after it.
+- **No pet leaves the dryer while the groomer has hold of another.** A dry pet stays there only
+  until she lets go, and no other goes in meanwhile.
 - **A step that two chosen services include is done and charged once.** A pet gets every step that
-  was asked for, and no other. Its price is those steps' prices, each scaled, rounded and counted
-  once, and the total is the pets' prices and the call-out. Adding a service whose steps were all
-  included already costs nothing.
+  was asked for, and no other. Its price is the sum of its steps' prices, each scaled and rounded,
+  and the total is the pets' prices and the call-out. Adding a service whose steps were all included
+  already costs nothing.
 - **A visit is found short, and can't be quoted, exactly when the baths that aren't over need more
   water than remains.** Leaving a house takes just that much off if the visit was done and the tank
-  had it, and never acts on a later house. Changing the tank's size never adds water.
-- **Apart from the unchanged example, no visit that needs water is offered to the owner while the
-  level is assumed.** Any other with a pet and enough water is. The example's level is assumed, and
-  neither a refused level nor leaving a house changes that.
-- **Given the start and the present minute, a visit that can be quoted is questioned first exactly
-  when it's over.** The question about the water comes before that. A typed time is given the day
-  that's described above, and a start that follows the clock isn't before the present minute.
-- Every booked pet is listed for the owner once, with its own booking, in the order that they come
+  had it, and never acts on a later house.
+- **Until she has given a level, no visit that needs water is quoted, apart from the unchanged
+  example.** Any other visit with a pet and enough water can be quoted. A refused entry doesn't
+  count as giving a level, and nor does leaving a house.
+- **Show quote asks about an old start exactly when the visit's planned end has passed,** and asks
+  about the water first. A typed time gets the day that's described above, and a start that follows
+  the clock is never in the past.
+- Every booked pet is listed for the owner once, with its own times, in the order that they come
   back. All of a pet's stages are over by then, and the visit ends as the last pet goes inside.
 - The run sheet has every billed step and no more. Each gets all its minutes, inside its own pet's
   stage. Two steps overlap only if one is the dryer's and the other is the groomer's. The chart's
   bars are the booked stages.
-- Before a visit is under way, a plan from the search is turned down only if it really breaks one of
-  the van's rules. Otherwise the visit takes no longer than that plan, and overlapping never makes
-  it longer.
 - A pet that gets wet is dried once, after its last wetting, with no wait between the tub and the
   dryer. One that won't go in the dryer is never given that step. The walks come first and last.
-- Adding, changing, removing or restoring a pet leaves the others as they were, and never gives two
-  pets the same id. Nor does reading a save, which mends its ids and changes nothing else.
+- Reading a save leaves no two pets with the same id, and changes nothing but ids.
+
+These are **proved only in part**. The function that does the job is proved, but it's only tested
+that the page calls it when it should, and keeps its answer.
+
+- Changing the tank's size never adds water.
+- Adding, changing, removing or restoring a pet leaves the other pets' choices as they were, and
+  never gives two pets the same id.
+- Under way, a change that alters no minutes moves nothing.
+- **−5 min** takes off at most five minutes, and never ends a step before the present minute.
+- Before a visit is under way, overlapping never makes it longer than taking one pet at a time. Nor
+  is it longer than the search's plan, unless that plan breaks one of the van's rules.
+
+These are **checked on every call**.
+
+- The search for the quickest order isn't proved, so its plan is checked against the van's rules.
+  One that failed would give way, with no warning, to a one-pet-at-a-time plan, which is proved to
+  keep them. Under way, the plan is also checked against the stages that have begun, and one that
+  failed would refuse the change with a notice.
+- **−5 min never makes the visit end later,** since such a tap would be refused with a notice. That
+  covers only the visit's end. The pets may be reordered, so one of them may come back much later.
 
 This is **where the proofs stop**.
 
-- The search isn't proved. Its answer is **checked on every call**, and one that failed would give
-  way, with no warning, to a one-pet-at-a-time plan, which is proved to keep the rules. Under way,
-  its answer is also checked against the stages that have begun, and one that failed would refuse
-  the change with a notice.
-- That **−5 min never makes the visit end later** is also **checked on every call**. It's proved
-  that a later plan is never taken, as the tap would be refused with a notice.
+- They take as given how far into the visit it is, and so whether it's under way and what's over.
+  Working that out from the clock is only tested, and a clock that's put back can reopen work that
+  was over.
+- They don't cover a saved plan that no longer fits its pets. The fresh plan that replaces it may
+  move what has happened.
 - They end at the figures that the views are given, with a visit's times in minutes from its start.
 - They take the menu as given: each service's steps, each step's figures, and the percentages for
   sizes and coats.
@@ -169,7 +183,8 @@ These are **only tested**.
   **+5 min** and **−5 min** aren't refused, and change the right step by the right minutes, and how
   many a bath can lose while the dryer runs. Random visits are compared with a slow model of those
   rules.
-- What a revised quote says each figure was, and which pets it calls new or dropped.
+- That **Go ahead** records the plan and prices that were shown, what a revised quote says each
+  figure was, and which pets it calls new or dropped.
 - The menu, and the percentages for sizes and coats. The tests repeat them or their results, so a
   change to one means changing its test too.
 - Reading the clock, keeping and showing the start's date, and where each question's answers lead.
