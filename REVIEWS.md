@@ -62,3 +62,81 @@ These follow README.md, or fall in a gap that it names, but each could hurt.
    10:30 altered one stage's minutes in the save, as a new menu would. All three times went back 10
    minutes with no notice, and +5 min was refused with "That would change Biscuit's bath, which is
    over."
+
+## 2027-01-08, at 1dcdcbe
+
+The first review went deepest into the rules, so this one tried the fields, a key at a time, on the
+built page in Chromium: entries that are refused, repeated, half typed, or typed as a bath ends. I
+also tried typing and then tapping on a touch screen, dark mode, five time zones, a browser that was
+really killed, and a save and an open tab from the last version. After each of 1,125 random taps in
+25 visits under way, the total and the level matched sums of my own, no two pets clashed, and no
+stage that had begun had moved. I found four bugs, all in typing, and tried no real phone or its
+time picker.
+
+Each case begins on a fresh page, at 9:00 AM unless it says otherwise. *Agree* means Show quote and
+Go ahead. To *enter* is to type over a field on a keyboard, and press Enter.
+
+### Bug 1: an entry that's refused twice counts as giving a level
+
+**Input.** Tap Teeth, so that the example is changed. Enter `40,5` in Liters left, which is refused
+with a notice. Without leaving the field, enter `40,5` again. Press Show quote.
+
+**The right answer** is "How many liters are left?", as it is after one refusal. README.md says that
+only an accepted entry gives a level, and that until then no visit that needs water is quoted. This
+one needs 95 L, and she has 40.
+
+**What it did.** It refused the entry again, but then opened the quote on the assumed 150 L, which
+she never gave. She isn't asked after a reload either. `40 liters` twice does the same. So does
+entering nothing, and then typing 8 and rubbing it out, which shows no notice at all and stops the
+question at the next house too.
+
+### Bug 2: entering the start that's shown may not fix it
+
+**Input.** At 8:57, Start follows the clock and shows 9:00 AM. Enter `9:00A` there, click elsewhere,
+and look again at 9:06.
+
+**The right answer** is a start of 9:00 and an end of 11:40, as when it's entered at 8:50. README.md
+says that the start follows the clock "until you press Go ahead or enter one".
+
+**What it did.** The start is 9:10 and the end 11:50, with no notice. In the same way, if
+yesterday's start was a typed 9:00, entering `900A` at 8:50 leaves it on yesterday. With a leading
+zero, as in `0900A`, both work.
+
+### Bug 3: entering the agreed start again forgets the agreement
+
+**Input.** At 9:57, Fill to 200 L and agree, which starts at 10:00. Tap Teeth. Enter `1000A` in
+Start, and press Show quote at 10:50.
+
+**The right answer** is a visit under way, with 143 L left and a total of "$311 (was $301)", as it
+is without that entry. It takes a change of the start to forget the agreement, and this is the same
+start. Entering an agreed 9:00 again does keep it.
+
+**What it did.** The agreement is gone, with no question or notice. The visit never gets under way,
+the quote has no "was", and Liters left is still 200 after Biscuit's bath.
+
+### Bug 4: after she confirms a level, Liters left goes stale and drops her next entry
+
+**Input.** Fill to 200 L and agree. At 9:30, enter `200` in Liters left, and leave the cursor there.
+At 9:50, look at the field, and then top up the tank and enter `200` again.
+
+**The right answer** is 143 at 9:50, and 200 after the entry. README.md says that Liters left "is
+what's in the tank now, and an entry or a fill sets that". It works with `190` both times.
+
+**What it did.** The field still shows 200 while the totals say "of 143 L in the tank", a line that
+a phone hides. Her second entry is dropped with no notice, and the field turns to 143 as she leaves
+it.
+
+### For the owner to decide
+
+These follow README.md, or fall in a gap that it names, but each could hurt.
+
+1. **Should a step that she hasn't done be marked Done, and one that she has done leave the bill?**
+   Fill to 200 L and agree. At 10:10, add Teeth for Mochi. It's charged $10 and listed as Done at
+   9:54, so the page never tells her to do it. Or at 9:55, choose Bath and brush for Mochi and take
+   off Full haircut. The $15 nail clipping, which was marked Done, goes from the bill.
+2. **Should the only way to leave a house that ran short put water back?** Agree the example with
+   100 L, add a dog at 11:39, and press Next house at 11:45, when 5 L is left. There's no Visit done,
+   and Just clear the pets makes it 100 L. The question does say so, but the next house's bath is
+   then quoted with "82 L to spare", and she isn't asked for a level.
+3. **Should a quote promise a time that has passed, with no question?** Fill to 200 L, enter 9:05 as
+   the start, and first press Show quote at 11:40. It says that Biscuit will be back at 10:49.
