@@ -1,5 +1,5 @@
-import test_tabs { open_tab }
-import ../helpers { enter, open_at_nine, shown }
+import test_tabs { BrowserTab, open_tab }
+import ../helpers { come_back_at, enter, go_ahead, open_at_nine, shown, tap }
 
 with test_tabs
 
@@ -27,11 +27,52 @@ test "staying changes nothing, and just clearing uses no water" {
   expect shown(tab, ".tab-name").is_empty() and tab.value("Liters left") == "150"
 }
 
-test "a visit that lacked the water can't be marked done" {
+test "a visit that lacked the water, and isn't under way, can't be marked done" {
   tab = open_at_nine()
-  enter(tab, "Liters left", "94")
+  enter(tab, "Liters left", each("94", "40"))
   tab.click("Next house")
   expect tab.is_visible("Just clear the pets") and not tab.is_visible("Visit done")
+}
+
+// The example takes 95 of her 100 L, and the new dog needs 18.
+fn ask_to_leave_when_short() -> BrowserTab {
+  tab = open_tab("/")
+  enter(tab, "Liters left", "100")
+  tap(tab, ["Show quote", go_ahead])
+  come_back_at(tab, 11, 39)
+  tab.click("Add a dog")
+  come_back_at(tab, 11, 45)
+  expect tab.value("Liters left") == "5"
+  tab.click("Next house")
+  tab
+}
+
+test "a visit that ran short under way can be marked done, which empties the tank" {
+  tab = ask_to_leave_when_short()
+  expect tab.is_visible("Visit done")
+  expect shown(tab, ".outcome") == [
+    "This clears the pets. If the visit was done, it used all the water, which leaves 0 L. "
+      + "If you topped up, correct the level afterward. Just clearing the pets puts back 95 L.",
+  ]
+  tap(tab, ["Visit done", "Add a dog"])
+  expect tab.value("Liters left") == "0" and shown(tab, ".balance") == ["18 L short"]
+  expect tab.is_disabled("Show quote")
+}
+
+test "just clearing a visit that ran short puts its water back" {
+  tab = ask_to_leave_when_short()
+  tab.click("Just clear the pets")
+  expect tab.value("Liters left") == "100"
+}
+
+test "a short visit that's agreed can be marked done only from the minute after its start" {
+  tab = open_tab("/")
+  tap(tab, ["Show quote", go_ahead])
+  enter(tab, "Liters left", "40")
+  tab.click("Next house")
+  expect not tab.is_visible("Visit done")
+  come_back_at(tab, 9, 1)
+  expect tab.is_visible("Visit done")
 }
 
 test "finishing in two tabs takes the water once" {
