@@ -308,7 +308,15 @@ pub fn Workday.leave_house(edit self, house_number: Int, was_done: Bool, now: Wa
   spec whole = (old @visit.pets).filter(pet => pet.is_booked()).sum(pet => water_for(pet))
   spec needed = whole - water_between(old @estimate(), 0, old @present(now))
   spec level = if result and was_done { old @tank_at(now).remaining } else { old @tank.remaining }
-  claim @tank.remaining == level - if result and was_done and needed <= level { needed } else { 0 }
+  spec is_done = result and was_done and (needed <= level or old @present(now) > 0)
+  claim @tank.remaining == if is_done { max(level - needed, 0) } else { level }
+
+  // Visit done never leaves more than Liters left showed. Nor does a visit that's under way hand on
+  // any water that one of its baths still needs.
+  claim if result and was_done { @tank.remaining <= old @tank_at(now).remaining }
+  claim if result and was_done and old @present(now) > 0 and @tank.remaining > 0 {
+    @tank.remaining + needed <= old @tank_at(now).remaining
+  }
 
   // From the last level that she gave, it never loses more than the baths that weren't over then.
   spec given_at = old @agreement?.level_given_at else 0

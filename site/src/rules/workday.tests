@@ -222,7 +222,8 @@ test "after any changes and delays, the visit and the tank are as the model has 
   (now, due) = (start + minute, tank.still_needs(work_in(day)))
   var done = copy day, cleared = copy day
   expect done.leave_house(0, true, now) and cleared.leave_house(0, false, now)
-  expect done.tank.remaining == tank.level - if due <= tank.level { due } else { 0 }
+  is_done = minute > 0 or due <= tank.level
+  expect done.tank.remaining == if is_done { max(tank.level - due, 0) } else { tank.level }
   day.start_over()
   expect day.tank_at(now).remaining == tank.level + tank.to_put_back and cleared.tank == day.tank
   expect day.estimate() == Estimate(day.visit.pets, day.prices, limits)

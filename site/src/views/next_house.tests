@@ -1,5 +1,5 @@
-import test_tabs { BrowserTab, open_tab }
-import ../helpers { come_back_at, enter, go_ahead, open_at_nine, shown, tap }
+import test_tabs { BrowserTab, css, open_tab }
+import ../helpers { agree_at_nine, come_back_at, enter, go_ahead, open_at_nine, shown, tap }
 
 with test_tabs
 
@@ -73,6 +73,21 @@ test "a short visit that's agreed can be marked done only from the minute after 
   expect not tab.is_visible("Visit done")
   come_back_at(tab, 9, 1)
   expect tab.is_visible("Visit done")
+}
+
+// The example's baths take 57, 26 and 12 L, and are over at 9:45, 10:26 and 11:08.
+test "whatever her level under way, Visit done is offered, and leaves what the question says" {
+  set_time_limit(5m)
+  (hour, minute, due) = each((9, 1, 95), (9, 45, 38), (11, 7, 12), (11, 8, 0))
+  level = max(due + each(-200, -1, 1), 0)
+  tab = agree_at_nine()
+  come_back_at(tab, hour, minute)
+  enter(tab, "Liters left", "{level}")
+  tab.click("Next house")
+  left = max(level - due, 0)
+  expect tab.has_text(css(".outcome"), "which leaves {left} L.")
+  tab.click("Visit done")
+  expect tab.value("Liters left") == "{left}"
 }
 
 test "finishing in two tabs takes the water once" {
