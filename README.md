@@ -75,6 +75,10 @@ agreement. A typed start alone never puts it under way, and nor does a save from
 - **Liters left** is what's in the tank now, and an entry or a fill sets that. A bath's water comes
   off when the bath is over, never taking it below 0. Only the baths that aren't over count against
   it, each in full. **Visit done** takes off only what hasn't come off yet.
+- **Next house** offers **Visit done** even when she's short. It stops at 0, and the question says
+  what it leaves. There's one limit: the page can't know whether she topped up, so if she did and
+  didn't enter it, she has to correct the level afterward. A short visit that isn't under way has no
+  **Visit done**.
 - The quote, its copied text and its printout say what each changed price, time and total was. They
   mark new pets and name dropped ones. **Go ahead** names no time, agrees the new figures, and moves
   nothing. The question about an old start goes by the revised end.
@@ -125,8 +129,10 @@ These are **proved**, for any pets, prices and van. The claims are in site/src/r
   and the total is the pets' prices and the call-out. Adding a service whose steps were all included
   already costs nothing.
 - **A visit is found short, and can't be quoted, exactly when the baths that aren't over need more
-  water than remains.** Leaving a house takes just that much off if the visit was done and the tank
-  had it, and never acts on a later house.
+  water than remains.**
+- **Visit done never leaves more water than Liters left showed.** It takes off just the baths that
+  aren't over, and stops at 0. The one visit that it takes nothing off for is one that's short and
+  isn't under way. Leaving a house never acts on a later one.
 - **Until she has given a level, no visit that needs water is quoted, apart from the unchanged
   example.** Any other visit with a pet and enough water can be quoted. A refused entry doesn't
   count as giving a level, and nor does leaving a house.

@@ -200,3 +200,16 @@ pub fn Quote.tank_afterward(self) -> Tank {
 
   Tank { ..@tank, remaining: @tank.remaining - @estimate.liters_due(@present) }
 }
+
+// Returns the tank as Visit done would leave it, or none if that isn't offered. A visit that's
+// under way has used water already, so there has to be a way to finish it even if it's short.
+pub fn Estimate.tank_if_done(self, tank: Tank, present: Size) -> Tank? {
+  spec due = water_for_every_step(self) - water_between(self, 0, present)
+  claim (result is not none) == (present > 0 or due <= tank.remaining)
+  claim if result is some(left) {
+    left.remaining == max(tank.remaining - due, 0) and left.capacity == tank.capacity
+  }
+
+  if @quote(tank, present) is some(quote) { return quote.tank_afterward() }
+  if present > 0 { Tank { ..tank, remaining: 0 } } else { none }
+}

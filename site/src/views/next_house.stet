@@ -31,13 +31,16 @@ view Question(on.close) {
   }
 
   drawn = saved.day.tank.remaining - saved.tank.remaining
+  if_done = saved.estimate.tank_if_done(saved.tank, saved.present)
 
   <dialog.Dialog aria-label="Next house" on.close={on.close()}>
     <h2>"On to the next house?"</h2>
     <p class="outcome">
       "This clears the pets. "
-      if saved.quote is some(quote) {
-        "If the visit was done, it used {quote.estimate.liters()} L, which leaves {quote.tank_afterward().remaining} L."
+      if if_done is some(left) {
+        used = if saved.quote is none { "all the water" } else { "{saved.estimate.liters()} L" }
+        "If the visit was done, it used {used}, which leaves {left.remaining} L."
+        if saved.quote is none { " If you topped up, correct the level afterward." }
       } else {
         "The tank didn't have the water for this visit, so if you did it, correct the level afterward."
       }
@@ -46,7 +49,7 @@ view Question(on.close) {
     <div class="dialog-buttons">
       <button class="ghost" on.click={on.close()}>"Stay here"</button>
       <button on.click={leave(false)}>"Just clear the pets"</button>
-      if saved.quote is not none {
+      if if_done is not none {
         <button class="primary" on.click={leave(true)}>"Visit done"</button>
       }
     </div>
