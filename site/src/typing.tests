@@ -1,0 +1,59 @@
+// The page's fields, typed a key at a time in Chromium. It reports a time at each key, and may
+// report nothing for an entry that's the same as before.
+import test_tabs { BrowserTab, css, open_tab }
+import ./helpers { dialogs, shown, water_question }
+
+with test_tabs
+
+// Measuring the page moves a test to Chromium.
+fn open_in_chromium() -> BrowserTab {
+  tab = open_tab("/")
+  expect not tab.overflows_horizontally(css("html"))
+  tab
+}
+
+fn press_keys(tab: BrowserTab, keys: Str) {
+  for key in keys.words() { tab.press(key) }
+}
+
+// This leaves the cursor in the field.
+fn type_over(tab: BrowserTab, field: Str, text: Str) {
+  tab.press_in(field, "ctrl+a")
+  if text.is_empty() { tab.press("backspace") }
+  for key in text.chars {
+    tab.press(if key == ' ' { "space" } else { "{key}" })
+  }
+}
+
+fn enter_level(tab: BrowserTab, text: Str) {
+  type_over(tab, "Liters left", text)
+  tab.press("enter")
+}
+
+test "a level that's refused twice isn't given, even after a reload" {
+  set_time_limit(120s)
+  tab = open_in_chromium()
+  tab.click("Teeth")
+  if each<Text?>("40,5", "40 liters", none) is some(text) {
+    for _ in 0..2 { enter_level(tab, text) }
+  } else {
+    enter_level(tab, "")
+    press_keys(tab, "8 backspace")
+  }
+
+  for _ in 0..2 {
+    tab.click("Show quote")
+    expect dialogs(tab) == [water_question]
+    tab.reload()
+  }
+}
+
+test "the figure that's shown gives a level, even after an entry that's refused" {
+  set_time_limit(120s)
+  tab = open_in_chromium()
+  tab.click("Teeth")
+  for text in ["40,5", "150"] { enter_level(tab, text) }
+
+  tab.click("Show quote")
+  expect dialogs(tab) == ["Your quote"] and shown(tab, ".total") == ["Total $311"]
+}
