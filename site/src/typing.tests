@@ -1,7 +1,7 @@
 // The page's fields, typed a key at a time in Chromium. It reports a time at each key, and may
 // report nothing for an entry that's the same as before.
 import test_tabs { BrowserTab, css, open_tab }
-import ./helpers { dialogs, shown, water_question }
+import ./helpers { dialogs, shown, tap, water_question }
 
 with test_tabs
 
@@ -56,4 +56,43 @@ test "the figure that's shown gives a level, even after an entry that's refused"
 
   tab.click("Show quote")
   expect dialogs(tab) == ["Your quote"] and shown(tab, ".total") == ["Total $311"]
+}
+
+const refused_levels: List<Text> = ["", "40,5", "40 liters", "-", "-1", "201"]
+
+// She ends an entry with Enter, or by leaving the field.
+test "no two refused entries give a level, however they end, and then a good one does" {
+  set_time_limit(5m)
+  ending = each("enter", "tab")
+  tab = open_in_chromium()
+  tab.click("Teeth")
+  for first in refused_levels {
+    for second in refused_levels {
+      enter_level(tab, first)
+      type_over(tab, "Liters left", second)
+      tab.press(ending)
+      tab.click("Show quote")
+      expect dialogs(tab) == [water_question] and tab.value("Liters in the tank") == "150"
+      tab.press("escape")
+    }
+  }
+
+  enter_level(tab, "201")
+  type_over(tab, "Liters left", "150")
+  tab.press(ending)
+  tab.click("Show quote")
+  expect dialogs(tab) == ["Your quote"]
+}
+
+test "nor does the question about the water take a refused answer, however often" {
+  set_time_limit(120s)
+  tab = open_in_chromium()
+  tap(tab, ["Teeth", "Show quote"])
+  for text in refused_levels {
+    for _ in 0..2 {
+      type_over(tab, "Liters in the tank", text)
+      tab.press("enter")
+      expect dialogs(tab) == [water_question]
+    }
+  }
 }
