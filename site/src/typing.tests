@@ -1,7 +1,7 @@
 // The page's fields, typed a key at a time in Chromium. It reports a time at each key, and may
 // report nothing for an entry that's the same as before.
 import test_tabs { BrowserTab, css, open_tab }
-import ./helpers { dialogs, shown, tap, water_question }
+import ./helpers { come_back_at, dialogs, go_ahead, shown, tap, water_question }
 
 with test_tabs
 
@@ -95,4 +95,24 @@ test "nor does the question about the water take a refused answer, however often
       expect dialogs(tab) == [water_question]
     }
   }
+}
+
+fn agree_on_a_full_tank() -> BrowserTab {
+  tab = open_in_chromium()
+  tap(tab, ["Fill to 200 L", "Show quote", go_ahead])
+  tab
+}
+
+test "after she enters the level that's shown, the field follows the tank and takes it again" {
+  set_time_limit(120s)
+  tab = agree_on_a_full_tank()
+  come_back_at(tab, 9, 30)
+  enter_level(tab, "200")
+  come_back_at(tab, 9, 50)
+  expect tab.value("Liters left") == "143" and tab.is_focused("Liters left")
+  enter_level(tab, "200")
+  tab.press("tab")
+  expect tab.value("Liters left") == "200"
+  come_back_at(tab, 10, 26)
+  expect tab.value("Liters left") == "174"
 }
