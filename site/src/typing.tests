@@ -1,7 +1,7 @@
 // The page's fields, typed a key at a time in Chromium. It reports a time at each key, and may
 // report nothing for an entry that's the same as before.
-import test_tabs { BrowserTab, css, open_tab }
-import ./helpers { come_back_at, dialogs, go_ahead, shown, tap, water_question }
+import test_tabs { BrowserTab, css, open_tab, role }
+import ./helpers { come_back_at, dialogs, enter, go_ahead, shown, tap, water_question }
 
 with test_tabs
 
@@ -115,4 +115,46 @@ test "after she enters the level that's shown, the field follows the tank and ta
   expect tab.value("Liters left") == "200"
   come_back_at(tab, 10, 26)
   expect tab.value("Liters left") == "174"
+}
+
+// These are the minute at which each of the example's baths is over, and its liters.
+const baths = [(45, 57), (86, 26), (128, 12)]
+
+// She enters the figure that's shown, or else the same one each time, which the first time may be
+// the one that's shown.
+test "every level that she enters counts, and each bath comes off it, whenever the bath ends" {
+  set_time_limit(5m)
+  (usual, ending) = (each<Int?>(none, 200, 120), each("enter", "tab"))
+  ends_as_she_types = each(true, false)
+  tab = agree_on_a_full_tank()
+  var level = 200
+  for (over_at, liters) in baths {
+    come_back_at(tab, 9, over_at - 1)
+    level = usual else level
+    type_over(tab, "Liters left", "{level}")
+    if not ends_as_she_types { tab.press(ending) }
+    come_back_at(tab, 9, over_at)
+    if ends_as_she_types { tab.press(ending) } else { level -= liters }
+    expect tab.value("Liters left") == "{level}"
+    expect shown(tab, ".totals .detail")[2] == "of {level} L in the tank"
+  }
+}
+
+test "a setting takes the figure that's shown as an entry, and then follows another tab" {
+  set_time_limit(120s)
+  (field, figure) = each(("Call-out in dollars", "15"), ("Tank size in liters", "200"))
+  (first, second) = (open_in_chromium(), open_tab("/"))
+  for tab in [second, first] { tab.click("Settings") }
+
+  for (text, notices) in [("x", 1), (figure, 0)] {
+    type_over(first, field, text)
+    first.press("enter")
+    expect first.count(role(:button, "OK")) == notices
+  }
+
+  enter(second, field, "180")
+  expect first.value(field) == "180"
+  type_over(first, field, figure)
+  first.press("enter")
+  expect second.value(field) == figure
 }
