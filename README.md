@@ -32,6 +32,10 @@ It's written in Stet, whose pages are experimental. It has only been tried in Ch
 - An accepted entry in **Liters left**, or filling the tank, also gives a level. Resizing the tank
   and **Next house** don't. Once it's given she isn't asked again, unless a save can't be read. A
   readable save from before this rule counts as having one.
+- An entry that's refused or empty never gives a level, however often she makes it. Entering the
+  figure that's shown does.
+- After an accepted entry, **Liters left** follows the tank again, even with the cursor still in it.
+  A bath that ends while she's typing doesn't take her entry away.
 - Nothing is asked for a visit that needs no water, or for the three example dogs while they're
   unchanged.
 - If both questions are due, the water comes first.

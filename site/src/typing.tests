@@ -71,10 +71,11 @@ test "no two refused entries give a level, however they end, and then a good one
       enter_level(tab, first)
       type_over(tab, "Liters left", second)
       tab.press(ending)
-      tab.click("Show quote")
-      expect dialogs(tab) == [water_question] and tab.value("Liters in the tank") == "150"
-      tab.press("escape")
     }
+
+    tab.click("Show quote")
+    expect dialogs(tab) == [water_question] and tab.value("Liters in the tank") == "150"
+    tab.press("escape")
   }
 
   enter_level(tab, "201")

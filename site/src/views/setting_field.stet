@@ -6,6 +6,7 @@ import ../rules/prices { Dollars }
 import ../rules/van { Capacity }
 import ../saved
 import ../words { money }
+import ./entry { Entry }
 
 pub type Setting = call_out | tank_size | price(Step)
 
@@ -70,7 +71,11 @@ fn enter(setting: Setting, typed: Str) {
 
 // The value is text, since a number's field would turn down a bad entry before `enter` saw it.
 pub view SettingField(setting: Setting, ...input) {
-  <input inputmode="numeric" value="{kept(setting)}" on.change={enter(setting, value)} .../>
+  name = if setting is :price(step) { step.name } else { setting.name }
+
+  <Entry id="setting-{name}">
+    <input inputmode="numeric" value="{kept(setting)}" on.change={enter(setting, value)} .../>
+  </Entry>
 }
 
 pub view Refusals() {

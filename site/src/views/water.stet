@@ -5,6 +5,7 @@ import ../rules/bill { Bill }
 import ../rules/booking { Span }
 import ../rules/menu { Stage }
 import ../saved
+import ./entry { Entry }
 
 live needed = saved.liters_due
 
@@ -42,31 +43,19 @@ pub view Water() {
 }
 
 view LitersLeft() {
-  // A browser reports no change if she types the figure that was there, but that gives a level too.
-  var is_retyped = false
-
-  fn confirm() {
-    if @is_retyped { saved.set_water(F64(saved.tank.remaining)) }
-    @is_retyped = false
-  }
-
-  <label
-    class="inline-field"
-    on.input={@is_retyped = true}
-    on.change={@is_retyped = false}
-    on.keyup.enter={confirm()}
-    on.focusout={confirm()}
-  >
+  <label class="inline-field">
     "Liters left"
-    <input
-      type="number"
-      inputmode="decimal"
-      step="any"
-      min="0"
-      max={saved.tank.capacity}
-      value={F64(saved.tank.remaining)}
-      on.change={saved.set_water(value)}
-    />
+    <Entry id="liters-left">
+      <input
+        type="number"
+        inputmode="decimal"
+        step="any"
+        min="0"
+        max={saved.tank.capacity}
+        value={F64(saved.tank.remaining)}
+        on.change={saved.set_water(value)}
+      />
+    </Entry>
   </label>
 }
 
