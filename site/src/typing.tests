@@ -1,7 +1,7 @@
 // The page's fields, typed a key at a time in Chromium. It reports a time at each key, and may
 // report nothing for an entry that's the same as before.
 import test_tabs { BrowserTab, css, open_tab, role }
-import ./helpers { come_back_at, dialogs, enter, go_ahead, shown, tap, water_question }
+import ./helpers { come_back_at, dialogs, enter, go_ahead, shown, tap, tickets, water_question }
 
 with test_tabs
 
@@ -158,4 +158,38 @@ test "a setting takes the figure that's shown as an entry, and then follows anot
   type_over(first, field, figure)
   first.press("enter")
   expect second.value(field) == figure
+}
+
+// The time's parts are typed over in turn, from the hour.
+fn type_start(tab: BrowserTab, keys: Str) {
+  for field in ["Name", "Start"] { tab.focus(field) }
+  press_keys(tab, keys)
+}
+
+fn agree_on_ten() -> BrowserTab {
+  tab = open_in_chromium()
+  come_back_at(tab, 9, 57)
+  tap(tab, ["Fill to 200 L", "Show quote", go_ahead, "Teeth"])
+  tab
+}
+
+test "entering the agreed start again keeps the agreement" {
+  set_time_limit(120s)
+  tab = agree_on_ten()
+  type_start(tab, "1 0 0 0 A enter")
+  come_back_at(tab, 10, 50)
+  expect tab.value("Liters left") == "143"
+  tab.click("Show quote")
+  expect shown(tab, ".total") == ["Total $311 (was $301)"]
+  expect tickets(tab)[0] == "Biscuit | $125 (was $115) | Back inside at 11:49 AM (was 11:44 AM)"
+}
+
+test "entering another start forgets the agreement" {
+  set_time_limit(120s)
+  tab = agree_on_ten()
+  type_start(tab, "1 0 3 0 A enter")
+  come_back_at(tab, 10, 50)
+  tab.click("Show quote")
+  expect shown(tab, ".hours") == ["From 10:30 AM, and all done by 1:15 PM"]
+  expect tickets(tab)[0] == "Biscuit | $125 | Back inside at 12:19 PM" and shown(tab, ".was") == []
 }
