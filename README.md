@@ -17,6 +17,8 @@ It's written in Stet, whose pages are experimental. It has only been tried in Ch
 - A typed time means the earliest such time that's at most six hours before the present minute.
   **Go ahead** keeps the start that's shown, with its date. A start that was saved with no date is
   read once, as if just typed.
+- Only the whole time that she enters counts, whichever keys she uses. It fixes the start even if
+  it's the time that was shown, and forgets the agreement only if it's a different start.
 - When a fixed start isn't today, its date shows beside **Start**, and in the quote, its copied text
   and its printout.
 - From the minute after the visit's planned end, **Show quote** first asks whether to start from now
@@ -240,7 +242,9 @@ These are **only tested**.
   may be refused for them until she starts over.
 - The chart's mark is a dashed line with the time, and still shows in the minute that the visit
   ends. On a phone, **−5 min** and **+5 min** are above the words, so that they don't move.
-- A start that's typed on a keyboard is asked about once she presses Enter or leaves the field.
+- A start that's typed on a keyboard counts, or is asked about, once she presses Enter or leaves the
+  field. Half a time counts for nothing, and nor does only moving through the field. A time that's
+  picked counts at once. Under way, she's asked even if she types the agreed start.
 - A notice from Settings stays until she dismisses it, or that field accepts another entry.
 - The chart's dryer bars show only when it's running.
 - A new cat starts out small and dried by hand. Otherwise, species and color only change the drawing.

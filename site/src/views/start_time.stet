@@ -7,25 +7,31 @@ import ../saved
 pub view StartTime() {
   var is_asking = false
 
-  // A time that she has entered while the visit is under way, which isn't the start yet.
+  // A time that she's typing or is being asked about, which isn't the start yet.
   var typed: TimeOfDay? = none
 
-  // A browser reports a change at each key, and the question mustn't cut in on her typing.
+  // A browser reports a change at each key that alters the time, and at no other. So the field's
+  // time counts once she has finished, whatever was reported on the way.
   var is_typing = false
+
+  fn start_typing() {
+    @is_typing = true
+    if @typed is none { @typed = clock.start_time }
+  }
+
+  fn stop_typing() {
+    if @is_typing { Window.report_change("start") }
+    @is_typing = false
+  }
 
   fn change_start(to: TimeOfDay?) {
     clock.catch_up()
     if saved.is_under_way {
       @typed = to
-      @is_asking = to is none or not @is_typing
+      @is_asking = true
     } else if to is not some(time) or not clock.is_fixed_at(time) {
       saved.start_over(to)
     }
-  }
-
-  fn stop_typing() {
-    @is_typing = false
-    if @typed is not none { @is_asking = true }
   }
 
   fn close() {
@@ -41,19 +47,36 @@ pub view StartTime() {
   }
 
   <div class="start-time">
+    // The label hears every change, and the field only those to a whole time.
     <label
       class="inline-field"
-      on.keydown={@is_typing = true}
+      on.keydown={if edits_a_time(event) { start_typing() }}
       on.keyup.enter={stop_typing()}
       on.focusout={stop_typing()}
+      on.change={if not @is_typing and not @is_asking { @typed = none }}
     >
       "Start"
-      <input type="time" value={@typed else clock.start_time} on.change={change_start(value)}/>
+      <input
+        id="start"
+        type="time"
+        value={@typed else clock.start_time}
+        on.change={if @is_typing { @typed = value } else { change_start(value) }}
+      />
     </label>
     if clock.start_date is some(date) { <span class="badge warning start-date">{date}</span> }
-    <button class="small" disabled={not clock.is_fixed} on.click={change_start(none)}>"Now"</button>
+    <button class="small" disabled={not clock.is_fixed and @typed is none} on.click={change_start(none)}>"Now"</button>
   </div>
   if @is_asking { <StartOverQuestion at={@typed} on.close={close()}/> }
+}
+
+// The other keys move between the time's parts, open the picker, or are shortcuts.
+fn edits_a_time(event: KeyEvent) -> Bool {
+  match event.key {
+    "ArrowUp" | "Backspace" | "Delete" => true
+    "ArrowDown" => not event.alt
+    " " => false
+    key => key.char_count() == 1 and not event.ctrl and not event.meta
+  }
 }
 
 const what_starting_over_does = "means that the work wasn't done. The pets stay, the water goes back, and what was agreed is forgotten."
