@@ -1,7 +1,9 @@
 // The whole page, when she says that she's ahead. helpers.tests has the plan that each test begins
 // with.
 import test_tabs { BrowserTab, open_tab }
-import ./helpers { agree_at_nine, backs, bars, come_back_at, pick, shown, tap, tickets, totals }
+import ./helpers {
+  agree_at_nine, backs, bars, come_back_at, go_ahead, pick, shown, tap, tickets, totals,
+}
 
 with test_tabs
 
@@ -117,4 +119,48 @@ test "starting over forgets the minutes that were taken off" {
   tap(tab, [ahead, "Now", "Start over", "Show quote"])
   expect shown(tab, ".hours") == ["From 10:30 AM, and all done by 1:10 PM"] and marked(tab) == []
   expect shown(tab, ".quote .primary") == ["Go ahead at 10:30 AM"]
+}
+
+// Each dog is a size, a coat and its one service.
+fn new_house_with(dogs: [(Text, Text, Text)]) -> BrowserTab {
+  tab = open_tab("/")
+  tap(tab, ["Next house", "Just clear the pets", "Fill to 200 L"])
+  for (size, coat, service) in dogs {
+    tap(tab, ["Add a dog", size, coat, "Bath and brush", service])
+  }
+
+  tab
+}
+
+test "taking back a stray +5 min brings every pet back as agreed" {
+  set_time_limit(120s)
+  tab = new_house_with([
+    ("Large", "Double", "De-shed"),
+    ("Small", "Double", "Tidy-up"),
+    ("Medium", "Double", "Bath and brush"),
+    ("Large", "Double", "Full haircut"),
+  ])
+  tap(tab, ["Show quote", go_ahead])
+  come_back_at(tab, 9, 15)
+  tap(tab, [late, ahead, "Show quote"])
+  expect backs(tab) == ["10:12 AM", "11:12 AM", "11:34 AM", "12:15 PM"]
+  expect shown(tab, ".ticket h3") == ["Dog 3", "Dog 1", "Dog 2", "Dog 4"]
+  expect shown(tab, ".was") == []
+}
+
+test "a stray +5 min can be taken back later, and after a reload" {
+  set_time_limit(120s)
+  tab = new_house_with([
+    ("Large", "Smooth", "Tidy-up"),
+    ("Medium", "Smooth", "De-shed"),
+    ("Medium", "Smooth", "Bath and brush"),
+  ])
+  tap(tab, ["Enough power to bathe one pet while another dries", "Show quote", go_ahead])
+  come_back_at(tab, 9, 9)
+  tab.click(late)
+  come_back_at(tab, 9, 11)
+  tab.reload()
+  tap(tab, [ahead, "Show quote"])
+  expect backs(tab) == ["9:53 AM", "10:33 AM", "10:35 AM"]
+  expect shown(tab, ".ticket h3") == ["Dog 2", "Dog 1", "Dog 3"] and shown(tab, ".was") == []
 }
