@@ -2,7 +2,7 @@
 import random
 import ./bill { Bill, Delay }
 import ./booking { Span }
-import ./menu { Service, Stage }
+import ./menu { Service, Stage, Step }
 import ./pet { Coat, Mats, PetSize }
 
 const start: WallMinute = 1000
@@ -227,6 +227,57 @@ test "after any changes and delays, the visit and the tank are as the model has 
   day.start_over()
   expect day.tank_at(now).remaining == tank.level + tank.to_put_back and cleared.tank == day.tank
   expect day.estimate() == Estimate(day.visit.pets, day.prices, limits)
+}
+
+fn step_in_hand(day: Workday, minute: Int) -> (Int, Step)? {
+  task = try agenda.step_in_hand(agenda.tasks(day.estimate()), minute)
+  (task.pet.id, task.line.step)
+}
+
+// Taps at random for as long as one step is in hand, among the other things that she may do.
+fn tap_one_step(edit day: Workday, edit minute: Int, seed: u64) {
+  var rng = random.new(seed), since_first_tap: List<Estimate> = [day.estimate()]
+  step = step_in_hand(day, minute) else return
+  for _ in 0..8 {
+    now = start + minute
+    match rng.below(12) {
+      0..=3 => day.run_late(now)
+      4..=7 => day.run_ahead(now)
+      8 => expect day.give_level(100, now)
+      9 => day.go_ahead(now)
+      10 => day = read_save(json.encode(day)) else panic("a save can be read back")
+      else => {
+        wanted = changed_at_random(day.visit, u64(rng.below(1_000_000)))
+        is_same = wanted == day.visit
+        day.change_visit(now, it => it = wanted) catch _ { continue }
+        if not is_same { since_first_tap.clear() }
+      }
+    }
+
+    revised = day.estimate()
+    for was in since_first_tap.filter(it => it.bills == revised.bills) { expect revised == was }
+    since_first_tap.push(revised)
+    minute += rng.below(2)
+    if step_in_hand(day, minute) != step { return }
+  }
+}
+
+test "whenever her taps on a step cancel out, every time is as it was before the first" (
+  seed: u64,
+  limits: Limits,
+) {
+  set_time_limit(5m)
+  var rng = random.new(seed), day = Workday { ..Workday.example(), limits }
+  for i in 0..30 { day.visit = changed_at_random(day.visit, seed +% u64(i)) }
+
+  day.go_ahead(start)
+  for minute in 1..120 by 4 {
+    var tapped = copy day, reached = minute
+    tap_one_step(edit tapped, edit reached, u64(rng.below(1_000_000)))
+
+    // Now and then the visit goes on from those taps.
+    if rng.below(4) == 0 and reached <= minute + 4 { day = tapped }
+  }
 }
 
 fn agreed_example() -> Workday {
