@@ -78,6 +78,8 @@ agreement. A typed start alone never puts it under way, and nor does a save from
 - Taps on the two add up, and the run sheet shows one figure for a step: "(5 extra)", "(5 fewer)",
   or none if they cancel out. Minutes taken off stay with their step as extra minutes do. Whatever
   she changes later, a step takes at least one minute.
+- When her taps on one step cancel out, in either order, with no change to the pets between them,
+  every time goes back to what it was before the first. That holds across a reload too.
 - **Liters left** is what's in the tank now, and an entry or a fill sets that. A bath's water comes
   off when the bath is over, never taking it below 0. Only the baths that aren't over count against
   it, each in full. **Visit done** takes off only what hasn't come off yet.
@@ -162,6 +164,9 @@ that the page calls it when it should, and keeps its answer.
   never gives two pets the same id.
 - Under way, a change that alters no minutes moves nothing.
 - **−5 min** takes off at most five minutes, and never ends a step before the present minute.
+- Taps that cancel out bring back the plan that was kept from before them, unless that would rewrite
+  what has happened or let **−5 min** end the visit later. It's only tested, on random visits, that
+  neither comes up, and that taps which cancel out in the middle of a longer run move no time.
 - Before a visit is under way, overlapping never makes it longer than taking one pet at a time. Nor
   is it longer than the search's plan, unless that plan breaks one of the van's rules.
 
@@ -231,6 +236,8 @@ These are **only tested**.
   with it. A stage in hand keeps its steps in the menu's order, so a new one may show as done.
 - A wet pet never waits, so **−5 min** can't end a bath before the dryer that it needs is free. It
   takes off the minutes that it can, and is then disabled.
+- A tap that an earlier version saved has no plan to go back to, so taking it back plans the rest
+  again.
 - A step that's held at one minute keeps all that was taken off it, in case it grows again. But
   **+5 min** counts from what the run sheet shows, so "(7 fewer)" always becomes "(2 fewer)".
 - Under way, the totals show the water that's still needed.

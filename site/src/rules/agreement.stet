@@ -8,7 +8,9 @@ import ./wall_clock { WallMinute }
 
 // `bookings` is the plan that she's following, which is saved because it depends on when each
 // change was made. `changed_at` is the minute of the visit at which she made the last one, and
-// `level_given_at` the minute at which she last gave the tank's level.
+// `level_given_at` the minute at which she last gave the tank's level. `bookings_before_taps` is
+// the plan from before her first tap on the last delay's step. It's forgotten if a change to the
+// pets moves anything.
 pub data Agreement {
   start: WallMinute,
   terms: Terms,
@@ -16,6 +18,7 @@ pub data Agreement {
   delays: List<Delay> = [],
   changed_at: Size = 0,
   level_given_at: Size = 0,
+  bookings_before_taps: List<Booking>? = none,
 } where level_given_at <= changed_at
 
 // The figures on the quote that the owner agreed to.
@@ -36,6 +39,12 @@ pub Promise is Json
 // Returns how many minutes into the visit it is, which is 0 until it's under way. A clock that's
 // put back can't reopen what was over at her last change.
 pub fn Agreement.present(self, now: WallMinute) -> Size { max(now - @start, Int(@changed_at)) }
+
+// Returns the plan to go back to if her taps on this step cancel out, or none before the first.
+pub fn Agreement.plan_before_taps_on(self, pet_id: Int, step: Step) -> List<Booking>? {
+  last = try @delays.last()
+  if last.pet_id == pet_id and last.step == step { @bookings_before_taps } else { none }
+}
 
 pub fn Terms.of_estimate(estimate: Estimate) -> Terms {
   claim result.dollars == estimate.dollars() and result.call_out == estimate.call_out

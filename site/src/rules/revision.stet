@@ -17,13 +17,15 @@ pub type Refusal =
   | has_no_plan
 
 // Returns the estimate for the changed bills. `is_ahead` means that she has said so herself, which
-// is the one way to shorten a bath in hand.
+// is the one way to shorten a bath in hand. A tap also gives the plan from before the first on its
+// step, since a search might come back with another that only ties with it.
 pub fn revise(
   before: Estimate,
   bills: [Bill],
   prices: PriceList,
   present: Size,
   is_ahead: Bool,
+  before_taps: List<Booking>?,
 ) -> Estimate {
   claim if succeeds {
     result.bills == bills and result.schedule.limits == before.schedule.limits
@@ -48,6 +50,16 @@ pub fn revise(
 
   claim if succeeds and is_ahead { result.schedule.minutes <= before.schedule.minutes }
 
+  // Taps that cancel out bring back the plan from before them, unless that would rewrite what has
+  // happened, or end the visit later for her being ahead.
+  claim if succeeds and before_taps is some(plan) and not has_the_same_minutes(before, bills) {
+    if Estimate.as_booked(bills, plan, prices, before.schedule.limits) returns kept {
+      if kept is some(was) and does_no_harm(before, was, present, is_ahead) {
+        identical(result, was)
+      }
+    }
+  }
+
   (bookings, limits) = (before.schedule.bookings, before.schedule.limits)
   for at, was in before.bills {
     invariant every i in 0..at {
@@ -59,6 +71,10 @@ pub fn revise(
 
   rebooked = if has_the_same_minutes(before, bills) {
     bookings
+  } else if before_taps is some(plan)
+      and Estimate.as_booked(bills, plan, prices, limits) is some(was)
+      and can_go_back_to(was, before, present, is_ahead) {
+    plan
   } else {
     earlier = bills.map(bill => before.booking_of(bill.pet.id))
     planner.replan(bills.map(job_for), earlier, present, limits)?.bookings
@@ -74,6 +90,30 @@ pub fn revise(
 fn has_the_same_minutes(before: Estimate, bills: [Bill]) -> Bool {
   bills.map(it => it.pet.id) == before.bills.map(it => it.pet.id)
     and bills.map(job_for) == before.schedule.bookings.map(it => it.job)
+}
+
+// The plan comes from a save, so it's checked as the search's would be.
+fn can_go_back_to(was: Estimate, before: Estimate, present: Size, is_ahead: Bool) -> Bool {
+  claim if does_no_harm(before, was, present, is_ahead) { result }
+  claim if result {
+    every i in 0..was.bills.size {
+      was.schedule.bookings[i].carries_on_from(before.booking_of(was.bills[i].pet.id), present)
+    }
+  }
+
+  for at, bill in was.bills {
+    earlier = before.booking_of(bill.pet.id)
+    if not was.schedule.bookings[at].carries_on_from(earlier, present) { return false }
+  }
+
+  not is_ahead or was.schedule.minutes <= before.schedule.minutes
+}
+
+spec fn does_no_harm(before: Estimate, after: Estimate, present: Int, is_ahead: Bool) -> Bool {
+  has_each_pet_once(before.bills) and has_each_pet_once(after.bills)
+    and keeps_the_past(before, after, present)
+    and adds_nothing_to_the_past(before, after, present)
+    and (not is_ahead or after.schedule.minutes <= before.schedule.minutes)
 }
 
 fn check_pet(was: Bill, booking: Booking, bills: [Bill], present: Size, is_ahead: Bool) {

@@ -226,6 +226,10 @@ fn Workday.replan(edit self, take visit: Visit, tap: Tap?, now: WallMinute) {
     none => copy agreed.delays
   }
 
+  before_taps = tap.map(it => {
+    agreed.plan_before_taps_on(it.task.pet.id, it.task.line.step) else @estimate().schedule.bookings
+  })
+
   present = agreed.present(now)
   estimate = if present == 0 {
     Estimate(visit.pets, @prices, @limits)
@@ -233,11 +237,27 @@ fn Workday.replan(edit self, take visit: Visit, tap: Tap?, now: WallMinute) {
     (before, bills) = (@estimate(), bills_for(visit.pets, @prices, delays))
     proof each_pet_is_billed_once(@visit, before.bills)
     proof each_pet_is_billed_once(visit, bills)
-    revision.revise(before, bills, @prices, present, tap is some(it) and it.minutes < 0)
+    revision.revise(
+      before,
+      bills,
+      @prices,
+      present,
+      tap is some(it) and it.minutes < 0,
+      before_taps,
+    )
   }
 
   bookings = estimate.schedule.bookings
-  @agreement = Agreement { ..copy agreed, bookings, delays, changed_at: present }
+  is_unmoved = tap is none and bookings == agreed.bookings
+  bookings_before_taps = if is_unmoved { copy agreed.bookings_before_taps } else { before_taps }
+  @agreement = Agreement {
+    ..copy agreed,
+    bookings,
+    delays,
+    changed_at: present,
+    bookings_before_taps,
+  }
+
   @visit = visit
 
   // From now on, the page works from the estimate that was just checked.

@@ -375,3 +375,20 @@ test "being ahead doesn't end a visit later, even if its saved plan doesn't fit"
 
   expect day.run_ahead(start + 90) fails Refusal.has_no_plan
 }
+
+// Only a save that was written by hand, or by another version, has such a plan.
+test "taps don't go back to a plan that's missing, rewrites the past or ends later" {
+  var day = agreed_example()
+  day.run_late(start + 90)
+  edit agreed = day.agreement else panic("she has gone ahead")
+  var plan = copy agreed.bookings_before_taps else []
+  match each(0..3) {
+    0 => plan.clear()
+    1 => plan[0].finish_at = 200
+    else => plan[2].finish_at = 200
+  }
+
+  agreed.bookings_before_taps = if plan.is_empty() { none } else { plan }
+  day.run_ahead(start + 90)
+  expect day.estimate() == agreed_example().estimate()
+}
