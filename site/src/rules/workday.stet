@@ -348,7 +348,6 @@ pub fn Workday.leave_house(edit self, house_number: Int, was_done: Bool, now: Wa
   if was_done {
     (estimate, tank, present) = (@estimate(), @tank_at(now), @present(now))
     proof no_bath_counts_twice(estimate, given_at, present)
-    prove estimate.bills.map(bill => bill.pet).sum(pet => water_for(pet)) == whole
     prove estimate.bills.sum(bill => water_for(bill.pet)) == whole
     @tank = estimate.tank_if_done(tank, present) else tank
   }
