@@ -209,7 +209,9 @@ These are **only tested**.
 - All that the page shows and does, including the water warning, the chart, the van's picture, the
   run sheet, the owner's quote, the notices in Settings, printing, saving, and working in two tabs.
 - Which controls give a level, and that an old save has one and an unreadable save doesn't.
-- That the level she types reaches the tank, and that **Next house** names the house it asked about.
+- That the level she types reaches the tank, that a refused one never does, and that only a whole
+  start counts. Those are typed a key at a time in Chromium. No phone's time picker has been tried.
+- That **Next house** names the house it asked about, and offers **Visit done** when it should.
 - A killed browser and a sleeping device, which the tests can only imitate.
 
 ## What the brief left open
@@ -219,6 +221,8 @@ These are **only tested**.
 - A pet goes through prep, bath, dryer and finish. The groomer changes pets only between stages.
 - The walks to and from the van take time, and are covered by the call-out.
 - Prices are whole dollars, and the level in the tank is rounded down to whole liters.
+- In an English browser, **Liters left** refuses a decimal comma, with one gap: if the digits alone
+  make the figure that's shown, as `15,0` does for 150, it's taken for that figure.
 - The steps' minutes and liters are plausible guesses, and not a real groomer's. They can't be
   changed on the page, but are one table in rules/menu.stet, which rules/pet.stet scales by size
   and coat.
@@ -251,7 +255,8 @@ These are **only tested**.
   ends. On a phone, **−5 min** and **+5 min** are above the words, so that they don't move.
 - A start that's typed on a keyboard counts, or is asked about, once she presses Enter or leaves the
   field. Half a time counts for nothing, and nor does only moving through the field. A time that's
-  picked counts at once. Under way, she's asked even if she types the agreed start.
+  picked counts at once, unless she's still typing one. Under way, she's asked even if she types
+  the agreed start.
 - A notice from Settings stays until she dismisses it, or that field accepts another entry.
 - The chart's dryer bars show only when it's running.
 - A new cat starts out small and dried by hand. Otherwise, species and color only change the drawing.

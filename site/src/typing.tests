@@ -275,6 +275,18 @@ test "a start that follows the clock doesn't move while she's typing it" {
   expect tab.value("Start") == "14:00" and totals(tab)[1] == "4:40 PM"
 }
 
+test "a start that she leaves by pressing a button counts before that press does" {
+  set_time_limit(120s)
+  tab = open_just_before_two(:following_the_clock)
+  for (button, start) in [("Now", "14:00"), ("Show quote", "15:00")] {
+    type_start(tab, "3 0 0 P")
+    tab.click(button)
+    expect tab.value("Start") == start
+  }
+
+  expect shown(tab, ".hours") == ["From 3:00 PM, and all done by 5:40 PM"]
+}
+
 // A test can't point inside the browser's picker, but the page hears none of the keys in it.
 test "a time that's picked counts at once, or is asked about, even after she has used the keys" {
   set_time_limit(120s)

@@ -110,7 +110,8 @@ fn can_go_back_to(was: Estimate, before: Estimate, present: Size, is_ahead: Bool
 }
 
 spec fn does_no_harm(before: Estimate, after: Estimate, present: Int, is_ahead: Bool) -> Bool {
-  has_each_pet_once(before.bills) and has_each_pet_once(after.bills)
+  has_each_pet_once(before.bills)
+    and has_each_pet_once(after.bills)
     and keeps_the_past(before, after, present)
     and adds_nothing_to_the_past(before, after, present)
     and (not is_ahead or after.schedule.minutes <= before.schedule.minutes)

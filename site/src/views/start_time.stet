@@ -64,7 +64,13 @@ pub view StartTime() {
       />
     </label>
     if clock.start_date is some(date) { <span class="badge warning start-date">{date}</span> }
-    <button class="small" disabled={not clock.is_fixed and @typed is none} on.click={change_start(none)}>"Now"</button>
+    <button
+      class="small"
+      disabled={not clock.is_fixed and @typed is none}
+      on.click={change_start(none)}
+    >
+      "Now"
+    </button>
   </div>
   if @is_asking { <StartOverQuestion at={@typed} on.close={close()}/> }
 }
