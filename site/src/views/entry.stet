@@ -2,7 +2,8 @@
 //
 // A browser reports no change if she types what was there, or what it last reported. This reports
 // one in its place, so the field's own text is still what's accepted or refused. That also ends the
-// edit, during which the page holds back any new value.
+// edit, during which the page holds back any new value. The field can't have these handlers itself,
+// since it goes back to its value after each of its own.
 pub view Entry(id: HtmlName, children: view()) {
   var is_unreported = false
 
