@@ -164,3 +164,22 @@ test "a stray +5 min can be taken back later, and after a reload" {
   expect backs(tab) == ["9:53 AM", "10:33 AM", "10:35 AM"]
   expect shown(tab, ".ticket h3") == ["Dog 2", "Dog 1", "Dog 3"] and shown(tab, ".was") == []
 }
+
+test "a stray +5 min can be taken back after a pet is renamed" {
+  set_time_limit(120s)
+  tab = new_house_with([
+    ("Large", "Double", "De-shed"),
+    ("Small", "Double", "Tidy-up"),
+    ("Medium", "Double", "Bath and brush"),
+    ("Large", "Double", "Full haircut"),
+  ])
+  tap(tab, ["Show quote", go_ahead])
+  come_back_at(tab, 9, 15)
+  tab.click(late)
+  pick(tab, "Dog 4")
+  tab.type("Name", "Rex")
+  tap(tab, [ahead, "Show quote"])
+  expect shown(tab, ".ticket h3") == ["Dog 3", "Dog 1", "Dog 2", "Rex"]
+  expect shown(tab, ".back strong") == ["10:12 AM", "11:12 AM", "11:34 AM", "12:15 PM"]
+  expect shown(tab, ".was") == []
+}

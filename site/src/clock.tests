@@ -1,6 +1,7 @@
 import test_tabs { BrowserTab, css, open_blank_tab, open_tab, wait }
 import ./helpers {
-  come_back_after, dialogs, enter, open_at_nine, shown, tap, totals, water_question,
+  come_back_after, come_back_at, dialogs, enter, go_ahead, open_at_nine, shown, tap, totals,
+  water_question,
 }
 
 with test_tabs
@@ -233,4 +234,15 @@ test "typing yesterday's time again moves the start to today" {
   enter(tab, "Start", "09:00")
   tab.click("Start over")
   expect shown(tab, ".start-date") == [] and tab.value("Start") == "09:00"
+}
+
+// Biscuit's bath took 57 L, and was over at 9:45.
+test "going ahead with a start that has passed puts the visit under way, less the baths so far" {
+  tab = open_tab("/")
+  come_back_at(tab, 10, 0)
+  enter(tab, "Start", "09:00")
+  enter(tab, "Liters left", "100")
+  tap(tab, ["Show quote", go_ahead])
+  expect shown(tab, ".current") == ["Mochi: remove a few mats until 10:04 AM"]
+  expect tab.value("Liters left") == "43" and totals(tab) == ["$301", "11:40 AM", "38 L"]
 }

@@ -253,3 +253,48 @@ test "the largest visit is planned again from its first minute, in the roomiest 
   tap(tab, ["Close", "−5 min", "−5 min"])
   expect totals(tab) == ["$454", "12:58 PM", "170 L"]
 }
+
+fn agree_on_a_full_tank() -> BrowserTab {
+  tab = open_tab("/")
+  tap(tab, ["Fill to 200 L", "Show quote", go_ahead])
+  tab
+}
+
+test "a service can't be taken off if that would shorten a bath that has begun" {
+  tab = agree_on_a_full_tank()
+  come_back_at(tab, 9, 17)
+  tab.click("De-shed")
+  expect is_told(tab, "That would shorten Biscuit's bath, which has begun.")
+  expect tab.is_checked("De-shed") and totals(tab) == ["$301", "11:40 AM", "95 L"]
+}
+
+// Without her mats, Mochi's prep would end at 10:01.
+test "a prep can't be cut so short that it would have ended already" {
+  tab = agree_on_a_full_tank()
+  come_back_at(tab, 10, 2)
+  pick(tab, "Mochi")
+  tab.click("None")
+  expect is_told(tab, "That would make Mochi's prep end before now.") and totals(tab)[0] == "$301"
+}
+
+test "a prep can be cut so that it ends in the present minute" {
+  tab = agree_on_a_full_tank()
+  come_back_at(tab, 10, 1)
+  pick(tab, "Mochi")
+  tab.click("None")
+  expect totals(tab)[0] == "$286" and backs(tab) == ["10:42 AM", "11:36 AM", "11:38 AM"]
+  expect shown(tab, ".pet-lane .lane-name") == ["Biscuit", "Mochi", "Pickle"]
+}
+
+test "a bath can't be added once the pet is being walked back" {
+  tab = open_tab("/")
+  tap(tab, ["Next house", "Just clear the pets", "Fill to 200 L"])
+  tap(tab, ["Add a cat", "Nail trim", "Bath and brush"])
+  expect totals(tab) == ["$27", "9:10 AM", "0 L"]
+  expect shown(tab, ".shares") == ["Nobody's having a bath."]
+  tap(tab, ["Show quote", go_ahead])
+  come_back_at(tab, 9, 9)
+  tab.click("Flea bath")
+  expect is_told(tab, "It's too late to add Cat 1's bath, since a later stage has begun.")
+  expect totals(tab) == ["$27", "9:10 AM", "0 L"]
+}

@@ -118,3 +118,13 @@ test "Undo doesn't bring a pet along to the next house" {
   expect shown(tab, ".tab-name").is_empty()
   expect tab.is_visible("Biscuit was at an earlier house.")
 }
+
+test "a short visit that was never agreed is told to correct the level afterward" {
+  tab = open_tab("/")
+  enter(tab, "Liters left", "40")
+  tab.click("Next house")
+  expect shown(tab, ".outcome") == [
+    "This clears the pets. The tank didn't have the water for this visit, "
+      + "so if you did it, correct the level afterward.",
+  ]
+}

@@ -1,6 +1,7 @@
 import test_tabs { css, open_tab, wait }
 import ../helpers {
-  agree_at_nine, copied_quote, enter, go_ahead, open_at_nine, pick, shown, tap, tickets, totals,
+  agree_at_nine, come_back_at, copied_quote, enter, go_ahead, open_at_nine, pick, shown, tap,
+  tickets, totals,
 }
 
 with test_tabs
@@ -169,4 +170,21 @@ test "changing the start before the visit is under way forgets the agreement, un
   if typed is some(time) { enter(tab, "Start", time) } else { tab.click("Now") }
   tab.click("Show quote")
   expect shown(tab, ".was") == [] and shown(tab, ".total") == ["Total $311"]
+}
+
+test "a dropped pet goes by its agreed name, and isn't new when Undo brings it back" {
+  tab = open_tab("/")
+  tap(tab, ["Fill to 200 L", "Show quote", go_ahead])
+  come_back_at(tab, 10, 30)
+  pick(tab, "Pickle")
+  tab.type("Name", "Gherkin")
+  tap(tab, ["Remove Gherkin", "Show quote"])
+  expect shown(tab, ".dropped, .total") == ["Dropped: Pickle", "Total $254 (was $301)"]
+  tap(tab, ["Close", "Undo", "Show quote"])
+  expect tickets(tab) == [
+    "Biscuit | $115 | Back inside at 10:44 AM",
+    "Mochi | $124 | Back inside at 11:38 AM",
+    "Gherkin | $47 | Back inside at 11:40 AM",
+  ]
+  expect shown(tab, ".was, .dropped, .total") == ["Total $301"]
 }

@@ -1,5 +1,7 @@
 import test_tabs { css, open_tab }
-import ../helpers { dialogs, enter, shown, tap, totals, water_question }
+import ../helpers {
+  come_back_at, dialogs, enter, go_ahead, pick, shown, tap, tickets, totals, water_question,
+}
 
 with test_tabs
 
@@ -113,4 +115,21 @@ test "another tab's change withdraws the example's quote, and its answer closes 
   expect dialogs(first) == [water_question]
   enter(second, "Liters in the tank", "100")
   expect dialogs(first) == [] and dialogs(second) == ["Your quote"]
+}
+
+test "under way, the question is about the rest of the visit, and shows the level now" {
+  tab = open_tab("/")
+  tap(tab, ["Show quote", go_ahead])
+  come_back_at(tab, 9, 50)
+  pick(tab, "Pickle")
+  tap(tab, ["Teeth", "Show quote"])
+  expect dialogs(tab) == [water_question] and tab.value("Liters in the tank") == "93"
+  expect tab.has_text(css("dialog"), "The rest of this visit needs 38 L.")
+  tab.click("Confirm")
+  expect shown(tab, ".total") == ["Total $311 (was $301)"]
+  expect tickets(tab) == [
+    "Biscuit | $115 | Back inside at 10:44 AM",
+    "Mochi | $124 | Back inside at 11:43 AM (was 11:38 AM)",
+    "Pickle | $57 (was $47) | Back inside at 11:45 AM (was 11:40 AM)",
+  ]
 }
