@@ -132,3 +132,40 @@ test "a save from before delays had minutes opens with its extra ones" {
   tab.reload()
   expect shown(tab, ".run-sheet td:has(.extra)") == ["18 (10 extra)"] and backs(tab) == ["9:51 AM"]
 }
+
+// Three dogs went ahead at 9:00 with 200 L, and +5 min was tapped at 9:09. Planning again after
+// −5 min would bring Dog 2 back at 10:03.
+const save_with_a_kept_plan =
+  `{"house_number":1,"visit":{"pets":[{"id":1,"name":"","species":"dog","size":"large",`
+    + `"coat":"smooth","fur":"cream","services":["tidy_up"],"mats":"clear","is_hand_dried":false,`
+    + `"is_postponed":false},{"id":2,"name":"","species":"dog","size":"medium","coat":"smooth",`
+    + `"fur":"brown","services":["deshed"],"mats":"clear","is_hand_dried":false,`
+    + `"is_postponed":false},{"id":3,"name":"","species":"dog","size":"medium","coat":"smooth",`
+    + `"fur":"gray","services":["bath"],"mats":"clear","is_hand_dried":false,"is_postponed":false}],`
+    + `"next_id":4},"tank":{"capacity":200,"remaining":200},"is_level_assumed":false,`
+    + `"limits":{"room":2,"can_bathe_while_drying":false},"prices":{"call_out":15,"changed":[]},`
+    + `"agreement":{"start":30064860,"terms":{"promises":[{"pet_id":1,"name":"Dog 1","dollars":43,`
+    + `"step_dollars":[["fetch",0],["nails",19],["brush",8],["tidy",16],["hand_back",0]],`
+    + `"back_at":93},{"pet_id":2,"name":"Dog 2","dollars":59,"step_dollars":[["fetch",0],["brush",6],`
+    + `["shampoo",23],["condition",8],["dry",9],["rake",13],["hand_back",0]],"back_at":53},`
+    + `{"pet_id":3,"name":"Dog 3","dollars":43,"step_dollars":[["fetch",0],["ears",5],["brush",6],`
+    + `["shampoo",23],["dry",9],["hand_back",0]],"back_at":95}],"call_out":15,"dollars":160,`
+    + `"minutes":95},"bookings":[{"job":{"prep":18,"bath":0,"dryer":0,"finish":12},"prep_at":68,`
+    + `"bath_at":88,"finish_at":88},{"job":{"prep":8,"bath":19,"dryer":20,"finish":11},"prep_at":0,`
+    + `"bath_at":8,"finish_at":57},{"job":{"prep":11,"bath":10,"dryer":20,"finish":2},"prep_at":36,`
+    + `"bath_at":47,"finish_at":86}],"delays":[{"pet_id":2,"step":"shampoo","minutes":5}],`
+    + `"changed_at":9,"level_given_at":0,"bookings_before_taps":[{"job":{"prep":18,"bath":0,`
+    + `"dryer":0,"finish":12},"prep_at":63,"bath_at":81,"finish_at":81},{"job":{"prep":8,"bath":14,`
+    + `"dryer":20,"finish":11},"prep_at":0,"bath_at":8,"finish_at":42},{"job":{"prep":11,"bath":10,`
+    + `"dryer":20,"finish":2},"prep_at":31,"bath_at":53,"finish_at":93}]}}`
+
+test "a save with a plan from before her taps opens, and can go back to that plan" {
+  tab = test_tabs.open_tab("/")
+  come_back_at(tab, 9, 11)
+  tab.store(:unsent, "curbside", save_with_a_kept_plan)
+  tab.reload()
+  expect totals(tab) == ["$160", "10:40 AM", "44 L"] and tab.value("Liters left") == "200"
+  expect shown(tab, ".run-sheet td:has(.extra)") == ["15 (5 extra)"]
+  tab.click("−5 min")
+  expect backs(tab) == ["9:53 AM", "10:33 AM", "10:35 AM"]
+}

@@ -1,6 +1,6 @@
 // What Go ahead records, so that the page can follow the visit and say what has changed.
 import json { Json }
-import ./bill { Bill, Delay }
+import ./bill { Bill, Adjustment }
 import ./booking { Booking }
 import ./estimate { Estimate }
 import ./menu { Step }
@@ -9,13 +9,13 @@ import ./wall_clock { WallMinute }
 // `bookings` is the plan that she's following, which is saved because it depends on when each
 // change was made. `changed_at` is the minute of the visit at which she made the last one, and
 // `level_given_at` the minute at which she last gave the tank's level. `bookings_before_taps` is
-// the plan from before her first tap on the last delay's step. It's forgotten if a change to the
-// pets moves anything.
+// the plan from before her first tap on the last adjustment's step. It's forgotten if a change to
+// the pets moves anything.
 pub data Agreement {
   start: WallMinute,
   terms: Terms,
   bookings: List<Booking>,
-  delays: List<Delay> = [],
+  adjustments: List<Adjustment> = [],
   changed_at: Size = 0,
   level_given_at: Size = 0,
   bookings_before_taps: List<Booking>? = none,
@@ -32,7 +32,7 @@ pub data Promise {
   back_at: Int,
 }
 
-pub Agreement is Json
+pub Agreement is Json { adjustments as "delays" }
 pub Terms is Json
 pub Promise is Json
 
@@ -42,7 +42,7 @@ pub fn Agreement.present(self, now: WallMinute) -> Size { max(now - @start, Int(
 
 // Returns the plan to go back to if her taps on this step cancel out, or none before the first.
 pub fn Agreement.plan_before_taps_on(self, pet_id: Int, step: Step) -> List<Booking>? {
-  last = try @delays.last()
+  last = try @adjustments.last()
   if last.pet_id == pet_id and last.step == step { @bookings_before_taps } else { none }
 }
 

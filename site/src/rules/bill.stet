@@ -8,10 +8,10 @@ import ./prices { PriceList }
 // negative if it's ahead.
 pub data Line { key step: Step, minutes: Size, liters: Size, dollars: Size, extra_minutes: Int = 0 }
 
-// Each of these makes one pet's step take longer, or less time if it's negative, and changes no
-// charge or water. Earlier versions saved no minutes, since they were always five.
-pub data Delay { pet_id: Int, step: Step, minutes: i32 = 5 }
-pub Delay is Json
+// Each of these makes one pet's step take more or fewer minutes, and changes no charge or water.
+// Earlier versions saved no minutes, since they were always five more.
+pub data Adjustment { pet_id: Int, step: Step, minutes: i32 = 5 }
+pub Adjustment is Json
 
 pub const minutes_per_tap = 5
 
@@ -34,55 +34,63 @@ pub type Bill { pub readonly pet: Pet, pub readonly lines: List<Line> }
       and line.liters == step_liters(line.step, @pet)
   }
 
-pub fn Bill.new(pet: Pet, prices: PriceList, delays: [Delay] = []) -> Bill {
+pub fn Bill.new(pet: Pet, prices: PriceList, adjustments: [Adjustment] = []) -> Bill {
   claim result.pet == pet
   claim is_priced_by(result, prices)
   claim result.dollars() == price_of(pet, prices)
 
-  claim if delays.is_empty() {
+  claim if adjustments.is_empty() {
     every line in result.lines { line.extra_minutes == 0 }
   }
 
-  // A step's delays add up, and it takes at least a minute.
+  // A step's adjustments add up, and it takes at least a minute.
   claim every line in result.lines {
-    line.minutes == max(step_minutes(line.step, pet) + all_added(delays, pet.id, line.step), 1)
+    line.minutes == max(step_minutes(line.step, pet) + all_added(adjustments, pet.id, line.step), 1)
   }
 
-  Bill { pet, lines: pet.steps().map(step => line_for(step, pet, prices).delayed(pet, delays)) }
+  Bill {
+    pet,
+    lines: pet.steps().map(step => line_for(step, pet, prices).adjusted(pet, adjustments)),
+  }
 }
 
 pub spec fn is_priced_by(bill: Bill, prices: PriceList) -> Bool {
   every line in bill.lines { line.dollars == step_dollars(line.step, bill.pet, prices) }
 }
 
-fn Line.delayed(self, pet: Pet, delays: [Delay]) -> Line {
-  minutes = max(@minutes + delay_of(delays, pet.id, @step), 1)
+fn Line.adjusted(self, pet: Pet, adjustments: [Adjustment]) -> Line {
+  minutes = max(@minutes + minutes_added(adjustments, pet.id, @step), 1)
   Line { ..self, minutes, extra_minutes: minutes - @minutes }
 }
 
-fn delay_of(delays: [Delay], pet_id: Int, step: Step) -> Int {
-  claim result == all_added(delays, pet_id, step)
+fn minutes_added(adjustments: [Adjustment], pet_id: Int, step: Step) -> Int {
+  claim result == all_added(adjustments, pet_id, step)
 
-  delays.sum(it => if it.pet_id == pet_id and it.step == step { Int(it.minutes) } else { 0 })
+  adjustments.sum(it => if it.pet_id == pet_id and it.step == step { Int(it.minutes) } else { 0 })
 }
 
-spec fn all_added(delays: [Delay], pet_id: Int, step: Step) -> Int {
-  delays.filter(it => it.pet_id == pet_id and it.step == step).sum(it => Int(it.minutes))
+spec fn all_added(adjustments: [Adjustment], pet_id: Int, step: Step) -> Int {
+  adjustments.filter(it => it.pet_id == pet_id and it.step == step).sum(it => Int(it.minutes))
 }
 
-// Returns the delays with one more, which adds just `minutes` to a line. If the step is held at one
-// minute, that includes making up for what couldn't be taken off.
-pub fn with_delay(delays: [Delay], pet_id: Int, line: Line, minutes: Int) -> List<Delay> {
+// Returns the adjustments with one more, which adds just `minutes` to a line. If the step is held
+// at one minute, that includes making up for what couldn't be taken off.
+pub fn with_adjustment(
+  adjustments: [Adjustment],
+  pet_id: Int,
+  line: Line,
+  minutes: Int,
+) -> List<Adjustment> {
   claim all_added(result, pet_id, line.step) == line.extra_minutes + minutes
   claim every id: Int {
     every step: Step {
       (id == pet_id and step == line.step)
-        or all_added(result, id, step) == all_added(delays, id, step)
+        or all_added(result, id, step) == all_added(adjustments, id, step)
     }
   }
 
-  held_back = line.extra_minutes - delay_of(delays, pet_id, line.step)
-  delays + [Delay { pet_id, step: line.step, minutes: i32(held_back + minutes) }]
+  held_back = line.extra_minutes - minutes_added(adjustments, pet_id, line.step)
+  adjustments + [Adjustment { pet_id, step: line.step, minutes: i32(held_back + minutes) }]
 }
 
 // What a pet should come to, going down the menu and counting each step that it needs once.
@@ -193,7 +201,7 @@ pub spec fn charges_the_same(a: Bill, b: Bill) -> Bool {
     == b.lines.map(it => (it.step, it.dollars, it.liters))
 }
 
-pub proof fn delays_change_no_charge(prices: PriceList) {
+pub proof fn adjustments_change_no_charge(prices: PriceList) {
   claim every a: Bill {
     every b: Bill {
       if a.pet == b.pet and is_priced_by(a, prices) and is_priced_by(b, prices) {

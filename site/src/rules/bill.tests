@@ -56,23 +56,23 @@ test shampoo_by_size {
 }
 
 // A few mats take 8, 10, 13 or 16 minutes, by the pet's size.
-fn mats_line(size: PetSize, delays: [Delay]) -> Line {
-  Bill(Pet { id: 1, size, mats: :few }, PriceList {}, delays: delays).lines[1]
+fn mats_line(size: PetSize, adjustments: [Adjustment]) -> Line {
+  Bill(Pet { id: 1, size, mats: :few }, PriceList {}, adjustments: adjustments).lines[1]
 }
 
-test "a step's own delays add up, and leave it at least a minute" {
-  delays = [
-    Delay { pet_id: 1, step: :few_mats },
-    Delay { pet_id: 1, step: :few_mats, minutes: -14 },
-    Delay { pet_id: 2, step: :few_mats },
-    Delay { pet_id: 1, step: :fetch },
+test "a step's own adjustments add up, and leave it at least a minute" {
+  adjustments = [
+    Adjustment { pet_id: 1, step: :few_mats },
+    Adjustment { pet_id: 1, step: :few_mats, minutes: -14 },
+    Adjustment { pet_id: 2, step: :few_mats },
+    Adjustment { pet_id: 1, step: :fetch },
   ]
-  lines = PetSize.all.map(size => mats_line(size, delays))
+  lines = PetSize.all.map(size => mats_line(size, adjustments))
   expect lines.map(it => (it.minutes, it.extra_minutes)) == [(1, -7), (1, -9), (4, -9), (7, -9)]
 }
 
 test "a step that's held at one minute still gains all five" {
-  delays = [Delay { pet_id: 1, step: :few_mats, minutes: -9 }]
-  line = mats_line(:small, with_delay(delays, 1, mats_line(:small, delays), 5))
+  adjustments = [Adjustment { pet_id: 1, step: :few_mats, minutes: -9 }]
+  line = mats_line(:small, with_adjustment(adjustments, 1, mats_line(:small, adjustments), 5))
   expect (line.minutes, line.extra_minutes) == (6, -2)
 }

@@ -1,5 +1,5 @@
 // A visit's money, water and time, worked out together from the same bills.
-import ./bill { Bill, Delay, Line, price_of, stage_minutes, water_for }
+import ./bill { Bill, Adjustment, Line, price_of, stage_minutes, water_for }
 import ./booking { Booking, Job }
 import ./menu { Stage }
 import ./pet { Pet }
@@ -62,8 +62,8 @@ pub fn Estimate.as_booked(
   Estimate { bills, schedule, call_out: call_out_for(bills, prices) }
 }
 
-pub fn bills_for(pets: [Pet], prices: PriceList, delays: [Delay]) -> List<Bill> {
-  pets.filter(pet => pet.is_booked()).map(pet => Bill(pet, prices, delays: delays))
+pub fn bills_for(pets: [Pet], prices: PriceList, adjustments: [Adjustment]) -> List<Bill> {
+  pets.filter(pet => pet.is_booked()).map(pet => Bill(pet, prices, adjustments: adjustments))
 }
 
 fn call_out_for(bills: [Bill], prices: PriceList) -> Int {

@@ -3,8 +3,8 @@ import json { Json }
 import ./agenda { Task }
 import ./agreement { Agreement, Terms }
 import ./bill {
-  Bill, charges_the_same, delays_change_no_charge, is_priced_by, minutes_per_tap, price_of,
-  water_for, with_delay,
+  Bill, charges_the_same, adjustments_change_no_charge, is_priced_by, minutes_per_tap, price_of,
+  water_for, with_adjustment,
 }
 import ./estimate { Estimate, bills_for, no_bath_counts_twice, water_between }
 import ./pet { Pet }
@@ -101,7 +101,7 @@ pub fn Workday.give_level(edit self, liters: Int, now: WallMinute) -> Bool {
   // The visit and its plan are as they were.
   claim @visit == old @visit and @limits == old @limits and identical(@prices, old @prices)
   claim @agreement?.bookings == old @agreement?.bookings
-    and @agreement?.delays == old @agreement?.delays
+    and @agreement?.adjustments == old @agreement?.adjustments
   claim @agreement?.start == old @agreement?.start and @present(now) == old @present(now)
 
   if not @tank.set_remaining(liters) { return false }
@@ -133,7 +133,7 @@ pub fn estimate_for(
   claim result.schedule.limits == limits
 
   if agreement is some(agreed) {
-    bills = bills_for(visit.pets, prices, agreed.delays)
+    bills = bills_for(visit.pets, prices, agreed.adjustments)
     if Estimate.as_booked(bills, agreed.bookings, prices, limits) is some(kept) { return kept }
   }
 
@@ -198,7 +198,7 @@ pub fn Workday.run_ahead(edit self, now: WallMinute) {
   spare = agenda.minutes_to_spare(sheet, present)
   if spare <= 0 { return }
   @replan(copy @visit, Tap { task, minutes: -spare }, now)
-  proof delays_change_no_charge(@prices)
+  proof adjustments_change_no_charge(@prices)
 }
 
 spec fn bills_the_same(a: Estimate, b: Estimate) -> Bool {
@@ -221,9 +221,10 @@ fn Workday.replan(edit self, take visit: Visit, tap: Tap?, now: WallMinute) {
     return
   }
 
-  delays = match tap {
-    some(Tap { task, minutes }) => with_delay(agreed.delays, task.pet.id, task.line, minutes)
-    none => copy agreed.delays
+  adjustments = match tap {
+    some(Tap { task, minutes }) =>
+      with_adjustment(agreed.adjustments, task.pet.id, task.line, minutes)
+    none => copy agreed.adjustments
   }
 
   before_taps = tap.map(it => {
@@ -234,7 +235,7 @@ fn Workday.replan(edit self, take visit: Visit, tap: Tap?, now: WallMinute) {
   estimate = if present == 0 {
     Estimate(visit.pets, @prices, @limits)
   } else {
-    (before, bills) = (@estimate(), bills_for(visit.pets, @prices, delays))
+    (before, bills) = (@estimate(), bills_for(visit.pets, @prices, adjustments))
     proof each_pet_is_billed_once(@visit, before.bills)
     proof each_pet_is_billed_once(visit, bills)
     revision.revise(
@@ -253,7 +254,7 @@ fn Workday.replan(edit self, take visit: Visit, tap: Tap?, now: WallMinute) {
   @agreement = Agreement {
     ..copy agreed,
     bookings,
-    delays,
+    adjustments,
     changed_at: present,
     bookings_before_taps,
   }

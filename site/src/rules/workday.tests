@@ -1,6 +1,6 @@
 // A slow model of a visit that's under way, written from the ticket's words.
 import random
-import ./bill { Bill, Delay }
+import ./bill { Bill, Adjustment }
 import ./booking { Span }
 import ./menu { Service, Stage, Step }
 import ./pet { Coat, Mats, PetSize }
@@ -27,11 +27,11 @@ fn same_stage(all: [Work], pet_id: Int, stage: Stage) -> Work? {
   all.first_where(it => it.pet_id == pet_id and it.stage == stage)
 }
 
-fn is_too_late(before: [Work], wanted: Visit, delays: [Delay], minute: Int) -> Bool {
+fn is_too_late(before: [Work], wanted: Visit, adjustments: [Adjustment], minute: Int) -> Bool {
   for begun in before.filter(it => minute > it.span.from) {
     pet = wanted.pets.first_where(it => it.id == begun.pet_id) else return true
     if pet.is_postponed { return true }
-    changed = Bill(pet, PriceList {}, delays: delays)
+    changed = Bill(pet, PriceList {}, adjustments: adjustments)
     end = begun.span.from + changed.minutes_in(begun.stage)
     if minute > begun.span.to {
       if changed.lines_in(begun.stage) != begun.lines { return true }
@@ -154,7 +154,7 @@ fn ModelTank.still_needs(self, all: [Work]) -> Int {
   all.filter(it => not @bathed.has(it.pet_id)).sum(it => it.lines.sum(line => line.liters))
 }
 
-test "after any changes and delays, the visit and the tank are as the model has them" (
+test "after any changes and taps, the visit and the tank are as the model has them" (
   seed: u64,
   limits: Limits,
 ) {
@@ -197,7 +197,7 @@ test "after any changes and delays, the visit and the tank are as the model has 
       }
       else => {
         (was, wanted) = (copy day, changed_at_random(day.visit, u64(rng.below(1_000_000))))
-        is_due_to_fail = is_too_late(before, wanted, day.agreement?.delays else [], minute)
+        is_due_to_fail = is_too_late(before, wanted, day.agreement?.adjustments else [], minute)
         day.change_visit(now, it => it = wanted) catch refusal {
           expect day == was and is_due_to_fail == (refusal != :has_no_plan)
           expect is_due_to_fail or gains_the_dryer_mid_bath(before, wanted, minute)
@@ -366,11 +366,11 @@ test "being ahead in a bath doesn't let a change to the pet shorten it" {
   ) fails Refusal.shortens_bath("Biscuit")
 }
 
-// The fresh plan leaves out Pickle's saved delay, which a new one would count again.
+// The fresh plan leaves out Pickle's saved adjustment, which a new one would count again.
 test "being ahead doesn't end a visit later, even if its saved plan doesn't fit" {
   var day = agreed_example()
   if edit day.agreement is some(agreed) {
-    agreed.delays.push(Delay { pet_id: 3, step: :nails, minutes: 10 })
+    agreed.adjustments.push(Adjustment { pet_id: 3, step: :nails, minutes: 10 })
   }
 
   expect day.run_ahead(start + 90) fails Refusal.has_no_plan
