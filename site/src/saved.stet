@@ -3,9 +3,11 @@ import storage
 import time { TimeOfDay }
 import widgets/toasts
 import ./clock
+import ./rules/example
 import ./rules/offer
 import ./rules/pet { Pet, Species }
 import ./rules/revision { Refusal }
+import ./rules/saves
 import ./rules/van { Limits }
 import ./rules/visit { Visit }
 import ./rules/wall_clock { WallMinute }
@@ -14,9 +16,9 @@ import ./words
 
 // The area :unsent outlasts a browser that's killed. Until the first change, the page carries on
 // from what its earlier versions saved in :local.
-live earlier = storage.slot("curbside", Workday.example(), from_text: workday.read_save)
+live earlier = storage.slot("curbside", example.day(), from_text: saves.read)
 
-live store = storage.slot("curbside", @earlier.value, from_text: workday.read_save, area: :unsent)
+live store = storage.slot("curbside", @earlier.value, from_text: saves.read, area: :unsent)
 
 // Whatever stands in for an unreadable save may have an old level, so she has to give it again. A
 // change that can't be saved leaves the store unreadable, but mustn't be doubted in its turn.
@@ -41,8 +43,7 @@ fn change<R: Owned, E>(make_change: pure fn(edit Workday, WallMinute) -> R fails
 pub live house_number = @day.house_number
 pub live visit = @day.visit
 
-pub live is_example =
-  @house_number == 0 and @visit.pets.any(pet => pet.id <= workday.example_dogs.size)
+pub live is_example = @house_number == 0 and @visit.pets.any(pet => pet.id <= example.dogs.size)
 
 pub live tank = @day.tank_at(clock.now)
 pub live limits = @day.limits

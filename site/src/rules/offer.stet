@@ -1,9 +1,10 @@
 // When a quote may be shown to the owner.
 import ./estimate { Estimate, Quote }
+import ./example
 import ./menu { Service }
 import ./pet { Pet }
 import ./wall_clock { WallMinute }
-import ./workday { Workday, example_dogs }
+import ./workday { Workday }
 
 // Only `for_owner` makes one, and the owner's quote can't be drawn without it.
 pub type Offer { pub readonly quote: Quote }
@@ -54,7 +55,7 @@ fn needs_a_level(day: Workday, estimate: Estimate) -> Bool {
   claim result == (day.is_level_assumed and estimate.liters() > 0 and not is_the_example(day))
 
   is_unchanged =
-    day.house_number == 0 and day.visit.pets.map(in_menu_order) == example_dogs.map(in_menu_order)
+    day.house_number == 0 and day.visit.pets.map(in_menu_order) == example.dogs.map(in_menu_order)
   day.is_level_assumed and estimate.liters() > 0 and not is_unchanged
 }
 
@@ -65,10 +66,10 @@ fn in_menu_order(pet: Pet) -> Pet {
 
 spec fn is_the_example(day: Workday) -> Bool {
   day.house_number == 0
-    and day.visit.pets.size == example_dogs.size
+    and day.visit.pets.size == example.dogs.size
     and every i, pet in day.visit.pets {
-      pet == Pet { ..example_dogs[i], services: pet.services } and every service: Service {
-        pet.services.has(service) == example_dogs[i].services.has(service)
+      pet == Pet { ..example.dogs[i], services: pet.services } and every service: Service {
+        pet.services.has(service) == example.dogs[i].services.has(service)
       }
     }
 }

@@ -7,12 +7,13 @@ import ./bill {
   water_for, with_adjustment,
 }
 import ./estimate { Estimate, bills_for, no_bath_counts_twice, water_between }
-import ./pet { Pet }
 import ./prices { PriceList }
 import ./revision { Refusal, adds_nothing_to_the_past, has_each_pet_once, keeps_the_past }
 import ./van { Capacity, Limits, Tank }
 import ./visit { Visit, has_unique_ids }
 import ./wall_clock { WallMinute }
+
+part water
 
 // `house_number` counts the houses that she has left. The tank's level is assumed until she gives
 // one. A save from before that was recorded counts as having one, which is why the default is
@@ -29,90 +30,6 @@ pub data Workday {
 }
 
 pub Workday is Json
-
-pub const example_dogs: List<Pet> = [
-  Pet { id: 1, name: "Biscuit", size: :large, coat: :double, services: [:bath, :deshed] },
-  Pet { id: 2, name: "Mochi", coat: :curly, fur: :cream, services: [:haircut], mats: :few },
-  Pet { id: 3, name: "Pickle", size: :small, fur: :brown, services: [:bath, :nail_trim] },
-]
-
-// The page first opens outside a house with three dogs, to show how it works.
-pub fn Workday.example() -> Workday {
-  claim result.is_level_assumed
-
-  var house = Visit()
-  for dog in example_dogs {
-    _ = house.add(:dog)
-    house.change(dog.id, added => added = dog)
-  }
-
-  Workday { visit: house, is_level_assumed: true }
-}
-
-// A save may have been written by hand, or by another version of the page.
-pub fn read_save(text: Str) -> Workday? {
-  claim if result is some(day) { has_unique_ids(day.visit) }
-
-  // No save is refused for its ids, and nothing else in it is changed.
-  claim match (result, json.try_decode<Workday>(text)) {
-    (some(day), some(saved)) => differs_only_in_ids(day, saved)
-    (none, none) => true
-    else => false
-  }
-
-  var day = try json.try_decode<Workday>(text)
-  day.visit.mend_ids()
-  day
-}
-
-spec fn differs_only_in_ids(a: Workday, b: Workday) -> Bool {
-  a == Workday { ..b, visit: a.visit }
-    and a.visit.pets.size == b.visit.pets.size
-    and every i in 0..a.visit.pets.size {
-      a.visit.pets[i] == Pet { ..b.visit.pets[i], id: a.visit.pets[i].id }
-    }
-}
-
-// Returns the tank as it is now, less the baths that have ended since its level was given.
-pub fn Workday.tank_at(self, now: WallMinute) -> Tank {
-  claim result.capacity == @tank.capacity
-  claim result.remaining == match @agreement {
-    some(agreed) =>
-      max(@tank.remaining - water_between(@estimate(), agreed.level_given_at, @present(now)), 0)
-    none => @tank.remaining
-  }
-
-  agreed = @agreement else return @tank
-  used = @estimate().liters_used(agreed.level_given_at, agreed.present(now))
-  Tank { ..@tank, remaining: max(@tank.remaining - used, 0) }
-}
-
-// Returns false if the tank can't hold that much, which doesn't count as giving a level.
-pub fn Workday.give_level(edit self, liters: Int, now: WallMinute) -> Bool {
-  claim result == (0 <= liters <= old @tank.capacity)
-  claim if result {
-    @tank.remaining == liters and not @is_level_assumed
-  } else {
-    identical(self, old self)
-  }
-
-  claim if result and @tank_at(now) returns tank { tank.remaining == liters }
-
-  // The visit and its plan are as they were.
-  claim @visit == old @visit and @limits == old @limits and identical(@prices, old @prices)
-  claim @agreement?.bookings == old @agreement?.bookings
-    and @agreement?.adjustments == old @agreement?.adjustments
-  claim @agreement?.start == old @agreement?.start and @present(now) == old @present(now)
-
-  if not @tank.set_remaining(liters) { return false }
-  @is_level_assumed = false
-  if edit @agreement is some(agreed) {
-    agreed.changed_at = agreed.present(now)
-    agreed.level_given_at = agreed.changed_at
-  }
-
-  true
-}
 
 // Returns how many minutes into the visit it is, which is 0 unless it's under way.
 pub fn Workday.present(self, now: WallMinute) -> Size { @agreement?.present(now) else 0 }

@@ -2,8 +2,10 @@
 import random
 import ./bill { Bill, Adjustment }
 import ./booking { Span }
+import ./example
 import ./menu { Service, Stage, Step }
 import ./pet { Coat, Mats, PetSize }
+import ./saves
 
 const start: WallMinute = 1000
 
@@ -159,7 +161,7 @@ test "after any changes and taps, the visit and the tank are as the model has th
   limits: Limits,
 ) {
   set_time_limit(5m)
-  var rng = random.new(seed), day = Workday { ..Workday.example(), limits }
+  var rng = random.new(seed), day = Workday { ..example.day(), limits }
   for i in 0..rng.below(8) { day.visit = changed_at_random(day.visit, seed +% u64(i)) }
 
   day.go_ahead(start)
@@ -208,7 +210,7 @@ test "after any changes and taps, the visit and the tank are as the model has th
       }
     }
 
-    day = read_save(json.encode(day)) else panic("a save can be read back")
+    day = saves.read(json.encode(day)) else panic("a save can be read back")
     after = work_in(day)
     expect has_the_same_past(before, after, minute) and can_be_done(after)
     if lengths(after) == lengths(before) {
@@ -245,7 +247,7 @@ fn tap_one_step(edit day: Workday, edit minute: Int, seed: u64) {
       4..=7 => day.run_ahead(now)
       8 => expect day.give_level(100, now)
       9 => day.go_ahead(now)
-      10 => day = read_save(json.encode(day)) else panic("a save can be read back")
+      10 => day = saves.read(json.encode(day)) else panic("a save can be read back")
       else => {
         wanted = changed_at_random(day.visit, u64(rng.below(1_000_000)))
         is_same = wanted == day.visit
@@ -267,7 +269,7 @@ test "whenever her taps on a step cancel out, every time is as it was before the
   limits: Limits,
 ) {
   set_time_limit(5m)
-  var rng = random.new(seed), day = Workday { ..Workday.example(), limits }
+  var rng = random.new(seed), day = Workday { ..example.day(), limits }
   for i in 0..30 { day.visit = changed_at_random(day.visit, seed +% u64(i)) }
 
   day.go_ahead(start)
@@ -281,7 +283,7 @@ test "whenever her taps on a step cancel out, every time is as it was before the
 }
 
 fn agreed_example() -> Workday {
-  var day = Workday.example()
+  var day = example.day()
   day.go_ahead(start)
   day
 }
