@@ -6,7 +6,7 @@ import ./clock
 import ./rules/example
 import ./rules/offer
 import ./rules/pet { Pet, Species }
-import ./rules/revision { Refusal }
+import ./rules/revision { Pace, Refusal }
 import ./rules/saves
 import ./rules/van { Limits }
 import ./rules/visit { Visit }
@@ -104,12 +104,8 @@ pub action remove_pet(id: Int) {
   }
 }
 
-pub fn run_late() {
-  change((it, now) => it.run_late(now)) catch refusal { explain(refusal) }
-}
-
-pub fn run_ahead() {
-  change((it, now) => it.run_ahead(now)) catch refusal { explain(refusal) }
+pub fn record_tap(pace: Pace) {
+  change((it, now) => it.tap(pace, now)) catch refusal { explain(refusal) }
 }
 
 pub fn change_limits(make_change: pure fn(edit Limits)) {

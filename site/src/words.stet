@@ -23,7 +23,7 @@ pub fn reason(refusal: Refusal) -> Text {
     :shortens_bath(pet) => "That would shorten {pet}'s bath, which has begun."
     :ends_in_the_past(pet, stage) => "That would make {pet}'s {noun(stage)} end before now."
     :changes_setup => "The prices and the van can't change while a visit is under way."
-    :has_no_plan => "That can't be fitted around the work that has begun."
+    :has_no_plan | :ends_later => "That can't be fitted around the work that has begun."
   }
 }
 

@@ -40,10 +40,12 @@ pub Promise is Json
 // put back can't reopen what was over at her last change.
 pub fn Agreement.present(self, now: WallMinute) -> Size { max(now - @start, Int(@changed_at)) }
 
-// Returns the plan to go back to if her taps on this step cancel out, or none before the first.
-pub fn Agreement.plan_before_taps_on(self, pet_id: Int, step: Step) -> List<Booking>? {
-  last = try @adjustments.last()
-  if last.pet_id == pet_id and last.step == step { @bookings_before_taps } else { none }
+// Returns the agreement with the plan that she follows from this minute of the visit on.
+pub fn Agreement.following(self, bookings: [Booking], present: Size) -> Agreement {
+  require present >= @changed_at
+
+  bookings_before_taps = if bookings == @bookings { @bookings_before_taps } else { none }
+  Agreement { ..self, bookings, changed_at: present, bookings_before_taps }
 }
 
 pub fn Terms.of_estimate(estimate: Estimate) -> Terms {

@@ -15,133 +15,158 @@ pub type Refusal =
   | ends_in_the_past(Text, Stage)
   | changes_setup
   | has_no_plan
+  | ends_later
 
-// Returns the estimate for the changed bills. `is_ahead` means that she has said so herself, which
-// is the one way to shorten a bath in hand. A tap also gives the plan from before the first on its
-// step, since a search might come back with another that only ties with it.
-pub fn revise(
-  before: Estimate,
-  bills: [Bill],
+// What she says by a tap on +5 min or −5 min.
+pub type Pace = late | ahead
+
+// Why the bills have changed. Saying that she's ahead is the one way to shorten a bath in hand.
+pub type Cause = change | tap(Pace)
+
+// New bills for a visit that's under way, which it isn't too late for. They have no plan yet.
+pub type Revision {
+  pub readonly before: Estimate,
+  pub readonly bills: List<Bill>,
+  pub readonly prices: PriceList,
+  pub readonly present: Size,
+}
+  claim could_be_taken(@before, @bills, @present)
+
+// Fails with a Refusal if it's too late for these bills.
+pub fn Revision.new(
+  take before: Estimate,
+  take bills: List<Bill>,
   prices: PriceList,
   present: Size,
-  is_ahead: Bool,
-  before_taps: List<Booking>?,
-) -> Estimate {
+  cause: Cause,
+) -> Revision {
   claim if succeeds {
-    result.bills == bills and result.schedule.limits == before.schedule.limits
+    identical(result.before, before)
+      and result.bills == bills
+      and identical(result.prices, prices)
+      and result.present == present
   }
 
-  claim if succeeds and has_each_pet_once(before.bills) and has_each_pet_once(bills) {
-    keeps_the_past(before, result, present) and adds_nothing_to_the_past(before, result, present)
-  }
-
-  // What's saved of it is enough to make it again.
-  claim if succeeds {
-    if Estimate.as_booked(
-      bills, result.schedule.bookings, prices, before.schedule.limits,
-    ) returns again {
-      again is some(estimate) and identical(estimate, result)
-    }
-  }
-
-  claim if succeeds and has_the_same_minutes(before, bills) {
-    result.schedule.bookings == before.schedule.bookings
-  }
-
-  claim if succeeds and is_ahead { result.schedule.minutes <= before.schedule.minutes }
-
-  // Taps that cancel out bring back the plan from before them, unless that would rewrite what has
-  // happened, or end the visit later for her being ahead.
-  claim if succeeds and before_taps is some(plan) and not has_the_same_minutes(before, bills) {
-    if Estimate.as_booked(bills, plan, prices, before.schedule.limits) returns kept {
-      if kept is some(was) and does_no_harm(before, was, present, is_ahead) {
-        identical(result, was)
-      }
-    }
-  }
-
-  (bookings, limits) = (before.schedule.bookings, before.schedule.limits)
   for at, was in before.bills {
     invariant every i in 0..at {
-      can_take(before.bills[i], bookings[i], bills, present, is_ahead)
+      can_take(before.bills[i], before.schedule.bookings[i], bills, present, cause)
     }
 
-    check_pet(was, bookings[at], bills, present, is_ahead)
+    check_pet(was, before.schedule.bookings[at], bills, present, cause)
   }
 
-  rebooked = if has_the_same_minutes(before, bills) {
-    bookings
-  } else if before_taps is some(plan)
-      and Estimate.as_booked(bills, plan, prices, limits) is some(was)
-      and can_go_back_to(was, before, present, is_ahead) {
-    plan
-  } else {
-    earlier = bills.map(bill => before.booking_of(bill.pet.id))
-    planner.replan(bills.map(job_for), earlier, present, limits)?.bookings
-      else fail Refusal.has_no_plan
+  Revision { before, bills, prices, present }
+}
+
+pub fn Revision.has_the_same_minutes(self) -> Bool {
+  @bills.map(it => it.pet.id) == @before.bills.map(it => it.pet.id)
+    and @bills.map(job_for) == @before.schedule.bookings.map(it => it.job)
+}
+
+// Returns the estimate with every time as it was, or none if any minutes have changed.
+pub fn Revision.unmoved(self) -> Estimate? {
+  claim if succeeds { (result is not none) == @has_the_same_minutes() }
+  claim if succeeds and result is some(after) {
+    carries_out(self, after) and after.schedule.bookings == @before.schedule.bookings
   }
 
-  after = Estimate.as_booked(bills, rebooked, prices, limits) else fail Refusal.has_no_plan
-  if is_ahead and after.schedule.minutes > before.schedule.minutes { fail Refusal.has_no_plan }
-  proof the_checks_guard_the_past(before, after, present)
+  if not @has_the_same_minutes() { return none }
+  after = @as_booked(@before.schedule.bookings) else fail Refusal.has_no_plan
+  proof the_checks_guard_the_past(@before, after, @present)
   after
 }
 
-fn has_the_same_minutes(before: Estimate, bills: [Bill]) -> Bool {
-  bills.map(it => it.pet.id) == before.bills.map(it => it.pet.id)
-    and bills.map(job_for) == before.schedule.bookings.map(it => it.job)
+// Returns the estimate that ends soonest. Fails if the stages that have begun leave no way on.
+pub fn Revision.quickest(self) -> Estimate {
+  claim if succeeds { carries_out(self, result) }
+
+  earlier = @bills.map(bill => @before.booking_of(bill.pet.id))
+  schedule = planner.replan(@bills.map(job_for), earlier, @present, @before.schedule.limits)
+    else fail Refusal.has_no_plan
+  after = @as_booked(schedule.bookings) else fail Refusal.has_no_plan
+  proof the_checks_guard_the_past(@before, after, @present)
+  after
 }
 
-// The plan comes from a save, so it's checked as the search's would be.
-fn can_go_back_to(was: Estimate, before: Estimate, present: Size, is_ahead: Bool) -> Bool {
-  claim if does_no_harm(before, was, present, is_ahead) { result }
-  claim if result {
-    every i in 0..was.bills.size {
-      was.schedule.bookings[i].carries_on_from(before.booking_of(was.bills[i].pet.id), present)
+// Returns the estimate with a saved plan, or none if that fails the checks that the search's would.
+pub fn Revision.keeping_to(self, plan: [Booking]) -> Estimate? {
+  claim if result is some(after) { carries_out(self, after) }
+  claim if Estimate.as_booked(@bills, plan, @prices, @before.schedule.limits) returns kept {
+    if kept is some(was) and does_no_harm(@before, was, @present) {
+      result is some(after) and identical(after, was)
     }
   }
 
-  for at, bill in was.bills {
-    earlier = before.booking_of(bill.pet.id)
-    if not was.schedule.bookings[at].carries_on_from(earlier, present) { return false }
-  }
-
-  not is_ahead or was.schedule.minutes <= before.schedule.minutes
+  after = try @as_booked(plan)
+  if not carries_on(after, @before, @present) { return none }
+  proof the_checks_guard_the_past(@before, after, @present)
+  after
 }
 
-spec fn does_no_harm(before: Estimate, after: Estimate, present: Int, is_ahead: Bool) -> Bool {
+fn Revision.as_booked(self, plan: [Booking]) -> Estimate? {
+  Estimate.as_booked(@bills, plan, @prices, @before.schedule.limits)
+}
+
+fn carries_on(after: Estimate, before: Estimate, present: Size) -> Bool {
+  claim if does_no_harm(before, after, present) { result }
+  claim if result {
+    every i in 0..after.bills.size {
+      after.schedule.bookings[i].carries_on_from(before.booking_of(after.bills[i].pet.id), present)
+    }
+  }
+
+  for at, bill in after.bills {
+    earlier = before.booking_of(bill.pet.id)
+    if not after.schedule.bookings[at].carries_on_from(earlier, present) { return false }
+  }
+
+  true
+}
+
+// The estimate has the revision's bills, in the same van, and rewrites nothing that has happened.
+pub spec fn carries_out(revision: Revision, after: Estimate) -> Bool {
+  (before, bills) = (revision.before, revision.bills)
+  after.bills == bills
+    and after.schedule.limits == before.schedule.limits
+    and can_be_made_again(after, revision.prices)
+    and if has_each_pet_once(before.bills) and has_each_pet_once(bills) {
+      does_no_harm(before, after, revision.present)
+    }
+}
+
+// What's saved of an estimate is its bookings, and that's enough.
+spec fn can_be_made_again(estimate: Estimate, prices: PriceList) -> Bool {
+  (bookings, limits) = (estimate.schedule.bookings, estimate.schedule.limits)
+  if Estimate.as_booked(estimate.bills, bookings, prices, limits) returns again {
+    again is some(made) and identical(made, estimate)
+  }
+}
+
+pub spec fn does_no_harm(before: Estimate, after: Estimate, present: Int) -> Bool {
   has_each_pet_once(before.bills)
     and has_each_pet_once(after.bills)
     and keeps_the_past(before, after, present)
     and adds_nothing_to_the_past(before, after, present)
-    and (not is_ahead or after.schedule.minutes <= before.schedule.minutes)
 }
 
-fn check_pet(was: Bill, booking: Booking, bills: [Bill], present: Size, is_ahead: Bool) {
-  claim succeeds == can_take(was, booking, bills, present, is_ahead)
+fn check_pet(was: Bill, booking: Booking, bills: [Bill], present: Size, cause: Cause) {
+  claim succeeds == can_take(was, booking, bills, present, cause)
 
   if not Stage.all.any(stage => booking.span(stage).has_begun(present)) { return }
   bill =
     bills.first_where(it => it.pet.id == was.pet.id) else fail Refusal.has_come_out(was.pet.title())
-  for stage in Stage.all { check_stage(was, booking, bill, stage, present, is_ahead) }
+  for stage in Stage.all { check_stage(was, booking, bill, stage, present, cause) }
 }
 
 // Fails if it's too late for a pet's stage to become what `bill` has.
-fn check_stage(
-  was: Bill,
-  booking: Booking,
-  bill: Bill,
-  stage: Stage,
-  present: Size,
-  is_ahead: Bool,
-) {
-  claim succeeds == can_become(was, booking, bill, stage, present, is_ahead)
+fn check_stage(was: Bill, booking: Booking, bill: Bill, stage: Stage, present: Size, cause: Cause) {
+  claim succeeds == can_become(was, booking, bill, stage, present, cause)
 
   (name, span, minutes) = (was.pet.title(), booking.span(stage), bill.minutes_in(stage))
   if span.is_over(present) {
     if bill.lines_in(stage) != was.lines_in(stage) { fail Refusal.is_over(name, stage) }
   } else if span.has_begun(present) {
-    if stage == :bath and minutes < span.minutes() and not is_ahead {
+    if stage == :bath and minutes < span.minutes() and cause != :tap(:ahead) {
       fail Refusal.shortens_bath(name)
     }
 
@@ -153,10 +178,10 @@ fn check_stage(
 }
 
 // A pet that has come out stays, and each of its stages can take the change.
-spec fn can_take(was: Bill, booking: Booking, bills: [Bill], present: Int, is_ahead: Bool) -> Bool {
+spec fn can_take(was: Bill, booking: Booking, bills: [Bill], present: Int, cause: Cause) -> Bool {
   match bills.first_where(it => it.pet.id == was.pet.id) {
     some(bill) if has_come_out(booking, present) => every stage: Stage {
-      can_become(was, booking, bill, stage, present, is_ahead)
+      can_become(was, booking, bill, stage, present, cause)
     }
     else => not has_come_out(booking, present)
   }
@@ -173,14 +198,14 @@ spec fn can_become(
   bill: Bill,
   stage: Stage,
   present: Int,
-  is_ahead: Bool,
+  cause: Cause,
 ) -> Bool {
   span = booking.span(stage)
   end = span.from + stage_minutes(bill.lines, stage)
   if ended_before(span, present) {
     steps_in(bill, stage) == steps_in(was, stage)
   } else if began_before(span, present) {
-    end >= present and (stage != :bath or end >= span.to or is_ahead)
+    end >= present and (stage != :bath or end >= span.to or cause == :tap(:ahead))
   } else {
     end == span.from or every later: Stage {
       Int(later) <= Int(stage) or not began_before(booking.span(later), present)
@@ -239,12 +264,16 @@ spec fn is_kept(
 }
 
 // This takes her to be ahead, since that lets the most through.
+spec fn could_be_taken(before: Estimate, bills: [Bill], present: Int) -> Bool {
+  every i in 0..before.bills.size {
+    can_take(before.bills[i], before.schedule.bookings[i], bills, present, :tap(:ahead))
+  }
+}
+
 spec fn is_checked(before: Estimate, after: Estimate, present: Int) -> Bool {
   has_each_pet_once(before.bills)
     and has_each_pet_once(after.bills)
-    and (every i in 0..before.bills.size {
-      can_take(before.bills[i], before.schedule.bookings[i], after.bills, present, true)
-    })
+    and could_be_taken(before, after.bills, present)
     and every j in 0..after.bills.size {
       after.schedule.bookings[j].carries_on_from(before.booking_of(after.bills[j].pet.id), present)
     }
@@ -303,6 +332,6 @@ proof fn one_stage_is_kept(
   prove booking.span(stage).to - booking.span(stage).from == stage_minutes(bill.lines, stage)
   prove earlier.span(stage).to - earlier.span(stage).from == stage_minutes(was.lines, stage)
   prove if began_before(earlier.span(stage), present) {
-    can_become(was, earlier, bill, stage, present, true)
+    can_become(was, earlier, bill, stage, present, :tap(:ahead))
   }
 }

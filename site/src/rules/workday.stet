@@ -3,17 +3,21 @@ import json { Json }
 import ./agenda { Task }
 import ./agreement { Agreement, Terms }
 import ./bill {
-  Bill, charges_the_same, adjustments_change_no_charge, is_priced_by, minutes_per_tap, price_of,
-  water_for, with_adjustment,
+  Adjustment, Bill, charges_the_same, adjustments_change_no_charge, is_priced_by, minutes_per_tap,
+  price_of, water_for, with_adjustment,
 }
+import ./booking { Booking }
 import ./estimate { Estimate, bills_for, no_bath_counts_twice, water_between }
 import ./prices { PriceList }
-import ./revision { Refusal, adds_nothing_to_the_past, has_each_pet_once, keeps_the_past }
+import ./revision {
+  Pace, Refusal, Revision, adds_nothing_to_the_past, carries_out, does_no_harm, has_each_pet_once,
+  keeps_the_past,
+}
 import ./van { Capacity, Limits, Tank }
 import ./visit { Visit, has_unique_ids }
 import ./wall_clock { WallMinute }
 
-part water
+part changes, taps, water
 
 // `house_number` counts the houses that she has left. The tank's level is assumed until she gives
 // one. A save from before that was recorded counts as having one, which is why the default is
@@ -71,159 +75,6 @@ pub fn Workday.go_ahead(edit self, start: WallMinute) {
     some(agreed) => Agreement { ..agreed, terms }
     none => Agreement { start, terms, bookings: estimate.schedule.bookings }
   }
-}
-
-// Fails with a Refusal, and changes nothing, if it's too late for that change.
-pub fn Workday.change_visit<R>(edit self, now: WallMinute, make_change: fn(edit Visit) -> R) -> R {
-  claim if fails { identical(self, old self) } else { follows_on(old self, self, now) }
-
-  var visit = copy @visit
-  answer = make_change(edit visit)
-  @replan(visit, none, now)
-  answer
-}
-
-// A tap on +5 min or −5 min, with the minutes that it adds to her step in hand.
-data Tap { task: Task, minutes: Int }
-
-// Lengthens her hands-on step in hand, if she has one.
-pub fn Workday.run_late(edit self, now: WallMinute) {
-  claim if fails { identical(self, old self) } else { follows_on(old self, self, now) }
-  claim @visit == old @visit
-
-  task = agenda.step_in_hand(agenda.tasks(@estimate()), @present(now)) else return
-  @replan(copy @visit, Tap { task, minutes: minutes_per_tap }, now)
-}
-
-// Shortens her hands-on step in hand, if it has any minutes to spare.
-pub fn Workday.run_ahead(edit self, now: WallMinute) {
-  claim if fails { identical(self, old self) } else { follows_on(old self, self, now) }
-  claim @visit == old @visit
-
-  // The visit ends no later, and each step has the same price and water.
-  claim if (old self).estimate() returns was and @estimate() returns revised {
-    revised.schedule.minutes <= was.schedule.minutes
-  }
-
-  claim if (old self).estimate() returns was and @estimate() returns revised {
-    bills_the_same(was, revised)
-  }
-
-  (before, present) = (@estimate(), @present(now))
-  sheet = agenda.tasks(before)
-  task = agenda.step_in_hand(sheet, present) else return
-  spare = agenda.minutes_to_spare(sheet, present)
-  if spare <= 0 { return }
-  @replan(copy @visit, Tap { task, minutes: -spare }, now)
-  proof adjustments_change_no_charge(@prices)
-}
-
-spec fn bills_the_same(a: Estimate, b: Estimate) -> Bool {
-  a.call_out == b.call_out and a.bills.size == b.bills.size and every i in 0..a.bills.size {
-    a.bills[i].pet == b.bills[i].pet and charges_the_same(a.bills[i], b.bills[i])
-  }
-}
-
-fn Workday.replan(edit self, take visit: Visit, tap: Tap?, now: WallMinute) {
-  claim if fails { identical(self, old self) } else { follows_on(old self, self, now) }
-  claim if succeeds { @visit == visit }
-  claim if tap is some(it) and it.minutes < 0 and old @present(now) > 0 {
-    if (old self).estimate() returns was and @estimate() returns revised {
-      revised.schedule.minutes <= was.schedule.minutes
-    }
-  }
-
-  agreed = @agreement else {
-    @visit = visit
-    return
-  }
-
-  adjustments = match tap {
-    some(Tap { task, minutes }) =>
-      with_adjustment(agreed.adjustments, task.pet.id, task.line, minutes)
-    none => copy agreed.adjustments
-  }
-
-  before_taps = tap.map(it => {
-    agreed.plan_before_taps_on(it.task.pet.id, it.task.line.step) else @estimate().schedule.bookings
-  })
-
-  present = agreed.present(now)
-  estimate = if present == 0 {
-    Estimate(visit.pets, @prices, @limits)
-  } else {
-    (before, bills) = (@estimate(), bills_for(visit.pets, @prices, adjustments))
-    proof each_pet_is_billed_once(@visit, before.bills)
-    proof each_pet_is_billed_once(visit, bills)
-    revision.revise(
-      before,
-      bills,
-      @prices,
-      present,
-      tap is some(it) and it.minutes < 0,
-      before_taps,
-    )
-  }
-
-  bookings = estimate.schedule.bookings
-  is_unmoved = tap is none and bookings == agreed.bookings
-  bookings_before_taps = if is_unmoved { copy agreed.bookings_before_taps } else { before_taps }
-  @agreement = Agreement {
-    ..copy agreed,
-    bookings,
-    adjustments,
-    changed_at: present,
-    bookings_before_taps,
-  }
-
-  @visit = visit
-
-  // From now on, the page works from the estimate that was just checked.
-  prove if present > 0 {
-    if @estimate() returns kept { identical(kept, estimate) }
-  }
-}
-
-proof fn each_pet_is_billed_once(visit: Visit, bills: [Bill]) {
-  require bills.map(bill => bill.pet) == visit.pets.filter(pet => pet.is_booked())
-  claim if has_unique_ids(visit) { has_each_pet_once(bills) }
-}
-
-// A change leaves alone the tank, what was agreed, and all that has happened.
-spec fn follows_on(before: Workday, after: Workday, now: WallMinute) -> Bool {
-  identical(after, Workday { ..before, visit: after.visit, agreement: after.agreement })
-    and after.present(now) == before.present(now)
-    and after.agreement?.start == before.agreement?.start
-    and after.agreement?.terms == before.agreement?.terms
-    and after.agreement?.level_given_at == before.agreement?.level_given_at
-    and if before.present(now) > 0
-        and has_unique_ids(before.visit)
-        and has_unique_ids(after.visit) {
-          if before.estimate() returns was and after.estimate() returns revised {
-            keeps_the_past(was, revised, before.present(now))
-              and adds_nothing_to_the_past(was, revised, before.present(now))
-          }
-        }
-}
-
-// What can't change while a visit is under way.
-pub data Setup { prices: PriceList, limits: Limits, capacity: Capacity }
-
-pub fn Workday.change_setup(edit self, now: WallMinute, make_change: fn(edit Setup)) {
-  claim if old @present(now) > 0 { identical(self, old self) }
-
-  var setup = Setup { prices: @prices, limits: @limits, capacity: @tank.capacity }
-  make_change(edit setup)
-  if @present(now) > 0 {
-    is_same = setup.limits == @limits and setup.capacity == @tank.capacity
-    if is_same and setup.prices.charges_the_same(@prices) { return }
-    fail Refusal.changes_setup
-  }
-
-  @prices = setup.prices
-  @limits = setup.limits
-  @tank = @tank.resized(setup.capacity)
-  @replan(copy @visit, none, now)
 }
 
 // The water that came off is back, since it was never taken from `tank`.

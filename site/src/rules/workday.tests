@@ -1,6 +1,6 @@
 // A slow model of a visit that's under way, written from the ticket's words.
 import random
-import ./bill { Bill, Adjustment }
+import ./bill { Bill }
 import ./booking { Span }
 import ./example
 import ./menu { Service, Stage, Step }
@@ -83,15 +83,18 @@ fn lengths(all: [Work]) -> List<(Int, Stage, Int)> {
 
 // Returns each pet's steps as they are after a tap on +5 min or −5 min. The second takes off one
 // minute at a time, for as long as the step doesn't end in the past and the work can still be done.
-fn lines_after_tap(before: [Work], minute: Int, is_ahead: Bool) -> List<bill.Line> {
+fn lines_after_tap(before: [Work], minute: Int, pace: Pace) -> List<bill.Line> {
   var all: List<Work> = copy before
   for at, work in before {
     var end = work.span.from
     for i, line in work.lines {
       end += line.minutes
       if work.stage == :dryer or not (end - line.minutes < minute <= end) { continue }
-      var added = if is_ahead { 0 } else { 5 }
-      while is_ahead and added > -5 and end + added > minute and can_lose(before, work, 1 - added) {
+      var added = if pace == :ahead { 0 } else { 5 }
+      while pace == :ahead
+          and added > -5
+          and end + added > minute
+          and can_lose(before, work, 1 - added) {
         added -= 1
       }
 
@@ -178,8 +181,8 @@ test "after any changes and taps, the visit and the tank are as the model has th
     now = start + minute
     match rng.below(13) {
       0 | 1 => {
-        day.run_late(now)
-        expect work_in(day).flat_map(it => it.lines) == lines_after_tap(before, minute, false)
+        day.tap(:late, now)
+        expect work_in(day).flat_map(it => it.lines) == lines_after_tap(before, minute, :late)
         is_busy = before.any(it => it.stage != :dryer and it.span.from < minute <= it.span.to)
         added = lengths(work_in(day)).sum(it => it.2) - lengths(before).sum(it => it.2)
         expect added == if is_busy { 5 } else { 0 }
@@ -191,8 +194,8 @@ test "after any changes and taps, the visit and the tank are as the model has th
       3 => day.go_ahead(now)
       4..=6 => {
         was = day.estimate()
-        day.run_ahead(now)
-        expect work_in(day).flat_map(it => it.lines) == lines_after_tap(before, minute, true)
+        day.tap(:ahead, now)
+        expect work_in(day).flat_map(it => it.lines) == lines_after_tap(before, minute, :ahead)
         expect day.estimate().schedule.minutes <= was.schedule.minutes
         is_enabled = agenda.minutes_to_spare(agenda.tasks(was), minute) > 0
         expect is_enabled == (day.estimate() != was)
@@ -243,8 +246,8 @@ fn tap_one_step(edit day: Workday, edit minute: Int, seed: u64) {
   for _ in 0..8 {
     now = start + minute
     match rng.below(12) {
-      0..=3 => day.run_late(now)
-      4..=7 => day.run_ahead(now)
+      0..=3 => day.tap(:late, now)
+      4..=7 => day.tap(:ahead, now)
       8 => expect day.give_level(100, now)
       9 => day.go_ahead(now)
       10 => day = saves.read(json.encode(day)) else panic("a save can be read back")
@@ -346,7 +349,7 @@ test "a saved plan that doesn't fit its pets gives way to a fresh one" {
 test "a bath loses only the minutes that leave the dryer free for it" {
   var day = agreed_example()
   for _ in 0..2 {
-    day.run_ahead(start + 75)
+    day.tap(:ahead, start + 75)
     expect same_stage(work_in(day), 2, :bath)?.span == Span { from: 71, to: 83 }
     expect same_stage(work_in(day), 1, :dryer)?.span == Span { from: 44, to: 83 }
   }
@@ -355,13 +358,13 @@ test "a bath loses only the minutes that leave the dryer free for it" {
 test "a bath that's followed by hand drying doesn't wait for the dryer" {
   var day = agreed_example()
   day.change_visit(start + 60, it => it.change(2, pet => pet.is_hand_dried = true))
-  day.run_ahead(start + 72)
+  day.tap(:ahead, start + 72)
   expect same_stage(work_in(day), 2, :bath)?.lines.map(it => it.extra_minutes) == [-5, 0]
 }
 
 test "being ahead in a bath doesn't let a change to the pet shorten it" {
   var day = agreed_example()
-  day.run_ahead(start + 20)
+  day.tap(:ahead, start + 20)
   expect day.change_visit(
     start + 20,
     it => it.change(1, pet => pet.choose(:deshed, false)),
@@ -375,13 +378,13 @@ test "being ahead doesn't end a visit later, even if its saved plan doesn't fit"
     agreed.adjustments.push(Adjustment { pet_id: 3, step: :nails, minutes: 10 })
   }
 
-  expect day.run_ahead(start + 90) fails Refusal.has_no_plan
+  expect day.tap(:ahead, start + 90) fails Refusal.ends_later
 }
 
 // Only a save that was written by hand, or by another version, has such a plan.
 test "taps don't go back to a plan that's missing, rewrites the past or ends later" {
   var day = agreed_example()
-  day.run_late(start + 90)
+  day.tap(:late, start + 90)
   edit agreed = day.agreement else panic("she has gone ahead")
   var plan = copy agreed.bookings_before_taps else []
   match each(0..3) {
@@ -391,6 +394,6 @@ test "taps don't go back to a plan that's missing, rewrites the past or ends lat
   }
 
   agreed.bookings_before_taps = if plan.is_empty() { none } else { plan }
-  day.run_ahead(start + 90)
+  day.tap(:ahead, start + 90)
   expect day.estimate() == agreed_example().estimate()
 }

@@ -29,8 +29,10 @@ pub view Progress() {
       }
     </div>
     <div class="pace">
-      <button disabled={@spare == 0} on.click={saved.run_ahead()}>"−{minutes_per_tap} min"</button>
-      <button disabled={@in_hand is none} on.click={saved.run_late()}>
+      <button disabled={@spare == 0} on.click={saved.record_tap(:ahead)}>
+        "−{minutes_per_tap} min"
+      </button>
+      <button disabled={@in_hand is none} on.click={saved.record_tap(:late)}>
         "+{minutes_per_tap} min"
       </button>
     </div>
