@@ -53,12 +53,11 @@ pub live estimate = workday.estimate_for(@visit, @prices, @limits, @agreement)
 
 // This counts minutes from the start, and is 0 unless the visit is under way.
 pub live present = @day.present(clock.now)
-pub live is_under_way = @present > 0
+pub live is_under_way = @day.is_under_way(clock.now)
 
 pub live liters_due = @estimate.liters_due(@present)
-
-// This is none while the tank is short of water.
-pub live quote = @estimate.quote(@tank, @present)
+pub live balance = @estimate.balance(@tank, @present)
+pub live is_short = @balance is :short(_)
 
 pub live owner_offer = offer.for_owner(@day, @estimate, clock.now)
 

@@ -17,6 +17,14 @@ pub fn Span.is_empty(self) -> Bool { @to <= @from }
 
 pub fn Span.has(self, minute: Int) -> Bool { @from <= minute < @to }
 
+// `present` is how many minutes into the visit it is. That stays at 0 until she has gone ahead and
+// the start has passed.
+pub fn is_under_way(present: Size) -> Bool {
+  claim result == (present >= 1)
+
+  present > 0
+}
+
 // These three say where a visit that's under way has got to. A stage with no steps never begins.
 pub fn Span.has_begun(self, present: Int) -> Bool {
   claim result == (@from < @to and present >= @from + 1)

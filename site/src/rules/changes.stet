@@ -7,7 +7,7 @@ pub fn Workday.change_visit<R>(edit self, now: WallMinute, make_change: fn(edit 
 
   var visit = copy @visit
   answer = make_change(edit visit)
-  if @present(now) > 0 {
+  if @is_under_way(now) {
     @revise(visit, now)
   } else {
     @visit = visit
@@ -21,11 +21,11 @@ pub fn Workday.change_visit<R>(edit self, now: WallMinute, make_change: fn(edit 
 pub data Setup { prices: PriceList, limits: Limits, capacity: Capacity }
 
 pub fn Workday.change_setup(edit self, now: WallMinute, make_change: fn(edit Setup)) {
-  claim if old @present(now) > 0 { identical(self, old self) }
+  claim if old @is_under_way(now) { identical(self, old self) }
 
   var setup = Setup { prices: @prices, limits: @limits, capacity: @tank.capacity }
   make_change(edit setup)
-  if @present(now) > 0 {
+  if @is_under_way(now) {
     is_same = setup.limits == @limits and setup.capacity == @tank.capacity
     if is_same and setup.prices.charges_the_same(@prices) { return }
     fail Refusal.changes_setup
@@ -47,7 +47,7 @@ fn Workday.plan_afresh(edit self) {
 
 // Plans the rest of a visit that's under way, for these pets.
 fn Workday.revise(edit self, take visit: Visit, now: WallMinute) {
-  require @present(now) > 0
+  require @is_under_way(now)
   claim if fails { identical(self, old self) } else { follows_on(old self, self, now) }
   claim if succeeds { @visit == visit }
 
@@ -87,7 +87,7 @@ spec fn follows_on(before: Workday, after: Workday, now: WallMinute) -> Bool {
     and after.agreement?.start == before.agreement?.start
     and after.agreement?.terms == before.agreement?.terms
     and after.agreement?.level_given_at == before.agreement?.level_given_at
-    and if before.present(now) > 0
+    and if before.is_under_way(now)
         and has_unique_ids(before.visit)
         and has_unique_ids(after.visit) {
           if before.estimate() returns was and after.estimate() returns revised {

@@ -1,6 +1,6 @@
 // A visit's money, water and time, worked out together from the same bills.
 import ./bill { Bill, Adjustment, Line, price_of, stage_minutes, water_for }
-import ./booking { Booking, Job }
+import ./booking { Booking, Job, is_under_way }
 import ./menu { Stage }
 import ./pet { Pet }
 import ./planner
@@ -8,7 +8,7 @@ import ./prices { PriceList }
 import ./schedule { Schedule, keeps_the_rules }
 import ./van { Limits, Tank }
 
-// This is the groomer's working copy. The owner is only shown a Quote.
+// This is the groomer's working copy. The owner is only shown an Offer.
 pub type Estimate {
   pub readonly bills: List<Bill>,
   pub readonly schedule: Schedule,
@@ -167,49 +167,46 @@ pub proof fn no_bath_counts_twice(estimate: Estimate, earlier: Size, later: Size
 
 // Returns the water of the baths that aren't over.
 pub fn Estimate.liters_due(self, present: Size) -> Int {
-  claim result == water_for_every_step(self) - water_between(self, 0, present)
-  claim if present == 0 { result == @liters() }
+  claim result == water_due(self, present)
+  claim if not is_under_way(present) { result == @liters() }
 
   @liters() - @liters_used(0, present)
 }
-
-// An estimate that there's enough water to carry out, from the present minute on.
-pub type Quote { pub readonly estimate: Estimate, pub readonly tank: Tank, present: Size }
-  claim water_for_every_step(@estimate) - water_between(@estimate, 0, @present) <= @tank.remaining
 
 spec fn water_for_every_step(estimate: Estimate) -> Int {
   estimate.bills.sum(bill => bill.lines.sum(line => line.liters))
 }
 
-// `tank` is as it stands at the present minute.
-pub fn Estimate.quote(self, tank: Tank, present: Size = 0) -> Quote? {
-  claim (result is none)
-    == (water_for_every_step(self) - water_between(self, 0, present) > tank.remaining)
-  claim if result is some(quote) {
-    quote.estimate == self and quote.tank == tank and quote.present == present
-  }
-
-  if @liters_due(present) > tank.remaining { return none }
-  Quote { estimate: self, tank, present }
+pub spec fn water_due(estimate: Estimate, present: Int) -> Int {
+  water_for_every_step(estimate) - water_between(estimate, 0, present)
 }
 
-pub fn Quote.tank_afterward(self) -> Tank {
-  claim result.remaining + water_for_every_step(@estimate) - water_between(@estimate, 0, @present)
-    == @tank.remaining
-  claim result.capacity == @tank.capacity
+// The liters by which the tank covers the baths that aren't over, or fails to.
+pub type Balance = to_spare(Int) | short(Int)
 
-  Tank { ..@tank, remaining: @tank.remaining - @estimate.liters_due(@present) }
+// `tank` is as it stands at the present minute.
+pub fn Estimate.balance(self, tank: Tank, present: Size) -> Balance {
+  spec due = water_due(self, present)
+  claim match result {
+    :to_spare(liters) => due <= tank.remaining and liters + due == tank.remaining
+    :short(liters) => due > tank.remaining and tank.remaining + liters == due
+  }
+
+  spare = tank.remaining - @liters_due(present)
+  if spare >= 0 { :to_spare(spare) } else { :short(-spare) }
 }
 
 // Returns the tank as Visit done would leave it, or none if that isn't offered. A visit that's
 // under way has used water already, so there has to be a way to finish it even if it's short.
 pub fn Estimate.tank_if_done(self, tank: Tank, present: Size) -> Tank? {
-  spec due = water_for_every_step(self) - water_between(self, 0, present)
-  claim (result is not none) == (present > 0 or due <= tank.remaining)
+  spec due = water_due(self, present)
+  claim (result is not none) == (is_under_way(present) or due <= tank.remaining)
   claim if result is some(left) {
     left.remaining == max(tank.remaining - due, 0) and left.capacity == tank.capacity
   }
 
-  if @quote(tank, present) is some(quote) { return quote.tank_afterward() }
-  if present > 0 { Tank { ..tank, remaining: 0 } } else { none }
+  match @balance(tank, present) {
+    :to_spare(liters) => Tank { ..tank, remaining: liters }
+    :short(_) => if is_under_way(present) { Tank { ..tank, remaining: 0 } } else { none }
+  }
 }

@@ -16,8 +16,9 @@ test "the totals cover the pets that are booked today, and the call-out" {
 
 test "the last drop of water can be quoted, and no more" {
   estimate = Estimate(pets, PriceList {}, Limits {})
-  expect estimate.quote(Tank { remaining: 30 })?.tank_afterward() == Tank { remaining: 0 }
-  expect estimate.quote(Tank { remaining: 29 }) is none
+  expect estimate.balance(Tank { remaining: 30 }, 0) == :to_spare(0)
+  expect estimate.tank_if_done(Tank { remaining: 30 }, 0) == Tank { remaining: 0 }
+  expect estimate.balance(Tank { remaining: 29 }, 0) == :short(1)
 }
 
 test "there's no call-out to pay when nothing is booked" {

@@ -1,13 +1,16 @@
 // When a quote may be shown to the owner.
-import ./estimate { Estimate, Quote }
+import ./estimate { Estimate, water_due }
 import ./example
 import ./menu { Service }
 import ./pet { Pet }
+import ./van { Tank }
 import ./wall_clock { WallMinute }
 import ./workday { Workday }
 
 // Only `for_owner` makes one, and the owner's quote can't be drawn without it.
-pub type Offer { pub readonly quote: Quote }
+pub type Offer { pub readonly estimate: Estimate, tank: Tank, present: Size }
+  // There's enough water to carry it out, from the present minute on.
+  claim water_due(@estimate, @present) <= @tank.remaining
 
 // The estimate has to be that of the day's pets.
 pub fn for_owner(day: Workday, estimate: Estimate, now: WallMinute) -> Offer? {
@@ -16,11 +19,15 @@ pub fn for_owner(day: Workday, estimate: Estimate, now: WallMinute) -> Offer? {
   spec is_enough = estimate.liters_due(day.present(now)) <= day.tank_at(now).remaining
   claim (result is not none) == (is_known_to_do and is_enough and estimate.bills.size > 0)
   claim if result is some(offer) {
-    offer.quote.estimate == estimate and offer.quote.tank == day.tank_at(now)
+    offer.estimate == estimate
+      and offer.tank == day.tank_at(now)
+      and offer.present == day.present(now)
   }
 
   if estimate.bills.is_empty() or needs_a_level(day, estimate) { return none }
-  Offer { quote: try estimate.quote(day.tank_at(now), day.present(now)) }
+  (tank, present) = (day.tank_at(now), day.present(now))
+  if estimate.balance(tank, present) is :short(_) { return none }
+  Offer { estimate, tank, present }
 }
 
 pub type Screen = closed | water_question | start_question | quote

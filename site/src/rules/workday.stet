@@ -38,6 +38,8 @@ pub Workday is Json
 // Returns how many minutes into the visit it is, which is 0 unless it's under way.
 pub fn Workday.present(self, now: WallMinute) -> Size { @agreement?.present(now) else 0 }
 
+pub fn Workday.is_under_way(self, now: WallMinute) -> Bool { booking.is_under_way(@present(now)) }
+
 pub fn Workday.estimate(self) -> Estimate { estimate_for(@visit, @prices, @limits, @agreement) }
 
 // A saved plan fits its pets, unless it was written by hand or with another menu.
@@ -97,13 +99,13 @@ pub fn Workday.leave_house(edit self, house_number: Int, was_done: Bool, now: Wa
   spec whole = (old @visit.pets).filter(pet => pet.is_booked()).sum(pet => water_for(pet))
   spec needed = whole - water_between(old @estimate(), 0, old @present(now))
   spec level = if result and was_done { old @tank_at(now).remaining } else { old @tank.remaining }
-  spec is_done = result and was_done and (needed <= level or old @present(now) > 0)
+  spec is_done = result and was_done and (needed <= level or old @is_under_way(now))
   claim @tank.remaining == if is_done { max(level - needed, 0) } else { level }
 
   // Visit done never leaves more than Liters left showed. Nor does a visit that's under way hand on
   // any water that one of its baths still needs.
   claim if result and was_done { @tank.remaining <= old @tank_at(now).remaining }
-  claim if result and was_done and old @present(now) > 0 and @tank.remaining > 0 {
+  claim if result and was_done and old @is_under_way(now) and @tank.remaining > 0 {
     @tank.remaining + needed <= old @tank_at(now).remaining
   }
 

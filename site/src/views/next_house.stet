@@ -38,9 +38,9 @@ view Question(on.close) {
     <p class="outcome">
       "This clears the pets. "
       if if_done is some(left) {
-        used = if saved.quote is none { "all the water" } else { "{saved.estimate.liters()} L" }
+        used = if saved.is_short { "all the water" } else { "{saved.estimate.liters()} L" }
         "If the visit was done, it used {used}, which leaves {left.remaining} L."
-        if saved.quote is none { " If you topped up, correct the level afterward." }
+        if saved.is_short { " If you topped up, correct the level afterward." }
       } else {
         "The tank didn't have the water for this visit, so if you did it, correct the level afterward."
       }

@@ -5,7 +5,7 @@ import widgets/toasts
 import ../clock
 import ../rules/agenda { Appointment }
 import ../rules/agreement { Terms }
-import ../rules/estimate { Quote }
+import ../rules/estimate { Estimate }
 import ../rules/menu { Service }
 import ../rules/offer { Offer }
 import ../rules/pet { Pet }
@@ -21,8 +21,8 @@ pub view OwnerQuote(offer: Offer, agreed: Terms?, on.close) {
     on.close()
   }
 
-  quote = offer.quote
-  minutes = quote.estimate.schedule.minutes
+  estimate = offer.estimate
+  minutes = estimate.schedule.minutes
 
   <dialog.Dialog class="quote" aria-label="Your quote" on.close={on.close()}>
     <div class="heading">
@@ -38,14 +38,14 @@ pub view OwnerQuote(offer: Offer, agreed: Terms?, on.close) {
       </button>
     </div>
     <div class="tickets">
-      for appointment in agenda.appointments(quote.estimate) key appointment.bill.pet.id {
+      for appointment in agenda.appointments(estimate) key appointment.bill.pet.id {
         <Ticket appointment={appointment} agreed={agreed}/>
       }
     </div>
-    if dropped(quote, agreed) is some(line) { <p class="dropped">{line}</p> }
-    <Sum quote={quote} agreed={agreed}/>
+    if dropped(estimate, agreed) is some(line) { <p class="dropped">{line}</p> }
+    <Sum estimate={estimate} agreed={agreed}/>
     <div class="dialog-buttons">
-      <button on.click={copy_message(quote, agreed)}>
+      <button on.click={copy_message(estimate, agreed)}>
         <Icon name={icons.message_square}/>"Copy as text"
       </button>
       <button class="wide-only" on.click={Window.print()}>
@@ -85,15 +85,15 @@ view Ticket(appointment: Appointment, agreed: Terms?) {
   </article>
 }
 
-view Sum(quote: Quote, agreed: Terms?) {
-  saving = quote.estimate.dollars_saved()
+view Sum(estimate: Estimate, agreed: Terms?) {
+  saving = estimate.dollars_saved()
 
   <div class="sum">
     <p class="item">
-      <span>"Call-out "</span><Price dollars={quote.estimate.call_out} agreed={agreed?.call_out}/>
+      <span>"Call-out "</span><Price dollars={estimate.call_out} agreed={agreed?.call_out}/>
     </p>
     <p class="item total">
-      <span>"Total "</span><Price dollars={quote.estimate.dollars()} agreed={agreed?.dollars}/>
+      <span>"Total "</span><Price dollars={estimate.dollars()} agreed={agreed?.dollars}/>
     </p>
     if saving > 0 {
       <p class="success">
@@ -120,8 +120,8 @@ fn old_time(minute: Int, agreed: Int?) -> Text {
   if agreed is some(was) and was != minute { " (was {clock.time_at(was)})" } else { "" }
 }
 
-fn dropped(quote: Quote, agreed: Terms?) -> Text? {
-  names = (try agreed).dropped_from(quote.estimate).map(promise => promise.name)
+fn dropped(estimate: Estimate, agreed: Terms?) -> Text? {
+  names = (try agreed).dropped_from(estimate).map(promise => promise.name)
   if names.is_empty() { none } else { "Dropped: {names.join(", ")}" }
 }
 
@@ -132,18 +132,17 @@ fn treatments(pet: Pet) -> Text {
   labels.join(", ")
 }
 
-action copy_message(quote: Quote, agreed: Terms?) {
+action copy_message(estimate: Estimate, agreed: Terms?) {
   skip if running
 
-  if await Clipboard.write(message(quote, agreed)) {
+  if await Clipboard.write(message(estimate, agreed)) {
     toasts.show("Copied, and ready to paste into a message.", kind: :success)
   } else {
     toasts.show("This browser wouldn't copy it.", kind: :error)
   }
 }
 
-fn message(quote: Quote, agreed: Terms?) -> Text {
-  estimate = quote.estimate
+fn message(estimate: Estimate, agreed: Terms?) -> Text {
   var lines: List<Text> = ["Your grooming quote, starting at {clock.start_with_date()}"]
   for Appointment { bill, booking } in agenda.appointments(estimate) {
     promise = agreed?.promise_for(bill.pet.id)
@@ -153,7 +152,7 @@ fn message(quote: Quote, agreed: Terms?) -> Text {
     lines.push("{mark}{bill.pet.title()} ({treatments(bill.pet)}): {price}, back inside at {back}")
   }
 
-  if dropped(quote, agreed) is some(line) { lines.push(line) }
+  if dropped(estimate, agreed) is some(line) { lines.push(line) }
   (call_out, total) = (estimate.call_out, estimate.dollars())
   lines.push("Call-out: {money(call_out)}{old_price(call_out, agreed?.call_out)}")
   lines.push("Total: {money(total)}{old_price(total, agreed?.dollars)}")

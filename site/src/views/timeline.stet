@@ -2,6 +2,7 @@
 import ../clock
 import ../playback
 import ../rules/agenda { Appointment, Block }
+import ../rules/booking { is_under_way }
 import ../rules/estimate { Estimate }
 import ../rules/menu { Stage }
 import ./portrait { Portrait }
@@ -31,7 +32,7 @@ pub view Timeline(estimate: Estimate, present: Size) {
         total={total}
       />
     </div>
-    if 0 < present <= total { <PresentMark minute={present} total={total}/> }
+    if is_under_way(present) and present <= total { <PresentMark minute={present} total={total}/> }
   </div>
   <ul class="legend" aria-hidden="true">
     for stage in Stage.all {

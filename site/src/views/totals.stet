@@ -11,7 +11,7 @@ import ./water { WaterQuestion, WaterWarning }
 pub view Totals() {
   <section class="totals" aria-label="Totals" tabindex="-1">
     <div class="summary"><Figures/><QuoteButton/></div>
-    if saved.quote is none { <WaterWarning/> }
+    if saved.balance is :short(liters) { <WaterWarning shortfall={liters}/> }
   </section>
 }
 

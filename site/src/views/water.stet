@@ -23,10 +23,9 @@ pub view Water() {
   <section class="panel" aria-label="Water">
     <header>
       <h2>"Water"</h2>
-      if saved.quote is some(quote) {
-        <span class="badge success balance">"{quote.tank_afterward().remaining} L to spare"</span>
-      } else {
-        <span class="badge danger balance">"{@needed - tank.remaining} L short"</span>
+      match saved.balance {
+        :to_spare(liters) => <span class="badge success balance">"{liters} L to spare"</span>
+        :short(liters) => <span class="badge danger balance">"{liters} L short"</span>
       }
     </header>
     <Gauge/>
@@ -85,7 +84,7 @@ view Gauge() {
   live percent_per_liter = 100.0 / F64(max(@needed, saved.tank.capacity))
 
   <div>
-    <div class="gauge" class.short={saved.quote is none} aria-hidden="true">
+    <div class="gauge" class.short={saved.is_short} aria-hidden="true">
       <div class="remaining" style.width="{F64(saved.tank.remaining) * @percent_per_liter}%"></div>
       for bill in @bathers key bill.pet.id {
         <div class="share" style.width="{F64(bill.liters()) * @percent_per_liter}%"></div>
@@ -102,13 +101,13 @@ view Gauge() {
 }
 
 // Says by how much the tank falls short, and offers the ways out.
-pub view WaterWarning() {
+pub view WaterWarning(shortfall: Int) {
   tank = saved.tank
 
   <div class="shortfall" role="alert">
     <Icon name={icons.triangle_alert}/>
     <p>
-      <strong>"{@needed - tank.remaining} L short of water, so this can't be quoted yet."</strong>
+      <strong>"{shortfall} L short of water, so this can't be quoted yet."</strong>
       if @needed > tank.capacity { " Even a full tank holds only {tank.capacity} L." }
     </p>
     <div class="remedies">
