@@ -45,7 +45,7 @@ pub live visit = @day.visit
 
 pub live is_example = @house_number == 0 and @visit.pets.any(pet => pet.id <= example.dogs.size)
 
-pub live tank = @day.tank_at(clock.now)
+pub live tank_now = @day.tank_at(clock.now)
 pub live limits = @day.limits
 pub live prices = @day.prices
 pub live agreement = @day.agreement
@@ -56,7 +56,8 @@ pub live present = @day.present(clock.now)
 pub live is_under_way = @day.is_under_way(clock.now)
 
 pub live liters_due = @estimate.liters_due(@present)
-pub live balance = @estimate.balance(@tank, @present)
+pub live liters_drawn = @day.liters_drawn(clock.now)
+pub live balance = @estimate.balance(@tank_now, @present)
 pub live is_short = @balance is :short(_)
 
 pub live owner_offer = offer.for_owner(@day, @estimate, clock.now)
@@ -123,11 +124,11 @@ pub fn set_water(liters: F64?) -> ignorable Bool {
     return true
   }
 
-  toasts.show("The tank holds from 0 to {@tank.capacity} L.", kind: :warning)
+  toasts.show("The tank holds from 0 to {@tank_now.capacity} L.", kind: :warning)
   false
 }
 
-pub fn fill_tank() { set_water(F64(@tank.capacity)) }
+pub fn fill_tank() { set_water(F64(@tank_now.capacity)) }
 
 // Once the times are promised, they mustn't drift with the clock.
 pub fn go_ahead() {

@@ -23,17 +23,17 @@ pub data Setup { prices: PriceList, limits: Limits, capacity: Capacity }
 pub fn Workday.change_setup(edit self, now: WallMinute, make_change: fn(edit Setup)) {
   claim if old @is_under_way(now) { identical(self, old self) }
 
-  var setup = Setup { prices: @prices, limits: @limits, capacity: @tank.capacity }
+  var setup = Setup { prices: @prices, limits: @limits, capacity: @tank_as_given.capacity }
   make_change(edit setup)
   if @is_under_way(now) {
-    is_same = setup.limits == @limits and setup.capacity == @tank.capacity
+    is_same = setup.limits == @limits and setup.capacity == @tank_as_given.capacity
     if is_same and setup.prices.charges_the_same(@prices) { return }
     fail Refusal.changes_setup
   }
 
   @prices = setup.prices
   @limits = setup.limits
-  @tank = @tank.resized(setup.capacity)
+  @tank_as_given = @tank_as_given.resized(setup.capacity)
   @plan_afresh()
 }
 

@@ -7,7 +7,7 @@ import ./bill {
   price_of, water_for, with_adjustment,
 }
 import ./booking { Booking }
-import ./estimate { Estimate, bills_for, no_bath_counts_twice, water_between }
+import ./estimate { Estimate, bills_for, no_bath_counts_twice, water_between, water_due }
 import ./prices { PriceList }
 import ./revision {
   Pace, Refusal, Revision, adds_nothing_to_the_past, carries_out, does_no_harm, has_each_pet_once,
@@ -19,21 +19,20 @@ import ./wall_clock { WallMinute }
 
 part changes, taps, water
 
-// `house_number` counts the houses that she has left. The tank's level is assumed until she gives
-// one. A save from before that was recorded counts as having one, which is why the default is
-// false. `tank` stays as she left or gave it until the visit is done, and `tank_at` follows the
-// baths.
+// `house_number` counts the houses that she has left. `tank_as_given` has the level that she last
+// gave or arrived with, and `tank_at` has the level now. That's assumed until she first gives one.
+// A save from before this was recorded counts as having one, which is why the default is false.
 pub data Workday {
   house_number: Int = 0,
   visit: Visit = Visit(),
-  tank: Tank = Tank {},
+  tank_as_given: Tank = Tank {},
   is_level_assumed: Bool = false,
   limits: Limits = Limits {},
   prices: PriceList = PriceList {},
   agreement: Agreement? = none,
 }
 
-pub Workday is Json
+pub Workday is Json { tank_as_given as "tank" }
 
 // Returns how many minutes into the visit it is, which is 0 unless it's under way.
 pub fn Workday.present(self, now: WallMinute) -> Size { @agreement?.present(now) else 0 }
@@ -79,7 +78,7 @@ pub fn Workday.go_ahead(edit self, start: WallMinute) {
   }
 }
 
-// The water that came off is back, since it was never taken from `tank`.
+// The water that came off is back, since it was never taken from `tank_as_given`.
 pub fn Workday.start_over(edit self) { @agreement = none }
 
 // Returns false if she has already left that house, as she may have in another tab.
@@ -93,36 +92,13 @@ pub fn Workday.leave_house(edit self, house_number: Int, was_done: Bool, now: Wa
   }
 
   claim identical(@prices, old @prices) and @limits == old @limits
-  claim @tank.capacity == old @tank.capacity and @is_level_assumed == old @is_level_assumed
-
-  // The tank loses just the water of the pets that were groomed, apart from baths that are over.
-  spec whole = (old @visit.pets).filter(pet => pet.is_booked()).sum(pet => water_for(pet))
-  spec needed = whole - water_between(old @estimate(), 0, old @present(now))
-  spec level = if result and was_done { old @tank_at(now).remaining } else { old @tank.remaining }
-  spec is_done = result and was_done and (needed <= level or old @is_under_way(now))
-  claim @tank.remaining == if is_done { max(level - needed, 0) } else { level }
-
-  // Visit done never leaves more than Liters left showed. Nor does a visit that's under way hand on
-  // any water that one of its baths still needs.
-  claim if result and was_done { @tank.remaining <= old @tank_at(now).remaining }
-  claim if result and was_done and old @is_under_way(now) and @tank.remaining > 0 {
-    @tank.remaining + needed <= old @tank_at(now).remaining
-  }
-
-  // From the last level that she gave, it never loses more than the baths that weren't over then.
-  spec given_at = old @agreement?.level_given_at else 0
-  claim if result and was_done {
-    old @tank.remaining - @tank.remaining <= whole - water_between(old @estimate(), 0, given_at)
-  }
+  claim @is_level_assumed == old @is_level_assumed
+  claim @tank_as_given.capacity == old @tank_as_given.capacity
+  claim @tank_as_given
+    == if result and was_done { old @tank_after_visit(now) } else { old @tank_as_given }
 
   if house_number != @house_number { return false }
-  if was_done {
-    (estimate, tank, present) = (@estimate(), @tank_at(now), @present(now))
-    proof no_bath_counts_twice(estimate, given_at, present)
-    prove estimate.bills.sum(bill => water_for(bill.pet)) == whole
-    @tank = estimate.tank_if_done(tank, present) else tank
-  }
-
+  if was_done { @tank_as_given = @tank_after_visit(now) }
   @visit = Visit()
   @agreement = none
   @house_number += 1

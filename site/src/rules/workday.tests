@@ -228,9 +228,10 @@ test "after any changes and taps, the visit and the tank are as the model has th
   var done = copy day, cleared = copy day
   expect done.leave_house(0, true, now) and cleared.leave_house(0, false, now)
   is_done = minute > 0 or due <= tank.level
-  expect done.tank.remaining == if is_done { max(tank.level - due, 0) } else { tank.level }
+  expect done.tank_as_given.remaining == if is_done { max(tank.level - due, 0) } else { tank.level }
   day.start_over()
-  expect day.tank_at(now).remaining == tank.level + tank.to_put_back and cleared.tank == day.tank
+  expect day.tank_at(now).remaining == tank.level + tank.to_put_back
+    and cleared.tank_as_given == day.tank_as_given
   expect day.estimate() == Estimate(day.visit.pets, day.prices, limits)
 }
 

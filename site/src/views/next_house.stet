@@ -30,8 +30,7 @@ view Question(on.close) {
     on.close()
   }
 
-  drawn = saved.day.tank.remaining - saved.tank.remaining
-  if_done = saved.estimate.tank_if_done(saved.tank, saved.present)
+  if_done = saved.estimate.tank_if_done(saved.tank_now, saved.present)
 
   <dialog.Dialog aria-label="Next house" on.close={on.close()}>
     <h2>"On to the next house?"</h2>
@@ -44,7 +43,7 @@ view Question(on.close) {
       } else {
         "The tank didn't have the water for this visit, so if you did it, correct the level afterward."
       }
-      if drawn > 0 { " Just clearing the pets puts back {drawn} L." }
+      if saved.liters_drawn > 0 { " Just clearing the pets puts back {saved.liters_drawn} L." }
     </p>
     <div class="dialog-buttons">
       <button class="ghost" on.click={on.close()}>"Stay here"</button>

@@ -10,13 +10,13 @@ pub view Preview() {
   live appointments = agenda.appointments(saved.estimate)
 
   // The picture drains the tank from the visit's start, so it adds back the baths that are over.
-  live liters = saved.tank.remaining + saved.estimate.liters_used(0, saved.present)
+  live liters = saved.tank_now.remaining + saved.estimate.liters_used(0, saved.present)
 
   <figure class.playing={playback.is_playing}>
     <Scene
       appointments={@appointments}
       liters={@liters}
-      capacity={saved.tank.capacity}
+      capacity={saved.tank_now.capacity}
       minute={playback.minute}
     />
     if not @appointments.is_empty() {

@@ -18,7 +18,7 @@ var refused = Map<Setting, Cause>()
 fn kept(setting: Setting) -> Int {
   match setting {
     :call_out => saved.prices.call_out
-    :tank_size => saved.tank.capacity
+    :tank_size => saved.tank_now.capacity
     :price(step) => saved.prices.base(step)
   }
 }

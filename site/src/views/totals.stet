@@ -37,7 +37,7 @@ view Figures() {
     <div>
       <dt><Icon name={icons.droplet}/>"Water"</dt>
       <dd class="figure">"{saved.liters_due} L"</dd>
-      <dd class="detail">"of {saved.tank.remaining} L in the tank"</dd>
+      <dd class="detail">"of {saved.tank_now.remaining} L in the tank"</dd>
     </div>
   </dl>
 }

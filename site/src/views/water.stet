@@ -18,7 +18,7 @@ fn span_of(bill: Bill, stage: Stage) -> Span {
 }
 
 pub view Water() {
-  tank = saved.tank
+  tank = saved.tank_now
 
   <section class="panel" aria-label="Water">
     <header>
@@ -50,8 +50,8 @@ view LitersLeft() {
         inputmode="decimal"
         step="any"
         min="0"
-        max={saved.tank.capacity}
-        value={F64(saved.tank.remaining)}
+        max={saved.tank_now.capacity}
+        value={F64(saved.tank_now.remaining)}
         on.change={saved.set_water(value)}
       />
     </Entry>
@@ -59,7 +59,7 @@ view LitersLeft() {
 }
 
 pub view WaterQuestion(on.answer, on.close) {
-  var liters: F64? = F64(saved.tank.remaining)
+  var liters: F64? = F64(saved.tank_now.remaining)
 
   <dialog.Dialog aria-label="Water left" on.close={on.close()}>
     <h2>"How many liters are left?"</h2>
@@ -81,11 +81,14 @@ pub view WaterQuestion(on.answer, on.close) {
 
 // The water in the tank is behind, and what each pet needs is laid over it.
 view Gauge() {
-  live percent_per_liter = 100.0 / F64(max(@needed, saved.tank.capacity))
+  live percent_per_liter = 100.0 / F64(max(@needed, saved.tank_now.capacity))
 
   <div>
     <div class="gauge" class.short={saved.is_short} aria-hidden="true">
-      <div class="remaining" style.width="{F64(saved.tank.remaining) * @percent_per_liter}%"></div>
+      <div
+        class="remaining"
+        style.width="{F64(saved.tank_now.remaining) * @percent_per_liter}%"
+      ></div>
       for bill in @bathers key bill.pet.id {
         <div class="share" style.width="{F64(bill.liters()) * @percent_per_liter}%"></div>
       }
@@ -102,7 +105,7 @@ view Gauge() {
 
 // Says by how much the tank falls short, and offers the ways out.
 pub view WaterWarning(shortfall: Int) {
-  tank = saved.tank
+  tank = saved.tank_now
 
   <div class="shortfall" role="alert">
     <Icon name={icons.triangle_alert}/>
