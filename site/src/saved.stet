@@ -1,6 +1,5 @@
 // All that the groomer enters, which is kept in the browser, and the estimate that follows from it.
 import storage
-import time { TimeOfDay }
 import widgets/toasts
 import ./clock
 import ./rules/example
@@ -130,18 +129,10 @@ pub fn set_water(liters: F64?) -> ignorable Bool {
 
 pub fn fill_tank() { set_water(F64(@tank_now.capacity)) }
 
-// Once the times are promised, they mustn't drift with the clock.
-pub fn go_ahead() {
-  start = clock.start
-  clock.keep_start()
-  change((it, _) => it.go_ahead(start))
-}
+// These three make or end an agreement. A view goes through start.stet, so that the start follows.
+pub fn go_ahead(start: WallMinute) { change((it, _) => it.go_ahead(start)) }
 
-// Forgets any agreement. With no time, the start follows the clock.
-pub fn start_over(at: TimeOfDay?) {
-  if at is some(typed) { clock.fix_start(typed) } else { clock.start_now() }
-  if @agreement is not none { change((it, _) => it.start_over()) }
-}
+pub fn start_over() { change((it, _) => it.start_over()) }
 
 // Returns false if another tab has already left that house.
 pub fn leave_house(number: Int, was_done: Bool) -> Bool {

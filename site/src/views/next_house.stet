@@ -2,9 +2,9 @@
 import icons { Icon }
 import widgets/dialog
 import widgets/toasts
-import ../clock
 import ../playback
 import ../saved
+import ../start
 
 pub view NextHouseButton() {
   var is_asking = false
@@ -20,8 +20,7 @@ view Question(on.close) {
   var asked_at = saved.house_number
 
   fn leave(was_done: Bool) {
-    if saved.leave_house(@asked_at, was_done) {
-      clock.start_now()
+    if start.leave_house(@asked_at, was_done) {
       playback.reset()
     } else {
       toasts.show("Another tab had already moved on, so nothing was changed.", kind: :warning)

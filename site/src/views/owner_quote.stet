@@ -2,7 +2,6 @@
 import icons { Icon }
 import widgets/dialog
 import widgets/toasts
-import ../clock
 import ../rules/agenda { Appointment }
 import ../rules/agreement { Terms }
 import ../rules/estimate { Estimate }
@@ -11,13 +10,14 @@ import ../rules/offer { Offer }
 import ../rules/pet { Pet }
 import ../rules/prices
 import ../saved
+import ../start
 import ../words { money }
 import ./portrait { Portrait }
 
 // `agreed` is none until she has gone ahead.
 pub view OwnerQuote(offer: Offer, agreed: Terms?, on.close) {
   fn go_ahead() {
-    saved.go_ahead()
+    start.go_ahead()
     on.close()
   }
 
@@ -29,7 +29,7 @@ pub view OwnerQuote(offer: Offer, agreed: Terms?, on.close) {
       <hgroup>
         <h2>"Your quote"</h2>
         <p class="hours">
-          "From {clock.start_with_date()}, and all done by {clock.time_at(minutes)}"
+          "From {start.with_date()}, and all done by {start.time_at(minutes)}"
           <Was words={old_time(minutes, agreed?.minutes)}/>
         </p>
       </hgroup>
@@ -52,7 +52,7 @@ pub view OwnerQuote(offer: Offer, agreed: Terms?, on.close) {
         <Icon name={icons.printer}/>"Print"
       </button>
       <button class="primary" on.click={go_ahead()}>
-        if saved.is_under_way { "Go ahead" } else { "Go ahead at {clock.time_at(0)}" }
+        if saved.is_under_way { "Go ahead" } else { "Go ahead at {start.time_at(0)}" }
       </button>
     </div>
   </dialog.Dialog>
@@ -70,7 +70,7 @@ view Ticket(appointment: Appointment, agreed: Terms?) {
     </h3>
     <p class="price"><Price dollars={bill.dollars()} agreed={promise?.dollars}/></p>
     <p class="back">
-      "Back inside at " <strong>{clock.time_at(back_at)}</strong>
+      "Back inside at " <strong>{start.time_at(back_at)}</strong>
       <Was words={old_time(back_at, promise?.back_at)}/>
     </p>
     <details>
@@ -117,7 +117,7 @@ fn old_price(dollars: Int, agreed: Int?) -> Text {
 }
 
 fn old_time(minute: Int, agreed: Int?) -> Text {
-  if agreed is some(was) and was != minute { " (was {clock.time_at(was)})" } else { "" }
+  if agreed is some(was) and was != minute { " (was {start.time_at(was)})" } else { "" }
 }
 
 fn dropped(estimate: Estimate, agreed: Terms?) -> Text? {
@@ -143,11 +143,11 @@ action copy_message(estimate: Estimate, agreed: Terms?) {
 }
 
 fn message(estimate: Estimate, agreed: Terms?) -> Text {
-  var lines: List<Text> = ["Your grooming quote, starting at {clock.start_with_date()}"]
+  var lines: List<Text> = ["Your grooming quote, starting at {start.with_date()}"]
   for Appointment { bill, booking } in agenda.appointments(estimate) {
     promise = agreed?.promise_for(bill.pet.id)
     price = money(bill.dollars()) + old_price(bill.dollars(), promise?.dollars)
-    back = clock.time_at(booking.back_at()) + old_time(booking.back_at(), promise?.back_at)
+    back = start.time_at(booking.back_at()) + old_time(booking.back_at(), promise?.back_at)
     mark = if agreed is not none and promise is none { "New: " } else { "" }
     lines.push("{mark}{bill.pet.title()} ({treatments(bill.pet)}): {price}, back inside at {back}")
   }
@@ -160,7 +160,7 @@ fn message(estimate: Estimate, agreed: Terms?) -> Text {
   // The message has no line for the end unless that has moved.
   old_end = old_time(estimate.schedule.minutes, agreed?.minutes)
   if not old_end.is_empty() {
-    lines.push("All done by {clock.time_at(estimate.schedule.minutes)}{old_end}")
+    lines.push("All done by {start.time_at(estimate.schedule.minutes)}{old_end}")
   }
 
   lines.join("\n")

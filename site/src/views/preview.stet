@@ -1,9 +1,9 @@
 // The van's picture, with a button to play the visit and a caption that says what's going on.
 import icons { Icon }
-import ../clock
 import ../playback
 import ../rules/agenda { Appointment }
 import ../saved
+import ../start
 import ./scene { Scene }
 
 pub view Preview() {
@@ -28,7 +28,7 @@ pub view Preview() {
             <Icon name={icons.play}/>"Play"
           }
         </button>
-        <strong class="caption">{clock.time_at(playback.minute)}</strong>
+        <strong class="caption">{start.time_at(playback.minute)}</strong>
         <span class="caption">{describe(@appointments, playback.minute)}</span>
       </figcaption>
     }

@@ -1,8 +1,8 @@
 // What she's doing in a visit that's under way, until when, and what's next.
-import ../clock
 import ../rules/agenda { Task }
 import ../rules/bill { minutes_per_tap }
 import ../saved
+import ../start
 
 pub view Progress() {
   live tasks = agenda.tasks(saved.estimate)
@@ -16,16 +16,16 @@ pub view Progress() {
       <h2>"Under way"</h2>
       <p class="current">
         match (@in_hand, @next) {
-          (some(task), _) => "{describe(task)} until {clock.time_at(task.span.to)}"
-          (none, some(task)) => "Hands free until {clock.time_at(task.span.from)}"
+          (some(task), _) => "{describe(task)} until {start.time_at(task.span.to)}"
+          (none, some(task)) => "Hands free until {start.time_at(task.span.from)}"
           (none, none) => "All the work is done."
         }
       </p>
       if @next is some(task) {
-        <p class="muted">"Next, {describe(task)} at {clock.time_at(task.span.from)}"</p>
+        <p class="muted">"Next, {describe(task)} at {start.time_at(task.span.from)}"</p>
       }
       if @drying is some(task) {
-        <p class="muted">"{task.pet.title()} is drying until {clock.time_at(task.span.to)}"</p>
+        <p class="muted">"{task.pet.title()} is drying until {start.time_at(task.span.to)}"</p>
       }
     </div>
     <div class="pace">

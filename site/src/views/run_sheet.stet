@@ -1,11 +1,11 @@
 // Every step of the visit, in the order that the groomer does them.
 import fields
 import extra/data_table
-import ../clock
 import ../rules/agenda { Task }
 import ../rules/menu { Stage, Step }
 import ../rules/visit { max_pets }
 import ../saved
+import ../start
 import ../words { money }
 
 data Row {
@@ -74,7 +74,7 @@ pub view RunSheet() {
     >
       view cell(row, field) {
         match field {
-          "start" => "{clock.time_at(row.start)}"
+          "start" => "{start.time_at(row.start)}"
           "step" => <StepName row={row}/>
           "minutes" => {
             "{row.minutes}"

@@ -3,6 +3,7 @@ import time { TimeOfDay }
 import widgets/dialog
 import ../clock
 import ../saved
+import ../start
 
 pub view StartTime() {
   var is_asking = false
@@ -16,7 +17,7 @@ pub view StartTime() {
 
   fn start_typing() {
     @is_typing = true
-    if @typed is none { @typed = clock.start_time }
+    if @typed is none { @typed = start.time_shown }
   }
 
   fn stop_typing() {
@@ -29,8 +30,10 @@ pub view StartTime() {
     if saved.is_under_way {
       @typed = to
       @is_asking = true
-    } else if to is not some(time) or not clock.is_fixed_at(time) {
-      saved.start_over(to)
+    } else if to is some(time) {
+      start.enter(time)
+    } else {
+      start.move_to(none)
     }
   }
 
@@ -59,14 +62,14 @@ pub view StartTime() {
       <input
         id="start"
         type="time"
-        value={@typed else clock.start_time}
+        value={@typed else start.time_shown}
         on.change={if @is_typing { @typed = value } else { change_start(value) }}
       />
     </label>
-    if clock.start_date is some(date) { <span class="badge warning start-date">{date}</span> }
+    if start.date is some(date) { <span class="badge warning start-date">{date}</span> }
     <button
       class="small"
-      disabled={not clock.is_fixed and @typed is none}
+      disabled={not start.is_fixed and @typed is none}
       on.click={change_start(none)}
     >
       "Now"
@@ -89,7 +92,7 @@ const what_starting_over_does = "means that the work wasn't done. The pets stay,
 
 view StartOverQuestion(at: TimeOfDay?, on.close) {
   fn start_over() {
-    saved.start_over(at)
+    start.move_to(at)
     on.close()
   }
 
@@ -107,15 +110,15 @@ view StartOverQuestion(at: TimeOfDay?, on.close) {
 
 pub view StartQuestion(on.answer, on.close) {
   fn start_now() {
-    saved.start_over(none)
+    start.move_to(none)
     on.answer()
   }
 
   <dialog.Dialog aria-label="Old start" on.close={on.close()}>
     <h2>"Start from now?"</h2>
     <p class="old-hours">
-      "This visit was set to start at {clock.start_with_date()}, "
-      "and to be done by {clock.time_at(saved.estimate.schedule.minutes)}, which has passed."
+      "This visit was set to start at {start.with_date()}, "
+      "and to be done by {start.time_at(saved.estimate.schedule.minutes)}, which has passed."
     </p>
     if saved.is_under_way {
       <p class="muted">"Starting from now {what_starting_over_does}"</p>

@@ -1,10 +1,10 @@
 // The visit as a chart, with a lane for each pet, one for the groomer and one for the dryer.
-import ../clock
 import ../playback
 import ../rules/agenda { Appointment, Block }
 import ../rules/booking { is_under_way }
 import ../rules/estimate { Estimate }
 import ../rules/menu { Stage }
+import ../start
 import ./portrait { Portrait }
 
 // The estimate has to have at least one pet. `present` is 0 unless the visit is under way.
@@ -51,7 +51,7 @@ view Playhead(total: Int) {
     <input
       type="range"
       aria-label="Time in the picture"
-      aria-valuetext={clock.time_at(playback.minute)}
+      aria-valuetext={start.time_at(playback.minute)}
       min="0"
       max={total}
       value={playback.minute}
@@ -68,7 +68,7 @@ view PresentMark(minute: Int, total: Int) {
   <div class="present">
     <span class="present-line" style.left="{along}%"></span>
     <span class="present-label" style.left="{along}%" style.translate="{-along}%">
-      "Now {clock.time_at(minute)}"
+      "Now {start.time_at(minute)}"
     </span>
   </div>
 }
@@ -76,8 +76,8 @@ view PresentMark(minute: Int, total: Int) {
 view Axis(total: Int) {
   <div class="lane axis" aria-hidden="true">
     <div class="track">
-      for minute in clock.round_times(total) {
-        <span class="tick" style.left="{percent(minute, total)}%">{clock.time_at(minute)}</span>
+      for minute in start.round_times(total) {
+        <span class="tick" style.left="{percent(minute, total)}%">{start.time_at(minute)}</span>
       }
     </div>
     <span class="lane-end">"Back inside"</span>
@@ -99,7 +99,7 @@ view PetLane(appointment: Appointment, total: Int) {
         <Bar block={block} label={block.stage.label} total={total}/>
       }
     </div>
-    <strong class="lane-end">{clock.time_at(booking.back_at())}</strong>
+    <strong class="lane-end">{start.time_at(booking.back_at())}</strong>
   </div>
 }
 
@@ -116,7 +116,7 @@ view SharedLane(label: Str, blocks: [Block], total: Int, ...div) {
 }
 
 view Bar(block: Block, label: Str, total: Int) {
-  times = "{clock.time_at(block.span.from)} to {clock.time_at(block.span.to)}"
+  times = "{start.time_at(block.span.from)} to {start.time_at(block.span.to)}"
   description = "{block.pet.title()}: {block.stage.name}, {times}"
 
   <div

@@ -3,6 +3,7 @@ import icons { Icon }
 import ../clock
 import ../rules/offer { Screen }
 import ../saved
+import ../start
 import ../words { duration, money }
 import ./owner_quote { OwnerQuote }
 import ./start_time { StartQuestion }
@@ -30,9 +31,9 @@ view Figures() {
     <div>
       <dt><Icon name={icons.clock}/>"Done by"</dt>
       <dd class="figure">
-        if minutes == 0 { "–" } else { {clock.time_at(minutes)} }
+        if minutes == 0 { "–" } else { {start.time_at(minutes)} }
       </dd>
-      <dd class="detail">"{duration(minutes)} from {clock.time_at(0)}"</dd>
+      <dd class="detail">"{duration(minutes)} from {start.time_at(0)}"</dd>
     </div>
     <div>
       <dt><Icon name={icons.droplet}/>"Water"</dt>
@@ -44,7 +45,7 @@ view Figures() {
 
 view QuoteButton() {
   var screen = Screen.closed
-  live due = offer.first_screen(saved.day, saved.estimate, clock.start, clock.now)
+  live due = offer.first_screen(saved.day, saved.estimate, start.at, clock.now)
 
   fn go_on() {
     clock.catch_up()

@@ -1,5 +1,5 @@
 import test_tabs { BrowserTab, css, open_blank_tab, open_tab, wait }
-import ./helpers {
+import ../helpers {
   come_back_after, come_back_at, dialogs, enter, go_ahead, open_at_nine, shown, tap, totals,
   water_question,
 }
