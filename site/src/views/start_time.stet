@@ -1,90 +1,57 @@
+// The Start field, and the two questions about replacing a start.
 import locale
 import time { TimeOfDay }
 import widgets/dialog
 import ../clock
 import ../saved
 import ../start
+import ./entry { TimeField }
+
+// The start that she has asked for. With no time, it's to follow the clock.
+data Request { time: TimeOfDay? }
 
 pub view StartTime() {
-  var is_asking = false
+  var draft: TimeOfDay? = none
 
-  // A time that she's typing or is being asked about, which isn't the start yet.
-  var typed: TimeOfDay? = none
+  // Under way, a new start waits here while she's asked whether to start over.
+  var request: Request? = none
 
-  // A browser reports a change at each key that alters the time, and at no other. So the field's
-  // time counts once she has finished, whatever was reported on the way.
-  var is_typing = false
-
-  fn start_typing() {
-    @is_typing = true
-    if @typed is none { @typed = start.time_shown }
-  }
-
-  fn stop_typing() {
-    if @is_typing { Window.report_change("start") }
-    @is_typing = false
-  }
-
-  fn change_start(to: TimeOfDay?) {
+  fn ask_for(time: TimeOfDay?) {
     clock.catch_up()
     if saved.is_under_way {
-      @typed = to
-      @is_asking = true
-    } else if to is some(time) {
-      start.enter(time)
+      @request = Request { time }
+    } else if time is some(entered) {
+      start.enter(entered)
     } else {
       start.move_to(none)
     }
   }
 
-  fn close() {
-    @is_asking = false
-    @typed = none
-  }
-
-  // Another tab may start over or move on, and then the question is about a visit that's gone.
+  // Another tab may start over or move on, and then these are about a visit that's gone.
   task withdraw {
     restart on saved.house_number, saved.agreement?.start
 
-    close()
+    @draft = none
+    @request = none
   }
 
   <div class="start-time">
-    // The label hears every change, and the field only those to a whole time.
-    <label
-      class="inline-field"
-      on.keydown={if edits_a_time(event) { start_typing() }}
-      on.keyup.enter={stop_typing()}
-      on.focusout={stop_typing()}
-      on.change={if not @is_typing and not @is_asking { @typed = none }}
-    >
+    <label class="inline-field">
       "Start"
-      <input
+      <TimeField
         id="start"
-        type="time"
-        value={@typed else start.time_shown}
-        on.change={if @is_typing { @typed = value } else { change_start(value) }}
+        time={@request?.time else start.time_shown}
+        draft={edit @draft}
+        on.enter={ask_for(value)}
       />
     </label>
     if start.date is some(date) { <span class="badge warning start-date">{date}</span> }
-    <button
-      class="small"
-      disabled={not start.is_fixed and @typed is none}
-      on.click={change_start(none)}
-    >
+    <button class="small" disabled={not start.is_fixed and @draft is none} on.click={ask_for(none)}>
       "Now"
     </button>
   </div>
-  if @is_asking { <StartOverQuestion at={@typed} on.close={close()}/> }
-}
-
-// The other keys move between the time's parts, open the picker, or are shortcuts.
-fn edits_a_time(event: KeyEvent) -> Bool {
-  match event.key {
-    "ArrowUp" | "Backspace" | "Delete" => true
-    "ArrowDown" => not event.alt
-    " " => false
-    key => key.char_count() == 1 and not event.ctrl and not event.meta
+  if @request is some(asked) {
+    <StartOverQuestion at={asked.time} on.close={@request = none}/>
   }
 }
 
