@@ -1,36 +1,29 @@
-// What the owner sees. It's drawn from an Offer, so it can't be shown without the water for it.
+// What the owner sees. A Quote is made from an Offer, so it can't be shown without the water for
+// it.
 import icons { Icon }
 import widgets/dialog
 import widgets/toasts
-import ../rules/agenda { Appointment }
-import ../rules/agreement { Terms }
-import ../rules/estimate { Estimate }
 import ../rules/menu { Service }
-import ../rules/offer { Offer }
 import ../rules/pet { Pet }
-import ../rules/prices
+import ../rules/quote { Figure, Quote, Ticket }
 import ../saved
 import ../start
 import ../words { money }
 import ./portrait { Portrait }
 
-// `agreed` is none until she has gone ahead.
-pub view OwnerQuote(offer: Offer, agreed: Terms?, on.close) {
+pub view OwnerQuote(quote: Quote, on.close) {
   fn go_ahead() {
     start.go_ahead()
     on.close()
   }
-
-  estimate = offer.estimate
-  minutes = estimate.schedule.minutes
 
   <dialog.Dialog class="quote" aria-label="Your quote" on.close={on.close()}>
     <div class="heading">
       <hgroup>
         <h2>"Your quote"</h2>
         <p class="hours">
-          "From {start.with_date()}, and all done by {start.time_at(minutes)}"
-          <Was words={old_time(minutes, agreed?.minutes)}/>
+          "From {start.with_date()}, and all done by {start.time_at(quote.ends_at.value)}"
+          <Was note={old_time(quote.ends_at)}/>
         </p>
       </hgroup>
       <button class="ghost icon" aria-label="Close" on.click={on.close()}>
@@ -38,14 +31,12 @@ pub view OwnerQuote(offer: Offer, agreed: Terms?, on.close) {
       </button>
     </div>
     <div class="tickets">
-      for appointment in agenda.appointments(estimate) key appointment.bill.pet.id {
-        <Ticket appointment={appointment} agreed={agreed}/>
-      }
+      for ticket in quote.tickets key ticket.pet.id { <PetTicket ticket={ticket}/> }
     </div>
-    if dropped(estimate, agreed) is some(line) { <p class="dropped">{line}</p> }
-    <Sum estimate={estimate} agreed={agreed}/>
+    if dropped(quote) is some(line) { <p class="dropped">{line}</p> }
+    <Sum quote={quote}/>
     <div class="dialog-buttons">
-      <button on.click={copy_message(estimate, agreed)}>
+      <button on.click={copy_message(quote)}>
         <Icon name={icons.message_square}/>"Copy as text"
       </button>
       <button class="wide-only" on.click={Window.print()}>
@@ -58,71 +49,53 @@ pub view OwnerQuote(offer: Offer, agreed: Terms?, on.close) {
   </dialog.Dialog>
 }
 
-view Ticket(appointment: Appointment, agreed: Terms?) {
-  (bill, back_at) = (appointment.bill, appointment.booking.back_at())
-  promise = agreed?.promise_for(bill.pet.id)
-
+view PetTicket(ticket: Ticket) {
   <article class="ticket">
-    <div class="picture"><Portrait pet={bill.pet}/></div>
+    <div class="picture"><Portrait pet={ticket.pet}/></div>
     <h3>
-      {bill.pet.title()}
-      if agreed is not none and promise is none { " " <span class="badge warning">"New"</span> }
+      {ticket.pet.title()}
+      if ticket.is_new { " " <span class="badge warning">"New"</span> }
     </h3>
-    <p class="price"><Price dollars={bill.dollars()} agreed={promise?.dollars}/></p>
+    <p class="price"><Price dollars={ticket.dollars}/></p>
     <p class="back">
-      "Back inside at " <strong>{start.time_at(back_at)}</strong>
-      <Was words={old_time(back_at, promise?.back_at)}/>
+      "Back inside at " <strong>{start.time_at(ticket.back_at.value)}</strong>
+      <Was note={old_time(ticket.back_at)}/>
     </p>
     <details>
-      <summary>{treatments(bill.pet)}</summary>
-      for line in bill.lines.filter(it => prices.has_price(it.step)) {
-        <p class="item">
-          <span>"{line.step.label} "</span>
-          <Price dollars={line.dollars} agreed={promise?.step_dollars.get(line.step)}/>
-        </p>
+      <summary>{treatments(ticket.pet)}</summary>
+      for item in ticket.items {
+        <p class="item"><span>"{item.step.label} "</span><Price dollars={item.dollars}/></p>
       }
     </details>
   </article>
 }
 
-view Sum(estimate: Estimate, agreed: Terms?) {
-  saving = estimate.dollars_saved()
-
+view Sum(quote: Quote) {
   <div class="sum">
-    <p class="item">
-      <span>"Call-out "</span><Price dollars={estimate.call_out} agreed={agreed?.call_out}/>
-    </p>
-    <p class="item total">
-      <span>"Total "</span><Price dollars={estimate.dollars()} agreed={agreed?.dollars}/>
-    </p>
-    if saving > 0 {
+    <p class="item"><span>"Call-out "</span><Price dollars={quote.call_out}/></p>
+    <p class="item total"><span>"Total "</span><Price dollars={quote.total}/></p>
+    if quote.dollars_saved > 0 {
       <p class="success">
-        "Steps that services share are charged once, which saves you {money(saving)}."
+        "Steps that services share are charged once, which saves you {money(quote.dollars_saved)}."
       </p>
     }
   </div>
 }
 
-view Price(dollars: Int, agreed: Int?) {
-  <span class="amount">{money(dollars)}<Was words={old_price(dollars, agreed)}/></span>
+view Price(dollars: Figure) {
+  <span class="amount">{money(dollars.value)}<Was note={old_price(dollars)}/></span>
 }
 
-view Was(words: Str) {
-  if not words.is_empty() { " " <small class="was">{words.trim()}</small> }
+view Was(note: Text?) {
+  if note is some(text) { " " <small class="was">{text}</small> }
 }
 
-// These two return what follows a figure, which is nothing unless another was agreed.
-fn old_price(dollars: Int, agreed: Int?) -> Text {
-  if agreed is some(was) and was != dollars { " (was {money(was)})" } else { "" }
-}
+fn old_price(dollars: Figure) -> Text? { "(was {money(try dollars.was)})" }
 
-fn old_time(minute: Int, agreed: Int?) -> Text {
-  if agreed is some(was) and was != minute { " (was {start.time_at(was)})" } else { "" }
-}
+fn old_time(minute: Figure) -> Text? { "(was {start.time_at(try minute.was)})" }
 
-fn dropped(estimate: Estimate, agreed: Terms?) -> Text? {
-  names = (try agreed).dropped_from(estimate).map(promise => promise.name)
-  if names.is_empty() { none } else { "Dropped: {names.join(", ")}" }
+fn dropped(quote: Quote) -> Text? {
+  if quote.dropped.is_empty() { none } else { "Dropped: {quote.dropped.join(", ")}" }
 }
 
 fn treatments(pet: Pet) -> Text {
@@ -132,36 +105,38 @@ fn treatments(pet: Pet) -> Text {
   labels.join(", ")
 }
 
-action copy_message(estimate: Estimate, agreed: Terms?) {
+action copy_message(quote: Quote) {
   skip if running
 
-  if await Clipboard.write(message(estimate, agreed)) {
+  if await Clipboard.write(message(quote)) {
     toasts.show("Copied, and ready to paste into a message.", kind: :success)
   } else {
     toasts.show("This browser wouldn't copy it.", kind: :error)
   }
 }
 
-fn message(estimate: Estimate, agreed: Terms?) -> Text {
+fn message(quote: Quote) -> Text {
   var lines: List<Text> = ["Your grooming quote, starting at {start.with_date()}"]
-  for Appointment { bill, booking } in agenda.appointments(estimate) {
-    promise = agreed?.promise_for(bill.pet.id)
-    price = money(bill.dollars()) + old_price(bill.dollars(), promise?.dollars)
-    back = start.time_at(booking.back_at()) + old_time(booking.back_at(), promise?.back_at)
-    mark = if agreed is not none and promise is none { "New: " } else { "" }
-    lines.push("{mark}{bill.pet.title()} ({treatments(bill.pet)}): {price}, back inside at {back}")
+  for ticket in quote.tickets {
+    mark = if ticket.is_new { "New: " } else { "" }
+    pet = "{ticket.pet.title()} ({treatments(ticket.pet)})"
+    (price, back) = (price_text(ticket.dollars), time_text(ticket.back_at))
+    lines.push("{mark}{pet}: {price}, back inside at {back}")
   }
 
-  if dropped(estimate, agreed) is some(line) { lines.push(line) }
-  (call_out, total) = (estimate.call_out, estimate.dollars())
-  lines.push("Call-out: {money(call_out)}{old_price(call_out, agreed?.call_out)}")
-  lines.push("Total: {money(total)}{old_price(total, agreed?.dollars)}")
+  if dropped(quote) is some(line) { lines.push(line) }
+  lines.push("Call-out: {price_text(quote.call_out)}")
+  lines.push("Total: {price_text(quote.total)}")
 
   // The message has no line for the end unless that has moved.
-  old_end = old_time(estimate.schedule.minutes, agreed?.minutes)
-  if not old_end.is_empty() {
-    lines.push("All done by {start.time_at(estimate.schedule.minutes)}{old_end}")
-  }
-
+  if quote.ends_at.was is not none { lines.push("All done by {time_text(quote.ends_at)}") }
   lines.join("\n")
+}
+
+fn price_text(dollars: Figure) -> Text { with_note(money(dollars.value), old_price(dollars)) }
+
+fn time_text(minute: Figure) -> Text { with_note(start.time_at(minute.value), old_time(minute)) }
+
+fn with_note(figure: Str, note: Text?) -> Text {
+  if note is some(text) { "{figure} {text}" } else { figure }
 }

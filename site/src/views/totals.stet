@@ -2,6 +2,7 @@
 import icons { Icon }
 import ../clock
 import ../rules/offer { Screen }
+import ../rules/quote { Quote }
 import ../saved
 import ../start
 import ../words { duration, money }
@@ -69,7 +70,7 @@ view QuoteButton() {
     :water_question => <WaterQuestion on.answer={go_on()} on.close={@screen = :closed}/>
     :start_question => <StartQuestion on.answer={@screen = :quote} on.close={@screen = :closed}/>
     :quote => if saved.owner_offer is some(shown) {
-      <OwnerQuote offer={shown} agreed={saved.agreement?.terms} on.close={@screen = :closed}/>
+      <OwnerQuote quote={Quote(shown, saved.agreement?.terms)} on.close={@screen = :closed}/>
     }
   }
 }
