@@ -2,19 +2,13 @@
 // with.
 import test_tabs { BrowserTab, open_tab }
 import ./helpers {
-  agree_at_nine, backs, bars, come_back_at, go_ahead, pick, shown, tap, tickets, totals,
+  agree, agreed_until, backs, bars, come_back_at, go_ahead, pick, shown, tap, tickets, totals,
 }
 
 with test_tabs
 
 const ahead = "−5 min"
 const late = "+5 min"
-
-fn agreed_until(hour: Int, minute: Int) -> BrowserTab {
-  tab = agree_at_nine()
-  come_back_at(tab, hour, minute)
-  tab
-}
 
 // Returns the minutes of each step that the run sheet marks.
 fn marked(tab: BrowserTab) -> List<Text> { shown(tab, ".run-sheet td:has(.extra)") }
@@ -140,7 +134,7 @@ test "taking back a stray +5 min brings every pet back as agreed" {
     ("Medium", "Double", "Bath and brush"),
     ("Large", "Double", "Full haircut"),
   ])
-  tap(tab, ["Show quote", go_ahead])
+  agree(tab)
   come_back_at(tab, 9, 15)
   tap(tab, [late, ahead, "Show quote"])
   expect backs(tab) == ["10:12 AM", "11:12 AM", "11:34 AM", "12:15 PM"]
@@ -173,7 +167,7 @@ test "a stray +5 min can be taken back after a pet is renamed" {
     ("Medium", "Double", "Bath and brush"),
     ("Large", "Double", "Full haircut"),
   ])
-  tap(tab, ["Show quote", go_ahead])
+  agree(tab)
   come_back_at(tab, 9, 15)
   tab.click(late)
   pick(tab, "Dog 4")

@@ -1,5 +1,5 @@
 import test_tabs { css }
-import ./helpers { enter, open_at_nine, shown, totals }
+import ./helpers { enter, open_at_nine, shown, tap, totals }
 
 with test_tabs
 
@@ -16,8 +16,7 @@ test "the example is called one until it's cleared" {
   hint = "This is an example. Next house clears it."
   tab.click("Teeth")
   expect tab.is_visible(hint)
-  for button in ["Next house", "Just clear the pets", "Add a dog"] { tab.click(button) }
-
+  tap(tab, ["Next house", "Just clear the pets", "Add a dog"])
   expect not tab.is_visible(hint)
 }
 
@@ -27,11 +26,9 @@ test "the page and the quote fit a small phone, with a long name, a date and the
   tab.resize(340, 700)
   tab.type("Name", "W".repeat(24))
   enter(tab, "Start", "02:00")
-  for button in ["Add a dog", "Giant", "Double", "De-shed"] { tab.click(button) }
-
+  tap(tab, ["Add a dog", "Giant", "Double", "De-shed"])
   expect not tab.overflows_horizontally(css("html"))
-  tab.click("I've filled the tank")
-  tab.click("Show quote")
+  tap(tab, ["I've filled the tank", "Show quote"])
   expect not tab.overflows_horizontally(css(".quote"))
 }
 

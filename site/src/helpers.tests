@@ -43,18 +43,42 @@ pub fn come_back_after(tab: BrowserTab, time: Duration) {
   tab.show()
 }
 
-// Gives the tank's level as 150 L, and goes ahead with the example at 9:00. The plan is:
+// Goes ahead with the example at 9:00, on the 150 L that the page assumes. The plan is:
 //
 //            prep   bath   dryer  dry at  finish  back
 //   Biscuit   9:00   9:16   9:44   10:23   10:25  10:44
 //   Mochi     9:44  10:11  10:25   10:53   11:07  11:38
 //   Pickle   10:44  10:59  11:07   11:23   11:38  11:40
-pub fn agree_at_nine() -> BrowserTab {
+pub fn agree_with_no_level() -> BrowserTab {
   tab = open_tab("/")
-  enter(tab, "Liters left", "150")
-  tap(tab, ["Show quote", go_ahead])
+  agree(tab)
   tab
 }
+
+// The same, once she has entered these liters.
+pub fn agree_with_level(liters: Int) -> BrowserTab {
+  tab = open_tab("/")
+  enter(tab, "Liters left", "{liters}")
+  agree(tab)
+  tab
+}
+
+// The same, once she has pressed Fill to 200 L.
+pub fn agree_on_a_full_tank() -> BrowserTab {
+  tab = open_tab("/")
+  tab.click("Fill to 200 L")
+  agree(tab)
+  tab
+}
+
+// Agrees the example with a level of 150 L, and waits until this time.
+pub fn agreed_until(hour: Int, minute: Int) -> BrowserTab {
+  tab = agree_with_level(150)
+  come_back_at(tab, hour, minute)
+  tab
+}
+
+pub fn agree(tab: BrowserTab) { tap(tab, ["Show quote", go_ahead]) }
 
 pub const go_ahead = css(".quote .primary")
 
@@ -90,3 +114,12 @@ pub fn bars(tab: BrowserTab) -> List<Text> {
 
   labels
 }
+
+// Typing a key at a time needs Chromium, which reports a time at each key, and may report nothing
+// for an entry that's the same as before. Measuring the page moves a test there.
+pub fn in_chromium(tab: BrowserTab) -> BrowserTab {
+  expect not tab.overflows_horizontally(css("html"))
+  tab
+}
+
+pub fn open_in_chromium() -> BrowserTab { in_chromium(open_tab("/")) }

@@ -8,8 +8,7 @@ with test_tabs
 // A test can't kill its browser, so this takes away what a kill can, which is all that's in :local.
 test "the pets, prices, van, water and start outlast a browser that's killed" {
   tab = open_at_nine()
-  for button in ["Remove Biscuit", "1 pet", "Settings"] { tab.click(button) }
-
+  tap(tab, ["Remove Biscuit", "1 pet", "Settings"])
   enter(tab, "Call-out in dollars", "40")
   tab.click("Done")
   enter(tab, "Liters left", "30")
@@ -33,10 +32,7 @@ test "an earlier version's save is carried on from, and doesn't come back afterw
   tab.visit("/")
   expect totals(tab) == ["$70", "2:41 PM", "12 L"]
 
-  for button in ["Next house", "Visit done", "Add a dog", "Small", "Nail trim"] {
-    tab.click(button)
-  }
-
+  tap(tab, ["Next house", "Visit done", "Add a dog", "Small", "Nail trim"])
   tab.reload()
   expect totals(tab) == ["$70", "9:41 AM", "12 L"] and tab.value("Liters left") == "48"
 }

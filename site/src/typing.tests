@@ -2,18 +2,11 @@
 // report nothing for an entry that's the same as before.
 import test_tabs { BrowserTab, css, open_tab, role }
 import ./helpers {
-  come_back_after, come_back_at, dialogs, enter, go_ahead, shown, tap, tickets, totals,
-  water_question,
+  agree, agree_on_a_full_tank, come_back_after, come_back_at, dialogs, enter, go_ahead, in_chromium,
+  open_in_chromium, shown, tap, tickets, totals, water_question,
 }
 
 with test_tabs
-
-// Measuring the page moves a test to Chromium.
-fn open_in_chromium() -> BrowserTab {
-  tab = open_tab("/")
-  expect not tab.overflows_horizontally(css("html"))
-  tab
-}
 
 fn press_keys(tab: BrowserTab, keys: Str) {
   for key in keys.words() { tab.press(key) }
@@ -101,15 +94,9 @@ test "nor does the question about the water take a refused answer, however often
   }
 }
 
-fn agree_on_a_full_tank() -> BrowserTab {
-  tab = open_in_chromium()
-  tap(tab, ["Fill to 200 L", "Show quote", go_ahead])
-  tab
-}
-
 test "after she enters the level that's shown, the field follows the tank and takes it again" {
   set_time_limit(120s)
-  tab = agree_on_a_full_tank()
+  tab = in_chromium(agree_on_a_full_tank())
   come_back_at(tab, 9, 30)
   enter_level(tab, "200")
   come_back_at(tab, 9, 50)
@@ -130,7 +117,7 @@ test "every level that she enters counts, and each bath comes off it, whenever t
   set_time_limit(5m)
   (usual, ending) = (each<Int?>(none, 200, 120), each("enter", "tab"))
   ends_as_she_types = each(true, false)
-  tab = agree_on_a_full_tank()
+  tab = in_chromium(agree_on_a_full_tank())
   var level = 200
   for (over_at, liters) in baths {
     come_back_at(tab, 9, over_at - 1)
@@ -208,7 +195,7 @@ fn open_just_before_two(standing: Standing) -> BrowserTab {
   }
 
   come_back_at(tab, 13, 57)
-  if standing == :agreed { tap(tab, ["Show quote", go_ahead]) }
+  if standing == :agreed { agree(tab) }
   tab
 }
 
@@ -293,7 +280,7 @@ test "a time that's picked counts at once, or is asked about, even after she has
   tab = open_just_before_two(:agreed)
   type_start(tab, each("right left space down enter", "2 enter left space down enter"))
   expect totals(tab)[1] == "5:40 PM"
-  tap(tab, ["Show quote", go_ahead])
+  agree(tab)
   come_back_at(tab, 15, 1)
   type_start(tab, "space down enter")
   expect tab.has_text(css(".outcome"), "Starting over at 4:00")

@@ -2,8 +2,9 @@
 // with.
 import test_tabs { BrowserTab, css, open_tab }
 import ./helpers {
-  agree_at_nine, backs, bars, come_back_after, come_back_at, copied_quote, dialogs, enter, go_ahead,
-  open_at_nine, pick, shown, tap, tickets, totals,
+  agree, agree_on_a_full_tank, agree_with_level, agreed_until, backs, bars, come_back_after,
+  come_back_at, copied_quote, dialogs, enter, go_ahead, in_chromium, open_at_nine, pick, shown, tap,
+  tickets, totals,
 }
 
 with test_tabs
@@ -18,8 +19,7 @@ fn is_told(tab: BrowserTab, notice: Str) -> Bool { tab.has_text(css(".toasts"), 
 
 test "heavy mats at 9:50 move only what hasn't begun, in every tab and after a reload" {
   set_time_limit(120s)
-  tab = agree_at_nine()
-  come_back_at(tab, 9, 50)
+  tab = agreed_until(9, 50)
   second = open_tab("/")
   pick(tab, "Mochi")
   tab.click("Heavy")
@@ -51,8 +51,7 @@ test "heavy mats at 9:50 move only what hasn't begun, in every tab and after a r
 }
 
 test "a prep can change in the minute that it ends" {
-  tab = agree_at_nine()
-  come_back_at(tab, 10, 11)
+  tab = agreed_until(10, 11)
   pick(tab, "Mochi")
   tap(tab, ["Heavy", "Show quote"])
   expect tickets(tab) == with_heavy_mats
@@ -60,8 +59,7 @@ test "a prep can change in the minute that it ends" {
 
 // The reload puts the page's timers out of step with the minute.
 test "a prep can't change from the instant that the next minute begins" {
-  tab = agree_at_nine()
-  come_back_at(tab, 10, 11)
+  tab = agreed_until(10, 11)
   test_tabs.wait(59500ms)
   tab.reload()
   pick(tab, "Mochi")
@@ -73,8 +71,7 @@ test "a prep can't change from the instant that the next minute begins" {
 
 test "each change that comes too late is refused with a notice, and paw balm isn't" {
   set_time_limit(120s)
-  tab = agree_at_nine()
-  come_back_at(tab, 10, 30)
+  tab = agreed_until(10, 30)
   plan = bars(tab)
   tab.click("Teeth")
   expect is_told(tab, "That would change Biscuit's prep, which is over.")
@@ -110,8 +107,7 @@ test "each change that comes too late is refused with a notice, and paw balm isn
 }
 
 test "a pet that hasn't come out can be dropped, and the quote names it" {
-  tab = agree_at_nine()
-  come_back_at(tab, 10, 30)
+  tab = agreed_until(10, 30)
   pick(tab, "Pickle")
   tap(tab, [each("Leave for another day", "Remove Pickle"), "Show quote"])
   expect shown(tab, ".dropped, .total") == ["Dropped: Pickle", "Total $254 (was $301)"]
@@ -122,8 +118,7 @@ test "a pet that hasn't come out can be dropped, and the quote names it" {
 }
 
 test "a dog that's added after the end comes out now, and the quote goes by the revised end" {
-  tab = agree_at_nine()
-  come_back_at(tab, 11, 45)
+  tab = agreed_until(11, 45)
   tap(tab, ["Add a dog", "Show quote"])
   expect bars(tab).has("Dog 4: prep, 11:45 AM to 11:56 AM")
   expect tickets(tab) == [
@@ -137,7 +132,7 @@ test "a dog that's added after the end comes out now, and the quote goes by the 
 
 test "the quote's button names the start until the visit is under way" {
   is_agreed = each(true, false)
-  tab = if is_agreed { agree_at_nine() } else { open_at_nine() }
+  tab = if is_agreed { agree_with_level(150) } else { open_at_nine() }
   tab.click("Show quote")
   expect shown(tab, ".quote .primary") == ["Go ahead at 9:00 AM"]
   come_back_at(tab, 9, 1)
@@ -159,8 +154,7 @@ test "Now and a typed start ask first, and starting over forgets the agreement" 
     (none, "From 10:30 AM, and all done by 1:10 PM"),
     ("10:15", "From 10:15 AM, and all done by 12:55 PM"),
   )
-  tab = agree_at_nine()
-  come_back_at(tab, 10, 30)
+  tab = agreed_until(10, 30)
   plan = bars(tab)
   for answer in ["Cancel", "Start over"] {
     expect tab.value("Start") == "09:00" and bars(tab) == plan
@@ -178,11 +172,9 @@ test "Now and a typed start ask first, and starting over forgets the agreement" 
   expect totals(tab)[0] == "$186"
 }
 
-// Measuring the page moves this test to Chromium, which reports a change at each key.
 test "the question waits until she has typed all of the time" {
   set_time_limit(120s)
-  tab = agree_at_nine()
-  expect not tab.overflows_horizontally(css("html"))
+  tab = in_chromium(agree_with_level(150))
   come_back_at(tab, 10, 30)
   tab.focus("Start")
   for key in ["1", "0", "4", "5"] { tab.press(key) }
@@ -195,7 +187,7 @@ test "the question waits until she has typed all of the time" {
 }
 
 test "the question about starting over goes when another tab moves on" {
-  (first, second) = (agree_at_nine(), open_tab("/"))
+  (first, second) = (agree_with_level(150), open_tab("/"))
   second.hide()
   come_back_at(first, 10, 30)
   first.click("Now")
@@ -206,7 +198,7 @@ test "the question about starting over goes when another tab moves on" {
 }
 
 test "a dog that's added a year later is planned, and the wait doesn't count against overlapping" {
-  tab = agree_at_nine()
+  tab = agree_with_level(150)
   come_back_after(tab, 24h * 365)
   tab.click("Add a dog")
   expect totals(tab) == ["$344", "9:43 AM +365 days", "18 L"]
@@ -216,7 +208,7 @@ test "a dog that's added a year later is planned, and the wait doesn't count aga
 
 test "a visit that's under way fits a small phone, where a refused tile goes back as it was" {
   set_time_limit(120s)
-  tab = agree_at_nine()
+  tab = agree_with_level(150)
   tab.resize(340, 700)
   pick(tab, "Mochi")
   tab.type("Name", "W".repeat(24))
@@ -233,15 +225,14 @@ test "a visit that's under way fits a small phone, where a refused tile goes bac
 
 test "tapping and typing at random never breaks a visit that's under way" {
   set_time_limit(5m)
-  tab = agree_at_nine()
-  come_back_at(tab, 10, 15)
+  tab = agreed_until(10, 15)
   tab.run_random_steps(60)
 }
 
 // The three new dogs have 20, 28 and 32 minutes of work, and she's never idle.
 test "the largest visit is planned again from its first minute, in the roomiest van" {
   set_time_limit(120s)
-  tab = agree_at_nine()
+  tab = agree_with_level(150)
   tap(tab, ["3 pets", "Fill to 200 L"])
   come_back_at(tab, 9, 1)
   for size in ["Small", "Large", "Giant"] { tap(tab, ["Add a dog", size]) }
@@ -252,12 +243,6 @@ test "the largest visit is planned again from its first minute, in the roomiest 
   // Biscuit's walk now ends at 9:08, so it has seven minutes to spare.
   tap(tab, ["Close", "−5 min", "−5 min"])
   expect totals(tab) == ["$454", "12:58 PM", "170 L"]
-}
-
-fn agree_on_a_full_tank() -> BrowserTab {
-  tab = open_tab("/")
-  tap(tab, ["Fill to 200 L", "Show quote", go_ahead])
-  tab
 }
 
 test "a service can't be taken off if that would shorten a bath that has begun" {
@@ -292,7 +277,7 @@ test "a bath can't be added once the pet is being walked back" {
   tap(tab, ["Add a cat", "Nail trim", "Bath and brush"])
   expect totals(tab) == ["$27", "9:10 AM", "0 L"]
   expect shown(tab, ".shares") == ["Nobody's having a bath."]
-  tap(tab, ["Show quote", go_ahead])
+  agree(tab)
   come_back_at(tab, 9, 9)
   tab.click("Flea bath")
   expect is_told(tab, "It's too late to add Cat 1's bath, since a later stage has begun.")

@@ -1,5 +1,8 @@
 import test_tabs { BrowserTab, css, open_tab }
-import ../helpers { agree_at_nine, come_back_at, enter, go_ahead, open_at_nine, shown, tap }
+import ../helpers {
+  agree_with_level, agree_with_no_level, agreed_until, come_back_at, enter, open_at_nine, shown,
+  tap,
+}
 
 with test_tabs
 
@@ -12,18 +15,15 @@ test "a finished visit leaves less water for the next, which starts now" {
   expect shown(tab, ".tab-name").is_empty() and tab.is_disabled("Now")
 
   tab.reload()
-  for button in ["Add a dog", "Giant", "Double", "De-shed"] { tab.click(button) }
-
+  tap(tab, ["Add a dog", "Giant", "Double", "De-shed"])
   expect shown(tab, ".balance") == ["22 L short"]
 }
 
 test "staying changes nothing, and just clearing uses no water" {
   tab = open_at_nine()
-  tab.click("Next house")
-  tab.click("Stay here")
+  tap(tab, ["Next house", "Stay here"])
   expect shown(tab, ".tab-name").size == 3
-  tab.click("Next house")
-  tab.click("Just clear the pets")
+  tap(tab, ["Next house", "Just clear the pets"])
   expect shown(tab, ".tab-name").is_empty() and tab.value("Liters left") == "150"
 }
 
@@ -36,9 +36,7 @@ test "a visit that lacked the water, and isn't under way, can't be marked done" 
 
 // The example takes 95 of her 100 L, and the new dog needs 18.
 fn ask_to_leave_when_short() -> BrowserTab {
-  tab = open_tab("/")
-  enter(tab, "Liters left", "100")
-  tap(tab, ["Show quote", go_ahead])
+  tab = agree_with_level(100)
   come_back_at(tab, 11, 39)
   tab.click("Add a dog")
   come_back_at(tab, 11, 45)
@@ -66,8 +64,7 @@ test "just clearing a visit that ran short puts its water back" {
 }
 
 test "a short visit that's agreed can be marked done only from the minute after its start" {
-  tab = open_tab("/")
-  tap(tab, ["Show quote", go_ahead])
+  tab = agree_with_no_level()
   enter(tab, "Liters left", "40")
   tab.click("Next house")
   expect not tab.is_visible("Visit done")
@@ -80,8 +77,7 @@ test "whatever her level under way, Visit done is offered, and leaves what the q
   set_time_limit(5m)
   (hour, minute, due) = each((9, 1, 95), (9, 45, 38), (11, 7, 12), (11, 8, 0))
   level = max(due + each(-200, -1, 1), 0)
-  tab = agree_at_nine()
-  come_back_at(tab, hour, minute)
+  tab = agreed_until(hour, minute)
   enter(tab, "Liters left", "{level}")
   tab.click("Next house")
   left = max(level - due, 0)
@@ -102,8 +98,7 @@ test "finishing in two tabs takes the water once" {
 test "a question left open in another tab doesn't end the next house's visit" {
   (first, second) = (open_at_nine(), open_tab("/"))
   second.click("Next house")
-  for button in ["Next house", "Visit done", "Add a dog"] { first.click(button) }
-
+  tap(first, ["Next house", "Visit done", "Add a dog"])
   enter(first, "Start", "12:00")
   second.click("Visit done")
   expect shown(first, ".tab-name") == ["Dog 1"]
@@ -113,8 +108,7 @@ test "a question left open in another tab doesn't end the next house's visit" {
 
 test "Undo doesn't bring a pet along to the next house" {
   tab = open_at_nine()
-  for button in ["Remove Biscuit", "Next house", "Visit done", "Undo"] { tab.click(button) }
-
+  tap(tab, ["Remove Biscuit", "Next house", "Visit done", "Undo"])
   expect shown(tab, ".tab-name").is_empty()
   expect tab.is_visible("Biscuit was at an earlier house.")
 }

@@ -1,7 +1,7 @@
 import test_tabs { css, open_tab, wait }
 import ../helpers {
-  agree_at_nine, come_back_at, copied_quote, enter, go_ahead, open_at_nine, pick, shown, tap,
-  tickets, totals,
+  agree, agree_on_a_full_tank, agree_with_level, come_back_at, copied_quote, enter, go_ahead,
+  open_at_nine, pick, shown, tap, tickets, totals,
 }
 
 with test_tabs
@@ -26,9 +26,7 @@ test "a pet that comes back out of turn still has its own price and time" {
   tab = open_at_nine()
   tab.click("Remove Biscuit")
   pick(tab, "Pickle")
-  tab.click("Bath and brush")
-  tab.click("Show quote")
-  tab.click("Confirm")
+  tap(tab, ["Bath and brush", "Show quote", "Confirm"])
   expect shown(tab, ".ticket h3") == ["Pickle", "Mochi"]
   expect shown(tab, ".ticket .price") == ["$12", "$124"]
   expect shown(tab, ".back strong") == ["9:51 AM", "10:40 AM"]
@@ -53,11 +51,8 @@ test "the copied message lists the pets in the order that they come back" {
   pick(tab, "Mochi")
   tab.click("Leave for another day")
   pick(tab, "Pickle")
-  tab.click("Bath and brush")
-  tab.click("Show quote")
-  tab.click("Confirm")
-  tab.click("Copy as text")
-  expect (tab.copied() else "").replace("\u{202f}", " ").lines() == [
+  tap(tab, ["Bath and brush", "Show quote", "Confirm"])
+  expect copied_quote(tab) == [
     "Your grooming quote, starting at 9:00 AM",
     "Pickle (Nail trim): $12, back inside at 9:54 AM",
     "Biscuit (Bath and brush, De-shed): $115, back inside at 10:42 AM",
@@ -72,8 +67,7 @@ test "there's no quote without the water, or without a pet" {
   expect tab.is_disabled("Show quote")
   tab.click("Remove Biscuit")
   expect tab.is_enabled("Show quote")
-  for name in ["Mochi", "Pickle"] { tab.click("Remove {name}") }
-
+  tap(tab, ["Remove Mochi", "Remove Pickle"])
   expect tab.is_disabled("Show quote")
 }
 
@@ -90,8 +84,7 @@ test "an open quote is withdrawn if another tab finds the tank short, and stays 
 test "going ahead stops the times from drifting" {
   tab = open_tab("/")
   wait(1m)
-  tab.click("Show quote")
-  tab.click(css(".quote .primary"))
+  agree(tab)
   wait(10m)
   expect totals(tab)[1] == "11:45 AM"
 }
@@ -116,7 +109,7 @@ test "all of the quote is printed, and nothing else, on wide or narrow paper" {
 }
 
 test "until the visit is under way, a change plans all of it again, and the quote says what it was" {
-  tab = agree_at_nine()
+  tab = agree_with_level(150)
   pick(tab, "Mochi")
   tap(tab, ["Heavy", "Show quote"])
   expect tickets(tab) == [
@@ -131,7 +124,7 @@ test "until the visit is under way, a change plans all of it again, and the quot
 // The cat is dried by hand, in 34 minutes of work. Pickle's nails take 7 at the larger size.
 test "the quote, its text and its printout have the old figures, and the new and dropped pets" {
   set_time_limit(120s)
-  tab = agree_at_nine()
+  tab = agree_with_level(150)
   tap(tab, ["Remove Biscuit", "Leave for another day", "1 pet"])
   pick(tab, "Pickle")
   tap(tab, ["Bath and brush", "Medium", "Add a cat", "Settings"])
@@ -164,7 +157,7 @@ test "the quote, its text and its printout have the old figures, and the new and
 
 test "changing the start before the visit is under way forgets the agreement, unasked" {
   set_time_limit(120s)
-  tab = agree_at_nine()
+  tab = agree_with_level(150)
   tab.click("Teeth")
   typed = each<Text?>("09:30", none)
   if typed is some(time) { enter(tab, "Start", time) } else { tab.click("Now") }
@@ -173,8 +166,7 @@ test "changing the start before the visit is under way forgets the agreement, un
 }
 
 test "a dropped pet goes by its agreed name, and isn't new when Undo brings it back" {
-  tab = open_tab("/")
-  tap(tab, ["Fill to 200 L", "Show quote", go_ahead])
+  tab = agree_on_a_full_tank()
   come_back_at(tab, 10, 30)
   pick(tab, "Pickle")
   tab.type("Name", "Gherkin")

@@ -1,5 +1,5 @@
 import test_tabs
-import ../helpers { open_at_nine, pick, shown, totals }
+import ../helpers { open_at_nine, pick, shown, tap, totals }
 
 with test_tabs
 
@@ -9,8 +9,7 @@ test "each tile says what it would add, leaving out the steps that are already c
   expect shown(tab, ".difference").join(" ")
     == "✓ +$26 +$16 +$14 +$10 ✓ +$10 Included +$5 ✓ +$12 +$30"
 
-  tab.click("Full haircut")
-  tab.click("Heavy")
+  tap(tab, ["Full haircut", "Heavy"])
   expect shown(tab, ".difference").join(" ")
     == "✓ ✓ +$16 +$14 Included ✓ +$10 Included +$5 −$30 −$18 ✓"
   expect shown(tab, ".tab-price") == ["$115", "$124", "$103"]
@@ -28,8 +27,7 @@ test "dropping one service keeps the steps that another needs" {
 test "size and coat change the price and the water of just that pet" {
   tab = open_at_nine()
   pick(tab, "Pickle")
-  tab.click("Giant")
-  tab.click("Double")
+  tap(tab, ["Giant", "Double"])
   expect shown(tab, ".tab-price") == ["$115", "$124", "$119"]
   expect totals(tab)[2] == "137 L"
   pick(tab, "Mochi")

@@ -1,5 +1,5 @@
 import test_tabs { open_tab }
-import ../helpers { open_at_nine, shown, totals }
+import ../helpers { open_at_nine, shown, tap, totals }
 
 with test_tabs
 
@@ -36,8 +36,7 @@ test "a full visit takes no more pets, even by Undo" {
 
 test "with no pets there's nothing to pay" {
   tab = open_at_nine()
-  for name in ["Biscuit", "Mochi", "Pickle"] { tab.click("Remove {name}") }
-
+  tap(tab, ["Remove Biscuit", "Remove Mochi", "Remove Pickle"])
   expect tab.is_visible("Who's at this house? Add a dog or a cat to start a quote.")
   expect totals(tab) == ["$0", "–", "0 L"]
 }

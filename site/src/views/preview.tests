@@ -1,5 +1,5 @@
 import test_tabs { BrowserTab, css, wait }
-import ../helpers { enter, open_at_nine, shown }
+import ../helpers { enter, open_at_nine, shown, tap }
 
 with test_tabs
 
@@ -101,10 +101,7 @@ test "the groomer and the chart's needle follow the slider" {
 test "a dry pet goes to a crate as soon as her hands are free" {
   tab = open_at_nine()
   tab.set_reduced_motion(true)
-  for choice in ["3 pets", "Enough power to bathe one pet while another dries"] {
-    tab.click(choice)
-  }
-
+  tap(tab, ["3 pets", "Enough power to bathe one pet while another dries"])
   expect drawn_places(tab, 71) == "dryer crate table"
   expect drawn_places(tab, 72) == "crate tub crate"
   expect drawn_places(tab, 138) == "house dryer crate"
@@ -115,7 +112,6 @@ test "a dry pet goes to a crate as soon as her hands are free" {
 test "a dryer that's switched off can hold a pet during a bath, even without the power for both" {
   tab = open_at_nine()
   tab.set_reduced_motion(true)
-  tab.click("Remove Biscuit")
-  tab.click("Enough power to bathe one pet while another dries")
+  tap(tab, ["Remove Biscuit", "Enough power to bathe one pet while another dries"])
   expect drawn_places(tab, 69) == "dryer tub" and tab.count(css(".heat")) == 0
 }

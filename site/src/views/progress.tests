@@ -1,13 +1,14 @@
 import test_tabs { open_tab, wait }
 import ../helpers {
-  agree_at_nine, backs, bars, come_back_at, dialogs, open_at_nine, pick, shown, tap, totals,
+  agree_with_level, agreed_until, backs, bars, come_back_at, dialogs, open_at_nine, pick, shown,
+  tap, totals,
 }
 
 with test_tabs
 
 test "the page follows the plan from the minute after the start" {
   set_time_limit(120s)
-  tab = agree_at_nine()
+  tab = agree_with_level(150)
   wait(59s)
   expect shown(tab, ".progress p") == []
   wait(1s)
@@ -28,8 +29,7 @@ test "the page follows the plan from the minute after the start" {
 }
 
 test "she's told when her hands are free, and when she's done" {
-  tab = agree_at_nine()
-  come_back_at(tab, 10, 30)
+  tab = agreed_until(10, 30)
   pick(tab, "Pickle")
   tab.click("Leave for another day")
   come_back_at(tab, 10, 50)
@@ -49,7 +49,7 @@ test "she's told when her hands are free, and when she's done" {
 // Biscuit's first five steps end by 9:44, and Mochi's walk at 9:47.
 test "the run sheet marks a step from the minute after its end, and only under way" {
   is_agreed = each(true, false)
-  tab = if is_agreed { agree_at_nine() } else { open_at_nine() }
+  tab = if is_agreed { agree_with_level(150) } else { open_at_nine() }
   for (minute, over) in [(47, 5), (48, 6)] {
     come_back_at(tab, 9, minute)
     expect shown(tab, ".run-sheet .over").size == if is_agreed { over } else { 0 }
@@ -61,8 +61,7 @@ test "the run sheet marks a step from the minute after its end, and only under w
 
 test "running late lengthens the step in hand, and a running dryer keeps its time" {
   set_time_limit(120s)
-  tab = agree_at_nine()
-  come_back_at(tab, 10, 15)
+  tab = agreed_until(10, 15)
   second = open_tab("/")
   for each_tab in [tab, second] { each_tab.click("+5 min") }
 
@@ -86,8 +85,7 @@ test "running late lengthens the step in hand, and a running dryer keeps its tim
 
 // Her prep is 27 minutes with a few mats, and 42 with heavy ones.
 test "a step's extra minutes come and go with it" {
-  tab = agree_at_nine()
-  come_back_at(tab, 10, 0)
+  tab = agreed_until(10, 0)
   pick(tab, "Mochi")
   for (button, end) in [("+5 min", "10:16"), ("Heavy", "10:26"), ("A few", "10:16")] {
     tab.click(button)

@@ -1,13 +1,11 @@
 import test_tabs
-import ../helpers { open_at_nine, shown }
+import ../helpers { open_at_nine, shown, tap }
 
 with test_tabs
 
 test "the run sheet has each step once, and says which services share it" {
   tab = open_at_nine()
-  for name in ["Biscuit", "Mochi"] { tab.click("Remove {name}") }
-
-  tab.click("Flea bath")
+  tap(tab, ["Remove Biscuit", "Remove Mochi", "Flea bath"])
   expect shown(tab, ".run-sheet tr:has(.step-name) > *").chunks(6).map(row => row.join("|")) == [
     "9:00 AM|Pickle|Walk out to the van|3||",
     "9:03 AM|Pickle|Clip nails|5||$12",

@@ -1,7 +1,7 @@
-import test_tabs { BrowserTab, css, open_blank_tab, open_tab, wait }
+import test_tabs { open_blank_tab, open_tab, wait }
 import ../helpers {
-  come_back_after, come_back_at, dialogs, enter, go_ahead, open_at_nine, shown, tap, totals,
-  water_question,
+  agree, agree_with_no_level, come_back_after, come_back_at, copied_quote, dialogs, enter, go_ahead,
+  open_at_nine, shown, tap, totals, water_question,
 }
 
 with test_tabs
@@ -46,7 +46,7 @@ test "however long she's been away, going ahead never fixes a start that has pas
   tab.hide()
   wait(1m * minutes_away - loaded_after)
   tab.show()
-  tab.click(css(".quote .primary"))
+  tab.click(go_ahead)
   expect tab.value("Start") == promised and tab.is_enabled("Now")
 }
 
@@ -64,17 +64,11 @@ test "the next day begins at midnight, and not a minute sooner" {
   expect totals(tab)[1] == "12:00 AM +1 day"
 }
 
-// A test begins on March 1, 2027.
-fn go_ahead_at_nine() -> BrowserTab {
-  tab = open_tab("/")
-  tap(tab, ["Show quote", css(".quote .primary")])
-  tab
-}
-
 const start_question = "Start from now?"
 
+// A test begins on March 1, 2027.
 test "yesterday's start is dated and questioned, and she can start from now" {
-  tab = go_ahead_at_nine()
+  tab = agree_with_no_level()
   come_back_after(tab, 25h)
   tab.reload()
   tab.click("Show quote")
@@ -87,7 +81,7 @@ test "yesterday's start is dated and questioned, and she can start from now" {
 // The visit is planned to end 160 minutes after 9:00, and midnight is 900 minutes after.
 test "however long a start has been fixed, it's dated and questioned just when it should be" {
   set_time_limit(5m)
-  tab = if each(true, false) { go_ahead_at_nine() } else { open_at_nine() }
+  tab = if each(true, false) { agree_with_no_level() } else { open_at_nine() }
   var elapsed = 0
   for minutes in [0, 160, 161, 361, 899, 900, 1439, 1440, 1500, 1440 * 7, 1440 * 365] {
     come_back_after(tab, 1m * (minutes - elapsed))
@@ -98,7 +92,7 @@ test "however long a start has been fixed, it's dated and questioned just when i
 
     date = if minutes >= 900 { " on Mar 1, 2027" } else { "" }
     expect shown(tab, ".hours") == ["From 9:00 AM{date}, and all done by 11:40 AM"]
-    tab.click(css(".quote .primary"))
+    tab.click(go_ahead)
     expect shown(tab, ".start-date") == if minutes >= 900 { ["Mar 1, 2027"] } else { [] }
   }
 }
@@ -108,10 +102,9 @@ test "a time that's typed over six hours after it passed is tomorrow's, and the 
   tab = open_tab("/")
   come_back_after(tab, 6h + 1m)
   enter(tab, "Start", "09:00")
-  tap(tab, ["Show quote", "Copy as text"])
+  tab.click("Show quote")
   expect shown(tab, ".start-date") == ["Mar 2, 2027"]
-  expect (tab.copied() else "").replace("\u{202f}", " ").lines()[0]
-    == "Your grooming quote, starting at 9:00 AM on Mar 2, 2027"
+  expect copied_quote(tab)[0] == "Your grooming quote, starting at 9:00 AM on Mar 2, 2027"
   tab.set_printing(true)
   expect shown(tab, ".hours") == ["From 9:00 AM on Mar 2, 2027, and all done by 11:40 AM"]
 }
@@ -131,7 +124,7 @@ test "a time that's typed after midnight may be last night's, by the local calen
 test "going ahead just before midnight keeps tomorrow's date, which goes when tomorrow comes" {
   tab = open_tab("/")
   come_back_after(tab, 14h + 57m)
-  tap(tab, ["Show quote", css(".quote .primary")])
+  agree(tab)
   expect tab.value("Start") == "00:00" and shown(tab, ".start-date") == ["Mar 2, 2027"]
   come_back_after(tab, 3m)
   expect shown(tab, ".start-date") == [] and tab.is_enabled("Now")
@@ -178,7 +171,7 @@ test "a time that's typed six hours after it passed is today's, and is questione
 }
 
 test "closing the question changes nothing, and keeping the start answers it only once" {
-  tab = go_ahead_at_nine()
+  tab = agree_with_no_level()
   come_back_after(tab, 3h)
   tab.click("Show quote")
   if each(true, false) { tab.press("escape") } else { tab.click("Cancel") }
@@ -189,7 +182,7 @@ test "closing the question changes nothing, and keeping the start answers it onl
 
 // The reload puts the page's timers out of step with the minute.
 test "she's asked the instant that the minute after the visit's end begins" {
-  tab = go_ahead_at_nine()
+  tab = agree_with_no_level()
   come_back_after(tab, 160m + 59500ms)
   tab.reload()
   wait(500ms)
@@ -199,7 +192,7 @@ test "she's asked the instant that the minute after the visit's end begins" {
 
 // With Biscuit's teeth, the visit ends at 11:45.
 test "the water comes first, and then the start, even if that ran out while she checked" {
-  tab = go_ahead_at_nine()
+  tab = agree_with_no_level()
   tab.click("Teeth")
   (before, during) = each((166m, 0m), (165m, 1m))
   come_back_after(tab, before)
@@ -215,7 +208,7 @@ test "the water comes first, and then the start, even if that ran out while she 
 }
 
 test "a quote stays open as its visit ends, but a question goes if another tab overtakes it" {
-  (first, second) = (go_ahead_at_nine(), open_tab("/"))
+  (first, second) = (agree_with_no_level(), open_tab("/"))
   first.click("Show quote")
   second.hide()
   come_back_after(first, 3h)
@@ -228,7 +221,7 @@ test "a quote stays open as its visit ends, but a question goes if another tab o
 }
 
 test "typing yesterday's time again moves the start to today" {
-  tab = go_ahead_at_nine()
+  tab = agree_with_no_level()
   come_back_after(tab, 23h)
   expect shown(tab, ".start-date") == ["Mar 1, 2027"]
   enter(tab, "Start", "09:00")
@@ -242,7 +235,7 @@ test "going ahead with a start that has passed puts the visit under way, less th
   come_back_at(tab, 10, 0)
   enter(tab, "Start", "09:00")
   enter(tab, "Liters left", "100")
-  tap(tab, ["Show quote", go_ahead])
+  agree(tab)
   expect shown(tab, ".current") == ["Mochi: remove a few mats until 10:04 AM"]
   expect tab.value("Liters left") == "43" and totals(tab) == ["$301", "11:40 AM", "38 L"]
 }

@@ -1,5 +1,7 @@
 import test_tabs { css }
-import ../helpers { agree_at_nine, come_back_at, enter, go_ahead, open_at_nine, shown, tap, totals }
+import ../helpers {
+  agree_with_level, come_back_at, enter, go_ahead, open_at_nine, shown, tap, totals,
+}
 
 with test_tabs
 
@@ -39,7 +41,7 @@ test "the bars and the ticks are drawn at their minutes" {
 
 test "the present minute is marked only while a visit is under way, up to its end" {
   is_agreed = each(true, false)
-  tab = if is_agreed { agree_at_nine() } else { open_at_nine() }
+  tab = if is_agreed { agree_with_level(150) } else { open_at_nine() }
   expect shown(tab, ".present") == []
   for (hour, minute, label) in [(9, 1, "Now 9:01 AM"), (11, 40, "Now 11:40 AM")] {
     come_back_at(tab, hour, minute)
@@ -77,7 +79,6 @@ test "a van with room for one overlaps nothing" {
 // Only Pickle's 15 minutes of prep can go in Mochi's 28 of drying, so 97 minutes of work take 110.
 test "without the power, no bath overlaps the dryer" {
   tab = open_at_nine()
-  tab.click("Remove Biscuit")
-  tab.click("Enough power to bathe one pet while another dries")
+  tap(tab, ["Remove Biscuit", "Enough power to bathe one pet while another dries"])
   expect totals(tab)[1] == "10:50 AM"
 }

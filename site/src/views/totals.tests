@@ -1,6 +1,7 @@
 import test_tabs { css, open_tab }
 import ../helpers {
-  come_back_at, dialogs, enter, go_ahead, pick, shown, tap, tickets, totals, water_question,
+  agree_with_no_level, come_back_at, dialogs, enter, pick, shown, tap, tickets, totals,
+  water_question,
 }
 
 with test_tabs
@@ -118,8 +119,7 @@ test "another tab's change withdraws the example's quote, and its answer closes 
 }
 
 test "under way, the question is about the rest of the visit, and shows the level now" {
-  tab = open_tab("/")
-  tap(tab, ["Show quote", go_ahead])
+  tab = agree_with_no_level()
   come_back_at(tab, 9, 50)
   pick(tab, "Pickle")
   tap(tab, ["Teeth", "Show quote"])

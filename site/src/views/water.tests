@@ -1,6 +1,7 @@
 import test_tabs { css }
 import ../helpers {
-  agree_at_nine, come_back_at, dialogs, enter, open_at_nine, pick, shown, tap, totals,
+  agree_with_level, agreed_until, come_back_at, dialogs, enter, in_chromium, open_at_nine, pick,
+  shown, tap, totals,
 }
 
 with test_tabs
@@ -32,7 +33,7 @@ test "filling up isn't offered when a full tank wouldn't do" {
   tab = open_at_nine()
   for name in ["Biscuit", "Mochi", "Pickle"] {
     pick(tab, name)
-    for tile in ["Giant", "Double", "Flea bath"] { tab.click(tile) }
+    tap(tab, ["Giant", "Double", "Flea bath"])
   }
 
   expect shown(tab, ".shortfall p")
@@ -45,8 +46,7 @@ test "filling up is offered when a full tank would just do" {
   enter(tab, "Liters left", "10")
   tab.click("Settings")
   enter(tab, "Tank size in liters", "95")
-  tab.click("Done")
-  tab.click("I've filled the tank")
+  tap(tab, ["Done", "I've filled the tank"])
   expect shown(tab, ".balance") == ["0 L to spare"]
 }
 
@@ -82,8 +82,7 @@ test "the gauge is drawn to the tank's scale" {
 
 test "under way, a bath comes off once it's over, and only the others count against the level" {
   set_time_limit(120s)
-  tab = agree_at_nine()
-  come_back_at(tab, 9, 44)
+  tab = agreed_until(9, 44)
   expect tab.value("Liters left") == "150" and totals(tab)[2] == "95 L"
   come_back_at(tab, 9, 45)
   expect tab.value("Liters left") == "93" and totals(tab)[2] == "38 L"
@@ -108,8 +107,7 @@ test "under way, a bath comes off once it's over, and only the others count agai
 }
 
 test "a dog that's added after the end takes only its own water" {
-  tab = agree_at_nine()
-  come_back_at(tab, 11, 45)
+  tab = agreed_until(11, 45)
   expect tab.value("Liters left") == "55" and shown(tab, ".shares") == ["Every bath is over."]
   tap(tab, ["Add a dog", "Next house", "Visit done"])
   expect tab.value("Liters left") == "37"
@@ -122,16 +120,14 @@ test "each way of saying that the work wasn't done puts back the water since Go 
     (10, "67", ["Next house", "Just clear the pets"]),
     (12, "55", ["Show quote", "Start from now"]),
   )
-  tab = agree_at_nine()
-  come_back_at(tab, hour, 30)
+  tab = agreed_until(hour, 30)
   expect tab.value("Liters left") == level
   tap(tab, buttons)
   expect tab.value("Liters left") == "150"
 }
 
 test "the level stops at 0, and only what came off since she gave it is put back" {
-  tab = agree_at_nine()
-  come_back_at(tab, 9, 50)
+  tab = agreed_until(9, 50)
   enter(tab, "Liters left", "20")
   come_back_at(tab, 10, 30)
   expect tab.value("Liters left") == "0" and shown(tab, ".balance") == ["12 L short"]
@@ -142,8 +138,7 @@ test "the level stops at 0, and only what came off since she gave it is put back
 }
 
 test "the picture's tank doesn't lose a bath twice, or hold more than fits" {
-  tab = agree_at_nine()
-  come_back_at(tab, 9, 50)
+  tab = agreed_until(9, 50)
   tab.type("Time in the picture", "160")
   expect shown(tab, ".tank-level") == ["55 L"]
   tab.click("Fill to 200 L")
@@ -154,8 +149,7 @@ test "the picture's tank doesn't lose a bath twice, or hold more than fits" {
 
 test "a bath that ends while she's typing a level doesn't take her entry away" {
   set_time_limit(120s)
-  tab = agree_at_nine()
-  expect not tab.overflows_horizontally(css("html"))
+  tab = in_chromium(agree_with_level(150))
   come_back_at(tab, 9, 44)
   tab.type("Liters left", "80")
   test_tabs.wait(61s)
