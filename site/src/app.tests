@@ -1,5 +1,8 @@
 import test_tabs { css }
-import ./helpers { enter, open_at_nine, shown, tap, totals }
+import ./helpers {
+  agree_with_level, agreed_until, come_back_at, enter, open_at_nine, pick, shown, tap, tickets,
+  totals,
+}
 
 with test_tabs
 
@@ -50,26 +53,46 @@ test "the largest visit is planned in the roomiest van" {
   expect tab.count(css(".ticket")) == 6
 }
 
-test "saved data that breaks a rule isn't used" {
-  tab = open_at_nine()
-  tab.store(:local, "curbside", `{"tank": {"capacity": 100, "remaining": 100}}`)
-  expect tab.value("Liters left") == "100"
-  tab.store(:local, "curbside", `{"tank": {"capacity": 100, "remaining": 101}}`)
-  tab.reload()
-  expect tab.value("Liters left") == "150"
-}
-
-test "a new pet isn't mixed up with one in a save that has lost count of its ids" {
-  tab = open_at_nine()
-  tab.store(:local, "curbside", `{"visit": {"pets": [{"id": 1, "services": ["teeth"]}]}}`)
-  tab.reload()
-  tab.click("Add a cat")
-  expect shown(tab, ".tab-price") == ["$10", "$42"]
-  tab.click("Paw balm")
-  expect shown(tab, ".tab-price") == ["$10", "$47"]
-}
-
 test "tapping and typing at random never breaks the page" {
   set_time_limit(5m)
   open_at_nine().run_random_steps(200)
+}
+
+test "a visit that's under way fits a small phone, where a refused tile goes back as it was" {
+  set_time_limit(120s)
+  tab = agree_with_level(150)
+  tab.resize(340, 700)
+  pick(tab, "Mochi")
+  tab.type("Name", "W".repeat(24))
+  come_back_at(tab, 10, 12)
+  tap(tab, ["+5 min", "−5 min", "+5 min", "Add a cat"])
+  expect not tab.overflows_horizontally(css("html"))
+  tab.click("Show quote")
+  expect not tab.overflows_horizontally(css(".quote"))
+  tab.press("escape")
+  pick(tab, "W".repeat(24))
+  tab.click("Heavy")
+  expect tab.is_checked("A few") and not tab.is_checked("Heavy")
+}
+
+test "tapping and typing at random never breaks a visit that's under way" {
+  set_time_limit(5m)
+  tab = agreed_until(10, 15)
+  tab.run_random_steps(60)
+}
+
+// The three new dogs have 20, 28 and 32 minutes of work, and she's never idle.
+test "the largest visit is planned again from its first minute, in the roomiest van" {
+  set_time_limit(120s)
+  tab = agree_with_level(150)
+  tap(tab, ["3 pets", "Fill to 200 L"])
+  come_back_at(tab, 9, 1)
+  for size in ["Small", "Large", "Giant"] { tap(tab, ["Add a dog", size]) }
+
+  tap(tab, ["+5 min", "Show quote"])
+  expect totals(tab) == ["$454", "1:05 PM", "170 L"] and tickets(tab).size == 6
+
+  // Biscuit's walk now ends at 9:08, so it has seven minutes to spare.
+  tap(tab, ["Close", "−5 min", "−5 min"])
+  expect totals(tab) == ["$454", "12:58 PM", "170 L"]
 }

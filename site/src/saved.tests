@@ -165,3 +165,22 @@ test "a save with a plan from before her taps opens, and can go back to that pla
   tab.click("−5 min")
   expect backs(tab) == ["9:53 AM", "10:33 AM", "10:35 AM"]
 }
+
+test "saved data that breaks a rule isn't used" {
+  tab = open_at_nine()
+  tab.store(:local, "curbside", `{"tank": {"capacity": 100, "remaining": 100}}`)
+  expect tab.value("Liters left") == "100"
+  tab.store(:local, "curbside", `{"tank": {"capacity": 100, "remaining": 101}}`)
+  tab.reload()
+  expect tab.value("Liters left") == "150"
+}
+
+test "a new pet isn't mixed up with one in a save that has lost count of its ids" {
+  tab = open_at_nine()
+  tab.store(:local, "curbside", `{"visit": {"pets": [{"id": 1, "services": ["teeth"]}]}}`)
+  tab.reload()
+  tab.click("Add a cat")
+  expect shown(tab, ".tab-price") == ["$10", "$42"]
+  tab.click("Paw balm")
+  expect shown(tab, ".tab-price") == ["$10", "$47"]
+}

@@ -130,16 +130,6 @@ test "a dog that's added after the end comes out now, and the quote goes by the 
   expect shown(tab, ".total") == ["Total $344 (was $301)"]
 }
 
-test "the quote's button names the start until the visit is under way" {
-  is_agreed = each(true, false)
-  tab = if is_agreed { agree_with_level(150) } else { open_at_nine() }
-  tab.click("Show quote")
-  expect shown(tab, ".quote .primary") == ["Go ahead at 9:00 AM"]
-  come_back_at(tab, 9, 1)
-  expect shown(tab, ".quote .primary")
-    == [if is_agreed { "Go ahead" } else { "Go ahead at 9:00 AM" }]
-}
-
 test "a typed start alone never puts the visit under way" {
   tab = open_at_nine()
   come_back_at(tab, 10, 30)
@@ -204,45 +194,6 @@ test "a dog that's added a year later is planned, and the wait doesn't count aga
   expect totals(tab) == ["$344", "9:43 AM +365 days", "18 L"]
   expect shown(tab, ".time-saved") == ["Overlapping saves 1 h 23 min"]
   expect 1 <= shown(tab, ".tick").size <= 4
-}
-
-test "a visit that's under way fits a small phone, where a refused tile goes back as it was" {
-  set_time_limit(120s)
-  tab = agree_with_level(150)
-  tab.resize(340, 700)
-  pick(tab, "Mochi")
-  tab.type("Name", "W".repeat(24))
-  come_back_at(tab, 10, 12)
-  tap(tab, ["+5 min", "−5 min", "+5 min", "Add a cat"])
-  expect not tab.overflows_horizontally(css("html"))
-  tab.click("Show quote")
-  expect not tab.overflows_horizontally(css(".quote"))
-  tab.press("escape")
-  pick(tab, "W".repeat(24))
-  tab.click("Heavy")
-  expect tab.is_checked("A few") and not tab.is_checked("Heavy")
-}
-
-test "tapping and typing at random never breaks a visit that's under way" {
-  set_time_limit(5m)
-  tab = agreed_until(10, 15)
-  tab.run_random_steps(60)
-}
-
-// The three new dogs have 20, 28 and 32 minutes of work, and she's never idle.
-test "the largest visit is planned again from its first minute, in the roomiest van" {
-  set_time_limit(120s)
-  tab = agree_with_level(150)
-  tap(tab, ["3 pets", "Fill to 200 L"])
-  come_back_at(tab, 9, 1)
-  for size in ["Small", "Large", "Giant"] { tap(tab, ["Add a dog", size]) }
-
-  tap(tab, ["+5 min", "Show quote"])
-  expect totals(tab) == ["$454", "1:05 PM", "170 L"] and tickets(tab).size == 6
-
-  // Biscuit's walk now ends at 9:08, so it has seven minutes to spare.
-  tap(tab, ["Close", "−5 min", "−5 min"])
-  expect totals(tab) == ["$454", "12:58 PM", "170 L"]
 }
 
 test "a service can't be taken off if that would shorten a bath that has begun" {

@@ -180,3 +180,13 @@ test "a dropped pet goes by its agreed name, and isn't new when Undo brings it b
   ]
   expect shown(tab, ".was, .dropped, .total") == ["Total $301"]
 }
+
+test "the quote's button names the start until the visit is under way" {
+  is_agreed = each(true, false)
+  tab = if is_agreed { agree_with_level(150) } else { open_at_nine() }
+  tab.click("Show quote")
+  expect shown(tab, ".quote .primary") == ["Go ahead at 9:00 AM"]
+  come_back_at(tab, 9, 1)
+  expect shown(tab, ".quote .primary")
+    == [if is_agreed { "Go ahead" } else { "Go ahead at 9:00 AM" }]
+}

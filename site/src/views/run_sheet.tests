@@ -1,5 +1,5 @@
 import test_tabs
-import ../helpers { open_at_nine, shown, tap }
+import ../helpers { agree_with_level, come_back_at, open_at_nine, shown, tap }
 
 with test_tabs
 
@@ -23,4 +23,17 @@ test "a long visit's steps are all on the one sheet" {
   for _ in 0..3 { tab.click("Add a cat") }
 
   expect shown(tab, ".step-name").size == 8 + 9 + 7 + 3 * 6
+}
+
+// Biscuit's first five steps end by 9:44, and Mochi's walk at 9:47.
+test "the run sheet marks a step from the minute after its end, and only under way" {
+  is_agreed = each(true, false)
+  tab = if is_agreed { agree_with_level(150) } else { open_at_nine() }
+  for (minute, over) in [(47, 5), (48, 6)] {
+    come_back_at(tab, 9, minute)
+    expect shown(tab, ".run-sheet .over").size == if is_agreed { over } else { 0 }
+  }
+
+  expect shown(tab, ".run-sheet tr:has(.over) .step-name").last()
+    == if is_agreed { some("Walk out to the van") } else { none }
 }

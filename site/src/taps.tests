@@ -1,8 +1,8 @@
-// The whole page, when she says that she's ahead. helpers.tests has the plan that each test begins
-// with.
+// The two buttons, +5 min and −5 min. helpers.tests has the plan that most tests begin with.
 import test_tabs { BrowserTab, open_tab }
 import ./helpers {
-  agree, agreed_until, backs, bars, come_back_at, go_ahead, pick, shown, tap, tickets, totals,
+  agree, agreed_until, backs, bars, come_back_at, dialogs, go_ahead, pick, shown, tap, tickets,
+  totals,
 }
 
 with test_tabs
@@ -12,6 +12,40 @@ const late = "+5 min"
 
 // Returns the minutes of each step that the run sheet marks.
 fn marked(tab: BrowserTab) -> List<Text> { shown(tab, ".run-sheet td:has(.extra)") }
+
+test "running late lengthens the step in hand, and a running dryer keeps its time" {
+  set_time_limit(120s)
+  tab = agreed_until(10, 15)
+  second = open_tab("/")
+  for each_tab in [tab, second] { each_tab.click(late) }
+
+  second.close()
+  tab.reload()
+  expect shown(tab, ".run-sheet tr:has(.extra) > *")
+    == ["10:11 AM", "Mochi", "Shampoo and rinse", "24 (10 extra)", "26", "$32"]
+  expect shown(tab, ".current") == ["Mochi: shampoo and rinse until 10:35 AM"]
+  expect bars(tab).has("Biscuit: dryer, 9:44 AM to 10:23 AM")
+  expect backs(tab) == ["10:54 AM", "11:48 AM", "11:50 AM"] and totals(tab)[0] == "$301"
+
+  come_back_at(tab, 11, 50)
+  tab.click("Show quote")
+  expect dialogs(tab) == ["Your quote"]
+  come_back_at(tab, 11, 51)
+  tap(tab, ["Close", "Show quote"])
+  expect dialogs(tab) == ["Start from now?"]
+  tap(tab, ["Start from now", "Close"])
+  expect shown(tab, ".extra") == [] and totals(tab) == ["$301", "2:35 PM", "95 L"]
+}
+
+// Her prep is 27 minutes with a few mats, and 42 with heavy ones.
+test "a step's extra minutes come and go with it" {
+  tab = agreed_until(10, 0)
+  pick(tab, "Mochi")
+  for (button, end) in [(late, "10:16"), ("Heavy", "10:26"), ("A few", "10:16")] {
+    tab.click(button)
+    expect bars(tab).has("Mochi: prep, 9:44 AM to {end} AM")
+  }
+}
 
 test "a tap takes five minutes off the step in hand, in every tab and after a reload" {
   set_time_limit(120s)
