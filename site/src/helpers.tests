@@ -123,3 +123,7 @@ pub fn in_chromium(tab: BrowserTab) -> BrowserTab {
 }
 
 pub fn open_in_chromium() -> BrowserTab { in_chromium(open_tab("/")) }
+
+pub fn press_keys(tab: BrowserTab, keys: Str) {
+  for key in keys.words() { tab.press(key) }
+}

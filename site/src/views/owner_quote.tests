@@ -1,7 +1,7 @@
-import test_tabs { css, open_tab, wait }
+import test_tabs { css, open_tab }
 import ../helpers {
-  agree, agree_on_a_full_tank, agree_with_level, come_back_at, copied_quote, enter, go_ahead,
-  open_at_nine, pick, shown, tap, tickets, totals,
+  agree_on_a_full_tank, agree_with_level, come_back_at, copied_quote, enter, go_ahead, open_at_nine,
+  pick, shown, tap, tickets,
 }
 
 with test_tabs
@@ -81,14 +81,6 @@ test "an open quote is withdrawn if another tab finds the tank short, and stays 
   expect first.count(css(".ticket")) == 0
 }
 
-test "going ahead stops the times from drifting" {
-  tab = open_tab("/")
-  wait(1m)
-  agree(tab)
-  wait(10m)
-  expect totals(tab)[1] == "11:45 AM"
-}
-
 test "the owner's printout doesn't include the run sheet" {
   tab = open_at_nine()
   tab.set_printing(true)
@@ -153,16 +145,6 @@ test "the quote, its text and its printout have the old figures, and the new and
       "Total $77 (was $301)",
     ]
   }
-}
-
-test "changing the start before the visit is under way forgets the agreement, unasked" {
-  set_time_limit(120s)
-  tab = agree_with_level(150)
-  tab.click("Teeth")
-  typed = each<Text?>("09:30", none)
-  if typed is some(time) { enter(tab, "Start", time) } else { tab.click("Now") }
-  tab.click("Show quote")
-  expect shown(tab, ".was") == [] and shown(tab, ".total") == ["Total $311"]
 }
 
 test "a dropped pet goes by its agreed name, and isn't new when Undo brings it back" {

@@ -1,10 +1,9 @@
-// The whole page, while a visit is under way. helpers.tests has the plan that each test begins
-// with.
+// Changes to the pets and the setup once she has gone ahead, and which come too late. helpers.tests
+// has the plan that most tests begin with.
 import test_tabs { BrowserTab, css, open_tab }
 import ./helpers {
   agree, agree_on_a_full_tank, agree_with_level, agreed_until, backs, bars, come_back_after,
-  come_back_at, copied_quote, dialogs, enter, go_ahead, in_chromium, open_at_nine, pick, shown, tap,
-  tickets, totals,
+  come_back_at, copied_quote, enter, go_ahead, pick, shown, tap, tickets, totals,
 }
 
 with test_tabs
@@ -128,63 +127,6 @@ test "a dog that's added after the end comes out now, and the quote goes by the 
     "Dog 4 New | $43 | Back inside at 12:28 PM",
   ]
   expect shown(tab, ".total") == ["Total $344 (was $301)"]
-}
-
-test "a typed start alone never puts the visit under way" {
-  tab = open_at_nine()
-  come_back_at(tab, 10, 30)
-  pick(tab, "Mochi")
-  tab.click("Heavy")
-  expect backs(tab) == ["11:11 AM", "11:53 AM", "11:55 AM"]
-}
-
-test "Now and a typed start ask first, and starting over forgets the agreement" {
-  set_time_limit(120s)
-  (typed, hours) = each<(Text?, Text)>(
-    (none, "From 10:30 AM, and all done by 1:10 PM"),
-    ("10:15", "From 10:15 AM, and all done by 12:55 PM"),
-  )
-  tab = agreed_until(10, 30)
-  plan = bars(tab)
-  for answer in ["Cancel", "Start over"] {
-    expect tab.value("Start") == "09:00" and bars(tab) == plan
-    if typed is some(time) { enter(tab, "Start", time) } else { tab.click("Now") }
-    expect dialogs(tab) == ["Start over?"]
-    tab.click(answer)
-  }
-
-  tab.reload()
-  tab.click("Show quote")
-  expect shown(tab, ".hours") == [hours] and shown(tab, ".was") == []
-
-  // It's no longer under way, even with a start that has passed.
-  tap(tab, ["Close", "Remove Biscuit"])
-  expect totals(tab)[0] == "$186"
-}
-
-test "the question waits until she has typed all of the time" {
-  set_time_limit(120s)
-  tab = in_chromium(agree_with_level(150))
-  come_back_at(tab, 10, 30)
-  tab.focus("Start")
-  for key in ["1", "0", "4", "5"] { tab.press(key) }
-
-  expect dialogs(tab) == []
-  if each(true, false) { tab.press("enter") } else { tab.focus("Name") }
-  expect tab.has_text(css(".outcome"), "Starting over at 10:45")
-  tab.press("escape")
-  expect dialogs(tab) == [] and tab.value("Start") == "09:00"
-}
-
-test "the question about starting over goes when another tab moves on" {
-  (first, second) = (agree_with_level(150), open_tab("/"))
-  second.hide()
-  come_back_at(first, 10, 30)
-  first.click("Now")
-  expect dialogs(first) == ["Start over?"]
-  second.show()
-  tap(second, ["Next house", "Visit done"])
-  expect dialogs(first) == []
 }
 
 test "a dog that's added a year later is planned, and the wait doesn't count against overlapping" {
