@@ -127,3 +127,12 @@ pub fn open_in_chromium() -> BrowserTab { in_chromium(open_tab("/")) }
 pub fn press_keys(tab: BrowserTab, keys: Str) {
   for key in keys.words() { tab.press(key) }
 }
+
+// This leaves the cursor in the field.
+pub fn type_over(tab: BrowserTab, field: Str, text: Str) {
+  tab.press_in(field, "ctrl+a")
+  if text.is_empty() { tab.press("backspace") }
+  for key in text.chars {
+    tab.press(if key == ' ' { "space" } else { "{key}" })
+  }
+}

@@ -1,5 +1,5 @@
-import test_tabs { BrowserTab, css, wait }
-import ../helpers { enter, open_at_nine, shown, totals }
+import test_tabs { BrowserTab, css, open_tab, role, wait }
+import ../helpers { enter, open_at_nine, open_in_chromium, shown, totals, type_over }
 
 with test_tabs
 
@@ -179,4 +179,23 @@ test "a notice can be dismissed while another bad entry is still being typed" {
   expect not tab.is_visible(call_out_notice)
   tab.click("Done")
   expect tab.is_visible(tank_notice)
+}
+
+test "a setting takes the figure that's shown as an entry, and then follows another tab" {
+  set_time_limit(120s)
+  (field, figure) = each(("Call-out in dollars", "15"), ("Tank size in liters", "200"))
+  (first, second) = (open_in_chromium(), open_tab("/"))
+  for tab in [second, first] { tab.click("Settings") }
+
+  for (text, notices) in [("x", 1), (figure, 0)] {
+    type_over(first, field, text)
+    first.press("enter")
+    expect first.count(role(:button, "OK")) == notices
+  }
+
+  enter(second, field, "180")
+  expect first.value(field) == "180"
+  type_over(first, field, figure)
+  first.press("enter")
+  expect second.value(field) == figure
 }

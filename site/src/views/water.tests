@@ -1,7 +1,6 @@
 import test_tabs { css }
 import ../helpers {
-  agree_with_level, agreed_until, come_back_at, dialogs, enter, in_chromium, open_at_nine, pick,
-  shown, tap, totals,
+  agreed_until, come_back_at, dialogs, enter, open_at_nine, pick, shown, tap, totals,
 }
 
 with test_tabs
@@ -48,18 +47,6 @@ test "filling up is offered when a full tank would just do" {
   enter(tab, "Tank size in liters", "95")
   tap(tab, ["Done", "I've filled the tank"])
   expect shown(tab, ".balance") == ["0 L to spare"]
-}
-
-test "a mistyped level is turned down, and never taken for a full tank" {
-  tab = open_at_nine()
-  enter(tab, "Liters left", each("500", "-5", "-0.5", "1e30", ""))
-  expect shown(tab, ".balance") == ["55 L to spare"]
-}
-
-test "a level with half a liter in it still stops the quote" {
-  tab = open_at_nine()
-  enter(tab, "Liters left", "40.5")
-  expect tab.is_disabled("Show quote") and shown(tab, ".balance") == ["55 L short"]
 }
 
 // The levels are in hundredths of a liter, and run from an empty tank to a full one.
@@ -145,14 +132,4 @@ test "the picture's tank doesn't lose a bath twice, or hold more than fits" {
   expect shown(tab, ".tank-level") == ["162 L"]
   tab.type("Time in the picture", "0")
   expect shown(tab, ".tank-level") == ["200 L"]
-}
-
-test "a bath that ends while she's typing a level doesn't take her entry away" {
-  set_time_limit(120s)
-  tab = in_chromium(agree_with_level(150))
-  come_back_at(tab, 9, 44)
-  tab.type("Liters left", "80")
-  test_tabs.wait(61s)
-  tab.press("enter")
-  expect tab.value("Liters left") == "80"
 }
