@@ -1,272 +1,244 @@
 # Curbside
 
-A quote for a mobile pet groomer, parked outside a house. It totals money, water and time together,
-and overlaps one pet's drying with work on another when the van allows it. It runs in the browser
-with no server, and keeps what you enter there.
+Curbside is for a mobile pet groomer who is parked outside a house, and has to say what the visit
+will cost and when each pet will be back inside. It totals money, water and time together, and fits
+work on one pet around another's drying. It runs in the browser with no server, and keeps what you
+enter there.
 
-It's written in Stet, whose pages are experimental. It has only been tried in Chromium.
+To start it, you need Stet and Node 22.15 or later. Run this in the project's folder, and open the
+address that it prints.
 
-    stet run --watch    # serves the page, and needs Node 22.15 or later
-    stet prove          # proves the claims
-    stet test           # runs the tests, some of them in Chromium
+    stet run --watch
 
-## What the owner has decided
+## Quoting a visit
 
-**The start.** A fixed start has a date, and never changes by itself, since she may be running late.
+1. Enter your prices and your tank's size in **Settings**, and your van's room and power under
+   **The van**. You do this only once.
+2. Add each pet, and tap its size, coat, services and extras. Each tile says what it would add.
+3. Enter the **Liters left** in the tank. If that's too little, fill the tank or skip a pet.
+4. Look over the plan. **Play** runs it in a picture of the van, and the run sheet lists every step.
+5. Press **Show quote** to give the owner each pet's price and time, which you can also copy or
+   print. Press **Go ahead** when they agree.
+6. As you work, the page says what you're doing and what's next. Tap **+5 min** if you're late or
+   **−5 min** if you're ahead, and enter any surprise as you find it.
+7. Press **Next house**, and then **Visit done**, or **Just clear the pets** if you didn't do it.
 
-- A typed time means the earliest such time that's at most six hours before the present minute.
-  **Go ahead** keeps the start that's shown, with its date. A start that was saved with no date is
-  read once, as if just typed.
-- Only the whole time that she enters counts, whichever keys she uses. It fixes the start even if
-  it's the time that was shown, and forgets the agreement only if it's a different start.
-- When a fixed start isn't today, its date shows beside **Start**, and in the quote, its copied text
-  and its printout.
-- From the minute after the visit's planned end, **Show quote** first asks whether to start from now
-  or keep the old start. Either answer opens the quote, and closing the question changes nothing.
-- Copying and printing don't fix the times, as both state their start.
-- There are two limits. An old start isn't questioned before the planned end, and a visit during
-  which the clocks change may be an hour out.
+### An example
 
-**The water.** Until she has given a level, **Show quote** first asks how many liters are left.
+The page first opens on three dogs, and so does a private window. Leave **Start** alone, so that the
+visit starts at the next five-minute mark. The times here are counted from that start.
 
-- She confirms the figure or enters another, by the rules of **Liters left**. With too little, she
-  gets the usual warning and no quote. A refused answer, or closing the question, doesn't count.
-- An accepted entry in **Liters left**, or filling the tank, also gives a level. Resizing the tank
-  and **Next house** don't. Once it's given she isn't asked again, unless a save can't be read. A
-  readable save from before this rule counts as having one.
-- An entry that's refused or empty never gives a level, however often she makes it. Entering the
-  figure that's shown does.
-- After an accepted entry, **Liters left** follows the tank again, even with the cursor still in it.
-  A bath that ends while she's typing doesn't take her entry away.
-- Nothing is asked for a visit that needs no water, or for the three example dogs while they're
-  unchanged.
-- If both questions are due, the water comes first.
+1. The totals show $301, a visit of 2 h 40 min, and 95 L of water.
+2. Biscuit is selected, so tap **Teeth** to add that for him. The visit is now $311 and 2 h 45 min.
+3. Press **Show quote**, which asks how many liters are left. Type 120, and press **Confirm**. With
+   the $15 call-out, the quote comes to $311.
 
-**The dryer.** The picture keeps a dry pet in the dryer, switched off, until the groomer next lets
-go of the pet that she's working on. One pet's hands-on stages that run straight on are one stretch.
-If her hands are free, she lifts it out at once. Moves take no time and a switched-off dryer needs
-no power, so this changes no plan, time or price.
+   | Pet | Price | Back inside after |
+   |-|-|-|
+   | Biscuit | $125 | 1 h 49 min |
+   | Mochi | $124 | 2 h 43 min |
+   | Pickle | $47 | 2 h 45 min |
 
-**Settings.** However Settings is closed, a refused price or tank size leaves a notice that names
-the field, what it accepts and the value that was kept.
+4. Press **Go ahead**, then **Next house** and **Visit done**. The pets are cleared, and 25 L is
+   left.
 
-**The search.** Its fallback needs no warning.
+## The rules
 
-**Under way.** **Go ahead** records the agreed prices and times, and the visit is under way from the
-minute after that start. Until then, edits plan all of it again, and changing the start forgets the
-agreement. A typed start alone never puts it under way, and nor does a save from before this rule.
+A rule that's marked *Proved* holds for any pets, prices and van, with just the exceptions that it
+names. Any other rule is only tested, unless it says otherwise.
 
-- **The page knows only the clock and what she tells it.** It assumes that she follows the plan.
-- A stage or a step has *begun* from the minute after its start, is *over* from the minute after its
-  end, and is *in hand* between. The page shows what she's doing, until when, and what's next, and
-  the run sheet marks the steps that are over. Until the visit ends, the chart marks the present
-  minute, distinct from **Play**'s line.
-- She can still edit, add and remove pets. Stages that have begun keep their starts. The rest are
-  planned again to end soonest, with none starting before the present minute. Passing time, a
-  reload, or a change that alters no minutes moves nothing.
-- A change to the pets or the setup is refused whole, with a notice that says why, if it would:
-  - alter a stage that's over, or add one before a stage of that pet's that has begun
-  - shorten a bath in hand, or make any stage in hand end before the present minute
-  - remove or skip a pet that has come out
-  - change the prices, the tank's size, or the van's room or power.
-- **+5 min** lengthens her hands-on step in hand, at no charge or water, and plans the rest again. A
-  running dryer keeps its time.
-- **−5 min** shortens that step by five minutes, or by as many of them as it can, and plans the rest
-  in the same way. It never puts the step's end before the present minute, changes no price and no
-  step's liters, and never makes the visit end later. It's disabled while she has no such step, or
-  the step can't lose a minute.
-- Taps on the two add up, and the run sheet shows one figure for a step: "(5 extra)", "(5 fewer)",
-  or none if they cancel out. Minutes taken off stay with their step as extra minutes do. Whatever
-  she changes later, a step takes at least one minute.
-- When her taps on one step cancel out, in either order, with no change to the pets between them,
-  every time goes back to what it was before the first. That holds across a reload too.
-- **Liters left** is what's in the tank now, and an entry or a fill sets that. A bath's water comes
-  off when the bath is over, never taking it below 0. Only the baths that aren't over count against
-  it, each in full. **Visit done** takes off only what hasn't come off yet.
-- **Next house** offers **Visit done** even when she's short. It stops at 0, and the question says
-  what it leaves. There's one limit: the page can't know whether she topped up, so if she did and
-  didn't enter it, she has to correct the level afterward. A short visit that isn't under way has no
-  **Visit done**.
-- The quote, its copied text and its printout say what each changed price, time and total was. They
-  mark new pets and name dropped ones. **Go ahead** names no time, agrees the new figures, and moves
-  nothing. The question about an old start goes by the revised end.
-- **Now** or a typed start first asks whether to start over. Doing so, or answering **Start from
-  now**, means that the work wasn't done. It keeps the pets, forgets the agreement and the minutes
-  added or taken off, and plans afresh. It puts back the water that came off since she last gave a
-  level at this house, or else since **Go ahead**, and so does **Just clear the pets**.
+### Pets and prices
 
-## Using it
+- A pet gets every step that was asked for, and no other. A step that two services share is done and
+  charged once, so a service whose steps are all included costs nothing. *Proved.*
+- A pet's price is the sum of its steps, each scaled for size and coat and rounded to whole dollars.
+  The total is the pets' prices and the call-out, which covers the walks to and from the van.
+  *Proved.*
+- A visit has up to six pets. A new cat starts out small and dried by hand, and otherwise species
+  and color change only the drawing.
+- Adding, changing, removing or restoring a pet leaves the other pets' choices alone, and no two
+  pets share an id. *Proved*, but it's only tested that the page calls those functions.
+- However you close Settings, a refused entry leaves a notice that names the field, what it accepts
+  and the value that was kept. It stays until you dismiss it or that field accepts another entry.
 
-1. Add each pet, and tap its size, coat, services and extras. Each tile says what it would add to
-   the price. The page first opens on an example with three dogs.
-2. Check the water, and say how much room and power the van has. If the tank is short, fill it or
-   skip a pet.
-3. Look over the plan. **Play** runs the visit in a cutaway of the van, and the run sheet lists
-   every step.
-4. **Show quote** gives the owner a price for each pet and the time that it's back inside, to read,
-   copy or print. The start follows the clock until you press **Go ahead** or enter one.
-5. Once the visit is under way, the top of the page says what you're doing and what's next. Tap
-   **+5 min** if you're running late or **−5 min** if you're ahead, and enter any surprise as you
-   find it. **Show quote** then says what has changed.
-6. **Next house** clears the pets, and takes the rest of the water off if the visit was done.
+### The plan
 
-Your own prices and the size of your tank go in **Settings**.
+A pet goes through four stages: prep, bath, dryer and finish. You change pets only between stages.
 
-## The rules, and how they're checked
+- You never have two pets at once, and the dryer holds only one. No more pets are aboard than the
+  van has room for, which is one to three, and no bath overlaps the dryer unless it has the power.
+  Each stage lasts just as long as its steps, so hands-on work never counts as drying. *Proved.*
+- The walks come first and last. A wet pet is dried once, after its last wetting and with no wait,
+  and by hand if it won't go in the dryer. *Proved.*
+- A dry pet stays in the dryer until you let go of the pet that you have, even if that's several
+  stages later, and no other goes in meanwhile. If your hands are free, it comes out at once.
+  *Proved.* The dryer is off by then and moves take no time, so this shows only in the picture.
+- The quote lists each booked pet once, in the order that they come back, with all of its stages
+  over by then. The visit ends with the last one. The chart's bars are the booked stages, and the
+  run sheet has just the billed steps, each in full inside its own stage. *Proved.*
+- The plan is the quickest one, and a tie goes to less time in the van. The search isn't proved, so
+  its plan is *checked on every call* against the van's rules and any stages that have begun. Under
+  way, a plan that failed would refuse the change with a notice. Before then, it would silently give
+  way to one pet at a time. The planner is *proved* never to be slower than that, or than a search
+  that passed, but it's only tested that the page keeps its answer.
 
-These are **proved**, for any pets, prices and van. The claims are in site/src/rules.
+### The water
 
-- **The groomer never has two pets at once, and the dryer holds only one.** No more pets are aboard
-  than there's room for, and no bath overlaps the dryer in a van without the power. Each stage is
-  booked for just the minutes of its own steps, so hands-on work never counts as drying. This holds
-  after any changes and delays too.
-- **No change or delay rewrites what has happened.** A stage that's over keeps its times, steps and
-  charges, one that has begun keeps its start, and no other starts before the present minute. A
-  refused change changes nothing. Giving a level or going ahead again moves no time. Under way, the
-  prices and the van can't change, and extra minutes add no charge or water.
-- **A tap on −5 min changes no price and no step's liters.** Minutes that are added to a step and
-  taken off it add up, and it always takes at least one.
-- **No bath's water comes off the tank twice.** The level is the one that she last gave or arrived
-  with, less each bath that has ended since, and never below 0. **Visit done** takes off only the
-  baths that aren't over. There's one exception: going ahead with a start that has passed takes off
-  every bath that's over, even if she measured the tank after it.
-- **No pet leaves the dryer while the groomer has hold of another.** A dry pet stays there only
-  until she lets go, and no other goes in meanwhile.
-- **A step that two chosen services include is done and charged once.** A pet gets every step that
-  was asked for, and no other. Its price is the sum of its steps' prices, each scaled and rounded,
-  and the total is the pets' prices and the call-out. Adding a service whose steps were all included
-  already costs nothing.
-- **A visit is found short, and can't be quoted, exactly when the baths that aren't over need more
-  water than remains.**
-- **Visit done never leaves more water than Liters left showed.** It takes off just the baths that
-  aren't over, and stops at 0. The one visit that it takes nothing off for is one that's short and
-  isn't under way. Leaving a house never acts on a later one.
-- **Until she has given a level, no visit that needs water is quoted, apart from the unchanged
-  example.** Any other visit with a pet and enough water can be quoted. A refused entry doesn't
-  count as giving a level, and nor does leaving a house.
-- **Show quote asks about an old start exactly when the visit's planned end has passed,** and asks
-  about the water first. A typed time gets the day that's described above, and a start that follows
-  the clock is never in the past.
-- Every booked pet is listed for the owner once, with its own times, in the order that they come
-  back. All of a pet's stages are over by then, and the visit ends as the last pet goes inside.
-- The run sheet has every billed step and no more. Each gets all its minutes, inside its own pet's
-  stage. Two steps overlap only if one is the dryer's and the other is the groomer's. The chart's
-  bars are the booked stages.
-- A pet that gets wet is dried once, after its last wetting, with no wait between the tub and the
-  dryer. One that won't go in the dryer is never given that step. The walks come first and last.
-- Reading a save leaves no two pets with the same id, and changes nothing but ids.
+- **Liters left** is the level that you last gave or arrived with. Once you have gone ahead, each
+  bath comes off when it's over, never twice and never below 0. *Proved.* The exception is going
+  ahead with a start that has passed, which takes off every bath that's over, even if you measured
+  the tank after it.
+- A visit is short, and can't be quoted, exactly when the baths that aren't over need more than is
+  left. Each of those counts in full. *Proved.* The totals show the water that's still needed.
+- Until you have given a level, **Show quote** asks for one before anything else, even if the
+  assumed level is too low. It doesn't ask if the visit needs no water, or for the three example
+  dogs while their choices are as they began. Any other visit with a pet and enough water can be
+  quoted. *Proved.*
+- You give a level by answering that question, filling the tank or entering a figure in
+  **Liters left**, even the one that's shown. It's rounded down to whole liters. It's *proved* that
+  a figure out of range and **Next house** don't count. Nor does an empty or unreadable entry,
+  closing the question or resizing the tank. You aren't asked again unless a save can't be read.
+- A bath that ends while you're typing doesn't take your entry away. Once it's accepted, the field
+  follows the tank again.
+- **Visit done** takes off just the baths that aren't over, and stops at 0, so it never leaves more
+  than **Liters left** showed. It takes nothing for a short visit that isn't under way, and leaving
+  a house never acts on a later one. *Proved.* **Next house** doesn't offer it for such a visit, and
+  otherwise says what it would leave.
+- Resizing the tank never adds water, which is *proved* of the function that does it.
+- Without **Go ahead**, only **Visit done** uses water, so pets that you replace by hand use none.
 
-These are **proved only in part**. The function that does the job is proved, but it's only tested
-that the page calls it when it should, and keeps its answer.
+### The start
 
-- Changing the tank's size never adds water.
-- Adding, changing, removing or restoring a pet leaves the other pets' choices as they were, and
-  never gives two pets the same id.
-- Under way, a change that alters no minutes moves nothing.
-- **−5 min** takes off at most five minutes, and never ends a step before the present minute.
-- Taps that cancel out bring back the plan that was kept from before them, unless that would rewrite
-  what has happened or let **−5 min** end the visit later. It's only tested, on random visits, that
-  neither comes up, and that taps which cancel out in the middle of a longer run move no time.
-- Before a visit is under way, overlapping never makes it longer than taking one pet at a time. Nor
-  is it longer than the search's plan, unless that plan breaks one of the van's rules.
+- The start follows the clock, at the next five-minute mark, until you enter one or press
+  **Go ahead**. It's then fixed, with its date, even if you're running late. **Now** and leaving the
+  house make it follow the clock again. Copying and printing don't fix it.
+- A typed time means the earliest such time that's at most six hours ago, and a start that follows
+  the clock is never in the past. *Proved.* All times go by the device's wall clock.
+- A typed time counts once you press Enter or leave the field, even if it's the one that was shown.
+  Half a time, or only moving through the field, changes nothing. A picked time counts at once,
+  unless you're still typing one.
+- A fixed start that isn't today shows its date beside **Start**, and on the quote.
+- **Show quote** asks about an old start exactly when the visit's end, as now planned, has passed.
+  *Proved.* **Start from now** does what **Now** does, and **Keep the old start** answers for that
+  one quote. Closing the question changes nothing.
 
-These are **checked on every call**.
+### Going ahead
 
-- The search for the quickest order isn't proved, so its plan is checked against the van's rules.
-  One that failed would give way, with no warning, to a one-pet-at-a-time plan, which is proved to
-  keep them. Under way, the plan is also checked against the stages that have begun, and one that
-  failed would refuse the change with a notice.
-- **−5 min never makes the visit end later,** since such a tap would be refused with a notice. That
-  covers only the visit's end. The pets may be reordered, so one of them may come back much later.
+- **Go ahead** records the agreed prices and times, and names the start until the visit is under
+  way. Pressing it again agrees the new figures, and it's *proved* that neither that nor giving a
+  level moves any time.
+- From then on, the quote says what each changed price, total and time was, on the screen, in its
+  copied text and in print. It marks new pets, and lists dropped ones by their agreed names. The
+  text gives the end only if that has moved.
+- The visit is *under way* from the minute after the agreed start, and never without **Go ahead**.
+  Until then, a change plans all of it again, and a different start forgets the agreement.
+- Under way, **Now** or any typed start asks whether to start over, which means that the work wasn't
+  done. It keeps the pets, forgets the agreement and your taps, and plans afresh. It puts back the
+  water that came off since you last gave a level here, or else since the first **Go ahead**.
+  **Start from now** does the same, and **Just clear the pets** puts back the same water.
 
-This is **where the proofs stop**.
+### Changes under way
 
-- They take as given how far into the visit it is, and so whether it's under way and what's over.
-  Working that out from the clock is only tested, and a clock that's put back can reopen work that
-  was over.
-- They don't cover a saved plan that no longer fits its pets. The fresh plan that replaces it may
-  move what has happened.
-- They end at the figures that the views are given, with a visit's times in minutes from its start.
-- They take the menu as given: each service's steps, each step's figures, and the percentages for
-  sizes and coats.
-- They're about calls that return, and don't rule out a panic, as in the search.
+The page knows only the clock and what you tell it, so it assumes that you follow the plan. A stage
+or a step has *begun* from the minute after its start, is *over* from the minute after its end, and
+is *in hand* between. The run sheet marks the steps that are over, and a dashed line on the chart
+marks the present minute until the visit ends.
 
-These are **only tested**.
+- No change or tap rewrites what has happened. A stage that's over keeps its times, steps and
+  charges, one that has begun keeps its start, and no other starts in the past. The prices, the
+  tank's size and the van can't change, and a refused change changes nothing. *Proved*, unless a
+  saved plan no longer fits its pets.
+- You can still edit, add and remove pets, and the rest is planned again to end soonest. Passing
+  time or a reload moves nothing. Nor does a change that alters no minutes, which is *proved* of the
+  function that picks the plan.
+- A change is refused with a notice if it would alter a stage that's over, or add one before a stage
+  of that pet's that has begun. So is one that would shorten a bath in hand, end any stage in hand
+  before now, or remove or skip a pet that has come out.
 
-- That the search's answer passes its check, and is the quickest. It's compared with trying every
-  order, for generated visits of up to six pets. One example checks that ties favor less time in
-  the van. Planning the rest of a visit is compared in the same way, for up to five pets.
-- That a change is refused only for the owner's reasons, and what starting over puts back. That
-  **+5 min** and **−5 min** aren't refused, and change the right step by the right minutes, and how
-  many a bath can lose while the dryer runs. Random visits are compared with a slow model of those
-  rules.
-- That **Go ahead** records the plan and prices that were shown, what a revised quote says each
-  figure was, and which pets it calls new or dropped.
-- The menu, and the percentages for sizes and coats. The tests repeat them or their results, so a
-  change to one means changing its test too.
-- Reading the clock, keeping and showing the start's date, and where each question's answers lead.
-- The times of day, and the money and time that the page says were saved.
-- All that the page shows and does, including the water warning, the chart, the van's picture, the
-  run sheet, the owner's quote, the notices in Settings, printing, saving, and working in two tabs.
-- Which controls give a level, and that an old save has one and an unreadable save doesn't.
-- That the level she types reaches the tank, that a refused one never does, and that only a whole
-  start counts. Those are typed a key at a time in Chromium. No phone's time picker has been tried.
-- That **Next house** names the house it asked about, and offers **Visit done** when it should.
-- A killed browser and a sleeping device, which the tests can only imitate.
+### Running late or ahead
 
-## What the brief left open
+- **+5 min** lengthens your hands-on step in hand, **−5 min** shortens it, and the rest is planned
+  again. A running dryer keeps its time. Both are disabled while your hands are free, and on a phone
+  they're above the words, so that they don't move.
+- A tap changes no price and no step's water. A step's taps add up, and it always takes at least a
+  minute. *Proved.* The run sheet shows the sum, such as "(5 extra)" or "(5 fewer)".
+- **−5 min** takes off as many of the five minutes as it can, and is disabled if that's none. It
+  can't end a bath before the dryer that the pet needs is free. The function that counts those
+  minutes is *proved* to take at most five, and never to end the step before now.
+- **−5 min** never makes the visit end later. That's *checked on every call*, and such a tap would
+  be refused. It covers only the end, and not each pet's time.
+- If your taps on one step cancel out, with no change to the pets between them, every time goes back
+  to what it was, even after a reload. It's *proved* that the kept plan comes back unless it would
+  rewrite the past or let **−5 min** end the visit later. It's only tested that the right plan is
+  kept, and that neither exception comes up.
+- A step's taps go if the step does, as when a few mats become heavy, and come back with it. A step
+  that's held at one minute keeps all that was taken off, in case it grows again. But **+5 min**
+  counts from what's shown, so "(7 fewer)" always becomes "(2 fewer)".
 
-- "When the van allows it" means its room, for one to three pets, and whether it can power a bath
-  and the dryer together.
-- A pet goes through prep, bath, dryer and finish. The groomer changes pets only between stages.
-- The walks to and from the van take time, and are covered by the call-out.
-- Prices are whole dollars, and the level in the tank is rounded down to whole liters.
-- In an English browser, **Liters left** refuses a decimal comma, with one gap: if the digits alone
-  make the figure that's shown, as `15,0` does for 150, it's taken for that figure.
-- The steps' minutes and liters are plausible guesses, and not a real groomer's. They can't be
-  changed on the page, but are one table in rules/menu.stet, which rules/pet.stet scales by size
-  and coat.
-- A visit has at most six pets, so that the search for the quickest order stays fast.
-- If any of a save can't be read, the page starts from older or example figures, and warns you.
-- Times go by the device's wall clock, and so do the six hours for a typed start.
-- Starting from now does what **Now** does. Keeping an old start answers for that one quote.
-- She's asked for the water even if the assumed level is too low, since she may have more.
-- The example's dogs are unchanged whatever the prices and the van, and once a change is taken back.
-- Without **Go ahead**, only **Visit done** lowers the level, so pets that are replaced by hand use
-  no water.
-- Going ahead with a start that has passed puts the visit under way at once, and the baths that are
-  over come off the level. Going ahead again doesn't change what starting over would put back.
-- A step's extra minutes go if the step does, as when a few mats become heavy ones, and come back
-  with it. A stage in hand keeps its steps in the menu's order, so a new one may show as done.
-- A wet pet never waits, so **−5 min** can't end a bath before the dryer that it needs is free. It
-  takes off the minutes that it can, and is then disabled.
-- A tap that an earlier version saved has no plan to go back to, so taking it back plans the rest
-  again.
-- A step that's held at one minute keeps all that was taken off it, in case it grows again. But
-  **+5 min** counts from what the run sheet shows, so "(7 fewer)" always becomes "(2 fewer)".
-- Under way, the totals show the water that's still needed.
-- A revised quote also says what each step's price and the call-out were. Its copied text has a line
-  for the end only if that has moved. A dropped pet goes by the name that it had when agreed.
-- If the clock is put back, the visit waits at the minute of her last change or level.
+### Saves
+
+- What you enter is shared by every tab, and outlasts a reload or a killed browser.
+- If any of a save can't be read, the page warns you and starts from older or example figures.
+- An earlier version's save opens. One from before levels were asked for counts as having a level,
+  one with no agreement isn't under way, and a start with no date is read once, as if just typed.
+- Reading a save gives each pet its own id, and changes nothing else. *Proved.*
+
+## Known limits
+
+- **−5 min** may reorder the pets, so one can come back much later to end the visit a little sooner.
+- A stray tap under way, such as hand drying for a pet in the tub, may be final until you start
+  over.
+- A stage in hand keeps its steps in the menu's order. So a step that you add may show as Done at
+  once, and one that you have done can be taken off the bill.
+- **Go ahead** with a start that has passed takes off baths that ended before you measured the tank.
+- The page can't know that you topped up, so if you didn't enter it, correct the level afterward.
+- Once an agreed visit has ended, the main button of the question is **Start from now**. That puts
+  the visit's water back, and doesn't ask for a level.
+- An old start isn't questioned before the planned end, so a quote can promise a time that has
+  passed.
+- An agreement outlasts all of its pets. A pet that's added later is quoted against it until you
+  press **Now** and start over.
+- A clock that's put back can reopen finished work, as far back as your last change or level. A
+  visit during which the clocks change may be an hour out.
 - A saved plan that no longer fits its pets, as after a change to the menu, gives way to a fresh one
-  from the same start, with no warning. Earlier taps count again at her next change or tap, which
-  may be refused for them until she starts over.
-- The chart's mark is a dashed line with the time, and still shows in the minute that the visit
-  ends. On a phone, **−5 min** and **+5 min** are above the words, so that they don't move.
-- A start that's typed on a keyboard counts, or is asked about, once she presses Enter or leaves the
-  field. Half a time counts for nothing, and nor does only moving through the field. A time that's
-  picked counts at once, unless she's still typing one. Under way, she's asked even if she types
-  the agreed start.
-- A notice from Settings stays until she dismisses it, or that field accepts another entry.
-- The chart's dryer bars show only when it's running.
-- A new cat starts out small and dried by hand. Otherwise, species and color only change the drawing.
+  with no warning. That may move what has happened, and your earlier taps may get the next change or
+  tap refused until you start over.
+- Taking back a tap that an early version saved plans the rest again, since no plan was kept for it.
+- In an English browser, **Liters left** refuses a decimal comma, unless the digits alone make the
+  figure that's shown. So `15,0` is taken for 150.
+- The steps' minutes and liters are plausible guesses, and can't be changed on the page.
+- Stet's pages are experimental. This one has been tried only in Chromium, and on no real phone.
 
-## The code
+## For the next programmer
 
-In site/src, rules/ has the types and plain functions, and views/ has what's drawn. The state is in
-saved.stet, clock.stet and playback.stet.
+    stet prove    # proves the claims
+    stet test     # runs the tests, some of them in Chromium
 
-It uses Stet's look, icons, tabs, dialog, toasts, tooltips and data_table. It leaves out sortable,
-since the planner sets the pets' order, and menus and combobox, since each choice should be one
-visible tap. The price list has plain fields in place of data_table's grid, as only one column is
-edited.
+The proofs end at the figures that the views are given, with times in minutes from the start. They
+take the menu and the present minute as given, and don't rule out a panic, as in the search. So
+reading the clock, and all that the page shows, prints, copies and saves, are only tested.
+
+The search is compared with trying every order, for up to six pets, or five under way. Random
+changes and taps are compared with a slow model. The fields are typed a key at a time in Chromium,
+but a killed browser and a sleeping device are only imitated. The tests repeat the menu's figures,
+so a change to those means changing them too.
+
+Everything is in site/src. rules/ has the types, plain functions and claims, and views/ has what's
+drawn. The state is in saved.stet, start.stet, clock.stet and playback.stet. A file's own tests are
+beside it, and the page's tests go by subject.
+
+| Subject | Its rules, in rules/ | Its tests on the page |
+|-|-|-|
+| Pets and prices | menu, pet, prices, bill | views/pet_editor, views/settings |
+| The plan | planner, schedule, agenda, dryer | views/timeline, views/run_sheet, views/preview |
+| The water | water, estimate, offer | level, views/water, views/next_house |
+| The start | wall_clock, offer | views/start_time |
+| Going ahead | workday, agreement, quote | views/owner_quote, views/progress |
+| Changes under way | changes, revision | changes |
+| Running late or ahead | taps | taps |
+| Saves | saves | saved |
+
+The page uses Stet's look, icons, tabs, dialog, toasts, tooltips and data_table. It leaves out
+sortable, since the planner sets the pets' order, and menus and combobox, since each choice should
+be one visible tap. The price list has plain fields in place of data_table's grid, as only one
+column is edited.

@@ -1,7 +1,7 @@
-import test_tabs { css }
+import test_tabs { css, open_tab }
 import ./helpers {
-  agree_with_level, agreed_until, come_back_at, enter, open_at_nine, pick, shown, tap, tickets,
-  totals,
+  agree_with_level, agreed_until, come_back_at, enter, go_ahead, open_at_nine, pick, shown, tap,
+  tickets, totals,
 }
 
 with test_tabs
@@ -95,4 +95,30 @@ test "the largest visit is planned again from its first minute, in the roomiest 
   // Biscuit's walk now ends at 9:08, so it has seven minutes to spare.
   tap(tab, ["Close", "−5 min", "−5 min"])
   expect totals(tab) == ["$454", "12:58 PM", "170 L"]
+}
+
+test "README's example runs as shown, at any time of day" {
+  set_time_limit(120s)
+  (hour, minute, times) = each<(Int, Int, List<Text>)>(
+    (9, 0, ["10:49 AM", "11:43 AM", "11:45 AM"]),
+    (15, 1, ["4:54 PM", "5:48 PM", "5:50 PM"]),
+    (22, 0, ["11:49 PM", "12:43 AM +1 day", "12:45 AM +1 day"]),
+    (23, 57, ["1:49 AM", "2:43 AM", "2:45 AM"]),
+  )
+  tab = open_tab("/")
+  come_back_at(tab, hour, minute)
+  expect totals(tab)[0] == "$301" and totals(tab)[2] == "95 L"
+  expect shown(tab, ".totals .detail")[1].starts_with("2 h 40 min from")
+  tab.click("Teeth")
+  expect totals(tab)[0] == "$311"
+    and shown(tab, ".totals .detail")[1].starts_with("2 h 45 min from")
+  tab.click("Show quote")
+  tab.type("Liters in the tank", "120")
+  tab.click("Confirm")
+  expect shown(tab, ".ticket h3") == ["Biscuit", "Mochi", "Pickle"]
+  expect shown(tab, ".ticket .price") == ["$125", "$124", "$47"]
+    and shown(tab, ".back strong") == times
+  expect shown(tab, ".sum .item") == ["Call-out $15", "Total $311"]
+  tap(tab, [go_ahead, "Next house", "Visit done"])
+  expect shown(tab, ".tab-name") == [] and tab.value("Liters left") == "25"
 }
