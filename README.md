@@ -25,8 +25,8 @@ address that it prints.
 
 ### An example
 
-The page first opens on three dogs, and so does a private window. Leave **Start** alone, so that the
-visit starts at the next five-minute mark. The times here are counted from that start.
+The page first opens on three dogs, so use a private window if you have been there before. Leave
+**Start** alone, and the visit starts at the next five-minute mark. These times count from then.
 
 1. The totals show $301, a visit of 2 h 40 min, and 95 L of water.
 2. Biscuit is selected, so tap **Teeth** to add that for him. The visit is now $311 and 2 h 45 min.

@@ -35,6 +35,7 @@ task date_an_old_start {
   @undated.set(none)
 }
 
+// The day that she means depends on the present minute, so this reads the clock afresh.
 fn meant_by(typed: MinuteOfDay) -> WallMinute {
   clock.catch_up()
   wall_clock.typed_start(typed, clock.now)

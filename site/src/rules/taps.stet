@@ -69,7 +69,7 @@ fn plan_before_taps_on(task: Task, agreed: Agreement) -> List<Booking>? {
 fn after_tap(revision: Revision, pace: Pace, kept_plan: [Booking]) -> Estimate {
   spec before = revision.before
   claim if succeeds {
-    carries_out(revision, result) and is_in_time(result, before, pace)
+    carries_out(revision, result) and is_no_later_if_ahead(result, before, pace)
   }
 
   claim if succeeds and revision.has_the_same_minutes() {
@@ -84,7 +84,7 @@ fn after_tap(revision: Revision, pace: Pace, kept_plan: [Booking]) -> Estimate {
     ) returns kept {
       if kept is some(was)
           and does_no_harm(before, was, revision.present)
-          and is_in_time(was, before, pace) {
+          and is_no_later_if_ahead(was, before, pace) {
         identical(result, was)
       }
     }
@@ -102,10 +102,13 @@ fn going_back(revision: Revision, pace: Pace, kept_plan: [Booking]) -> Estimate?
 
 // Being ahead never makes the visit end later.
 fn is_in_time(after: Estimate, before: Estimate, pace: Pace) -> Bool {
-  claim result == (pace == :late or after.schedule.minutes <= before.schedule.minutes)
-
   match pace {
     :late => true
     :ahead => after.schedule.minutes <= before.schedule.minutes
   }
+}
+
+// The claims don't use `is_in_time`, so a mistake there can't hide.
+spec fn is_no_later_if_ahead(after: Estimate, before: Estimate, pace: Pace) -> Bool {
+  pace != :ahead or after.schedule.minutes <= before.schedule.minutes
 }

@@ -37,7 +37,11 @@ pub Workday is Json { tank_as_given as "tank" }
 // Returns how many minutes into the visit it is, which is 0 unless it's under way.
 pub fn Workday.present(self, now: WallMinute) -> Size { @agreement?.present(now) else 0 }
 
-pub fn Workday.is_under_way(self, now: WallMinute) -> Bool { booking.is_under_way(@present(now)) }
+pub fn Workday.is_under_way(self, now: WallMinute) -> Bool {
+  claim result == (@agreement is some(agreed) and (now > agreed.start or agreed.changed_at > 0))
+
+  booking.is_under_way(@present(now))
+}
 
 pub fn Workday.estimate(self) -> Estimate { estimate_for(@visit, @prices, @limits, @agreement) }
 
