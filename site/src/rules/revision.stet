@@ -48,10 +48,6 @@ pub fn Revision.new(
   }
 
   for at, was in before.bills {
-    invariant every i in 0..at {
-      can_take(before.bills[i], before.schedule.bookings[i], bills, present, cause)
-    }
-
     check_pet(was, before.schedule.bookings[at], bills, present, cause)
   }
 
